@@ -1,0 +1,9 @@
+import ./plain
+
+test "every product matches long multiplication" {
+  for a in 0..256 {
+    for b in 0..256 {
+      expect multiply(u8(a), u8(b)) == plain.multiply(u8(a), u8(b))
+    }
+  }
+}

@@ -33,3 +33,9 @@ pub fn power_of_two(exponent: u8) -> u8 { powers[exponent] }
 pub fn multiply(a: u8, b: u8) -> u8 {
   if a == 0 or b == 0 { 0 } else { powers[Int(logarithms[a]) + logarithms[b]] }
 }
+
+pub fn divide(a: u8, b: u8) -> u8 {
+  require b != 0
+
+  if a == 0 { 0 } else { powers[Int(logarithms[a]) + period - logarithms[b]] }
+}

@@ -7,3 +7,9 @@ test "every product matches long multiplication" {
     }
   }
 }
+
+test "dividing undoes multiplying" {
+  for a in 0..256 {
+    for b in 1..256 { expect divide(multiply(u8(a), u8(b)), u8(b)) == a }
+  }
+}

@@ -7,6 +7,8 @@
 pub module
 
 import ./field
+import ./locator { Locator }
+import ./repair { Repair }
 import ./rows { Row }
 
 must not panic
@@ -28,6 +30,31 @@ BadInput is Shown {
     }
   }
 }
+
+// The block couldn't be repaired.
+pub type Unreadable = too_damaged
+
+Unreadable is Shown {
+  fn text(self) -> Text {
+    match self {
+      :too_damaged => "the block has more damage than its check bytes can repair"
+    }
+  }
+}
+
+// It has its own copy of the message, so the block's buffer can be used again at once.
+pub type Decoded {
+  message_slots: [u8; max_block_size],
+  message_size: Size,
+  // The check bytes that the repair didn't need. Each error takes two.
+  pub readonly margin: Size,
+  repair: Repair,
+} where message_size <= max_block_size
+
+pub fn Decoded.message(self) -> [u8] { @message_slots[..@message_size] }
+
+// The positions in the block whose bytes were changed, in rising order. Check bytes count too.
+pub fn Decoded.changed(self) -> [u8] { @repair.positions() }
 
 // Check bytes are linear in the message, so `unit_checks` has those of a message that's a single 1,
 // for each place that the 1 can be. Each list holds the next 32 of them.
@@ -88,4 +115,21 @@ pub fn Codec.encode(self, message: [u8], edit block: [u8]) fails BadInput {
   }
 
   block[..message.size].copy_from(message)
+}
+
+// Repairs a block in place. It succeeds whenever twice the errors don't exceed the check bytes.
+pub fn Codec.decode(self, edit block: [u8]) -> Decoded fails BadInput | Unreadable {
+  claim if fails { block == old block }
+  claim never allocates
+
+  if not (@check_size <= block.size <= max_block_size) { fail BadInput.wrong_block_size }
+
+  repair =
+    Locator(block, @check_size).solve(block.size, @check_size) else fail Unreadable.too_damaged
+  repair.apply(edit block)
+  margin = @check_size - 2 * repair.positions().size
+  message_size = block.size - @check_size
+  var message_slots = [u8(0); max_block_size]
+  message_slots[..message_size].copy_from(block[..message_size])
+  Decoded { message_slots, message_size, margin, repair }
 }

@@ -33,3 +33,59 @@ test "encode refuses sizes that don't fit" {
   expect Codec(4).encode("abc", edit block[..8]) fails :wrong_block_size
   expect block == [7; 256]
 }
+
+fn positions_in(edit rng: random.Rng, block_size: Size, count: Size) -> List<u8> {
+  rng.sample(List.filled_by(block_size, at => u8(at)), count)
+}
+
+// Returns the block with a wrong byte at each of the positions.
+fn damaged(edit rng: random.Rng, block: [u8], positions: [u8]) -> List<u8> {
+  var received = copy block
+  for position in positions { received[position] ^= u8(1 + rng.below(255)) }
+  received
+}
+
+test "a clean block has its whole margin" {
+  var block = encoded(Codec(6), "hello")
+  decoded = Codec(6).decode(edit block)
+  expect decoded.message() == "hello" and decoded.changed() == [] and decoded.margin == 6
+}
+
+test "errors are repaired, in the message or the check bytes" {
+  sent = encoded(Codec(7), "hello")
+  var block = copy sent
+  block[1] = 'u'
+  block[11] ^= 1
+  decoded = Codec(7).decode(edit block)
+  expect decoded.message() == "hello" and decoded.changed() == [1, 11] and decoded.margin == 3
+  expect block == sent
+}
+
+test "errors up to the limit are repaired" (check_size: CheckSize, seed: u64) {
+  var rng = random.new(seed)
+  codec = Codec(check_size)
+  for size in [rng.below(codec.max_message_size()), codec.max_message_size()] {
+    sent = encoded(codec, rng.bytes(size))
+    for errors in [rng.below(check_size / 2 + 1), check_size / 2] {
+      positions = positions_in(edit rng, sent.size, errors)
+      var block = damaged(edit rng, sent, positions)
+      decoded = codec.decode(edit block)
+      expect decoded.changed() == positions.sorted() and decoded.margin == check_size - 2 * errors
+      expect block == sent
+    }
+  }
+}
+
+test "a block that's past repair is left as it was" {
+  var block = encoded(Codec(8), "hello, world")
+  block[..5].copy_from("HELLO")
+  received = copy block
+  expect Codec(8).decode(edit block) fails Unreadable.too_damaged
+  expect block == received
+}
+
+test "decode refuses a block of an impossible size" {
+  var block = [u8(0); 256]
+  expect Codec(4).decode(edit block) fails BadInput.wrong_block_size
+  expect Codec(4).decode(edit block[..3]) fails BadInput.wrong_block_size
+}

@@ -46,3 +46,67 @@ pub simd fn weighted_sum(rows: [Row], factors: [u8]) -> Row {
   for at, factor in factors { add_scaled(edit sum, rows[at], factor) }
   sum
 }
+
+// Room for a byte for each position of a block, in a whole number of rows.
+pub type Buffer = [u8; 256]
+
+pub inline fn load(bytes: [u8], at: Size) -> Row {
+  require at + width <= bytes.size
+
+  var row = zero
+  for lane in 0..width { row[lane] = bytes[at + lane] }
+  row
+}
+
+pub inline fn store(edit bytes: [u8], at: Size, row: Row) {
+  require at + width <= bytes.size
+
+  for lane in 0..width { bytes[at + lane] = row[lane] }
+}
+
+// For each group of 32 points, their powers from the 254th down to the 0th. Point n is 2^n.
+const point_powers = make_point_powers()
+
+fn make_point_powers() -> [[Row; field.period]; 8] {
+  var made = [[zero; field.period]; 8]
+  for point in 0..field.period {
+    for exponent in 0..field.period {
+      power = field.power_of_two(u8(point * exponent % field.period))
+      made[point / width][field.period - 1 - exponent][point % width] = power
+    }
+  }
+
+  made
+}
+
+// Returns a polynomial's values at 2^0, 2^1 and so on, for at least `count` points. Its highest
+// term comes first.
+pub simd fn evaluate(polynomial: [u8], count: Size) -> Buffer {
+  require polynomial.size <= field.period, count <= field.period
+
+  var values = [u8(0); 256]
+  for group in 0..needed_for(count) {
+    sum = weighted_sum(point_powers[group].last_items(polynomial.size), polynomial)
+    store(edit values, group * width, sum)
+  }
+
+  values
+}
+
+// Returns what `evaluate` does, and also the part of each value that comes from the terms at odd
+// indexes, for no more work.
+pub simd fn evaluate_with_odd_terms(polynomial: [u8], count: Size) -> (Buffer, Buffer) {
+  require polynomial.size <= field.period, count <= field.period
+
+  var values = [u8(0); 256], odd_values = [u8(0); 256]
+  for group in 0..needed_for(count) {
+    powers = point_powers[group].last_items(polynomial.size)
+    var sum = zero
+    for at in 1..polynomial.size by 2 { add_scaled(edit sum, powers[at], polynomial[at]) }
+    store(edit odd_values, group * width, sum)
+    for at in 0..polynomial.size by 2 { add_scaled(edit sum, powers[at], polynomial[at]) }
+    store(edit values, group * width, sum)
+  }
+
+  (values, odd_values)
+}

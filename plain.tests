@@ -27,3 +27,17 @@ pub fn is_valid(block: [u8], check_size: Int) -> Bool {
 
   true
 }
+
+pub fn differences(a: [u8], b: [u8]) -> List<u8> {
+  var positions = List<u8>()
+  for at, byte in a {
+    if byte != b[at] { positions.push(u8(at)) }
+  }
+
+  positions
+}
+
+// The check bytes, less twice the errors and the blanks.
+pub fn margin(check_size: Int, changed: [u8], blanks: [u8]) -> Int {
+  check_size - 2 * changed.count(position => not blanks.has(position)) - blanks.size
+}

@@ -7,7 +7,7 @@
 pub module
 
 import ./field
-import ./locator { Locator }
+import ./damage { Damage }
 import ./repair { Repair }
 import ./rows { Row }
 
@@ -20,13 +20,14 @@ pub const max_block_size = field.period
 pub type CheckSize = Int where 1 <= it < max_block_size
 
 // The arguments don't describe a block of this codec.
-pub type BadInput = message_too_long | wrong_block_size
+pub type BadInput = message_too_long | wrong_block_size | blank_outside_block(u8)
 
 BadInput is Shown {
   fn text(self) -> Text {
     match self {
       :message_too_long => "the message and its check bytes would be over {max_block_size} bytes"
       :wrong_block_size => "the block isn't the size of a message and its check bytes"
+      :blank_outside_block(position) => "the blank at {position} is past the end of the block"
     }
   }
 }
@@ -46,7 +47,7 @@ Unreadable is Shown {
 pub type Decoded {
   message_slots: [u8; max_block_size],
   message_size: Size,
-  // The check bytes that the repair didn't need. Each error takes two.
+  // The check bytes that the repair didn't need. Each error takes two, and each blank one.
   pub readonly margin: Size,
   repair: Repair,
 } where message_size <= max_block_size
@@ -117,17 +118,39 @@ pub fn Codec.encode(self, message: [u8], edit block: [u8]) fails BadInput {
   block[..message.size].copy_from(message)
 }
 
-// Repairs a block in place. It succeeds whenever twice the errors don't exceed the check bytes.
-pub fn Codec.decode(self, edit block: [u8]) -> Decoded fails BadInput | Unreadable {
+// Repairs a block in place. `blanks` has the positions of any bytes that are known to be lost, in
+// any order. It succeeds whenever twice the errors plus the blanks don't exceed the check bytes.
+pub fn Codec.decode(self, edit block: [u8], blanks: [u8] = []) -> Decoded
+    fails BadInput | Unreadable {
   claim if fails { block == old block }
   claim never allocates
 
-  if not (@check_size <= block.size <= max_block_size) { fail BadInput.wrong_block_size }
+  damage = @assess(block, blanks)
+  repair = damage.solve(0) else fail Unreadable.too_damaged
+  @finish(edit block, repair, damage.margin_of(repair))
+}
 
-  repair =
-    Locator(block, @check_size).solve(block.size, @check_size) else fail Unreadable.too_damaged
+fn Codec.assess(self, block: [u8], blanks: [u8]) -> Damage {
+  if not (@check_size <= block.size <= max_block_size) { fail BadInput.wrong_block_size }
+  for position in blanks {
+    if position >= block.size { fail BadInput.blank_outside_block(position) }
+  }
+
+  var damage = Damage(block, @check_size)
+  for position in blanks {
+    if damage.has_blank(position) { continue }
+    if damage.blank_count() == @check_size { fail Unreadable.too_damaged }
+    damage.add_blank(position)
+  }
+
+  damage
+}
+
+// The only place where decoding writes to the block. Nothing can fail after it.
+fn Codec.finish(self, edit block: [u8], repair: Repair, margin: Size) -> Decoded {
+  require @check_size <= block.size <= max_block_size
+
   repair.apply(edit block)
-  margin = @check_size - 2 * repair.positions().size
   message_size = block.size - @check_size
   var message_slots = [u8(0); max_block_size]
   message_slots[..message_size].copy_from(block[..message_size])

@@ -89,3 +89,69 @@ test "decode refuses a block of an impossible size" {
   expect Codec(4).decode(edit block) fails BadInput.wrong_block_size
   expect Codec(4).decode(edit block[..3]) fails BadInput.wrong_block_size
 }
+
+test "a blank takes one check byte, even if it's named twice or was right all along" {
+  var block = encoded(Codec(6), "hello")
+  block[0] = '?'
+  block[4] = '!'
+  decoded = Codec(6).decode(edit block, blanks: [3, 0, 3])
+  expect decoded.message() == "hello" and decoded.changed() == [0, 4] and decoded.margin == 2
+}
+
+test "blanks that are outside the block, or outnumber the check bytes, are refused" {
+  var block = encoded(Codec(2), "hello")
+  expect Codec(2).decode(edit block, [7]) fails BadInput.blank_outside_block(7)
+  expect Codec(2).decode(edit block, [0, 1, 2]) fails Unreadable.too_damaged
+}
+
+// Sends a random message, with so many errors and blanks. About half of the blanks are wrong.
+fn expect_repair(edit rng: random.Rng, codec: Codec, size: Size, errors: Size, blank_count: Size) {
+  sent = encoded(codec, rng.bytes(size))
+  positions = positions_in(edit rng, sent.size, blank_count + errors)
+  wrong = positions[rng.below(blank_count + 1)..]
+  var block = damaged(edit rng, sent, wrong)
+  decoded = codec.decode(edit block, positions[..blank_count])
+  expect block == sent and decoded.message() == sent[..size]
+  expect decoded.changed() == wrong.sorted()
+  expect decoded.margin == codec.check_size - 2 * errors - blank_count
+}
+
+test "any mix of errors and blanks within the limit is repaired" (
+  check_size: CheckSize,
+  seed: u64,
+) {
+  var rng = random.new(seed)
+  codec = Codec(check_size)
+  blanks = rng.below(check_size + 1)
+  errors = rng.below((check_size - blanks) / 2 + 1)
+  expect_repair(edit rng, codec, rng.below(codec.max_message_size() + 1), errors, blanks)
+}
+
+test "every size of code repairs a full block at its limit" {
+  set_time_limit(120s)
+  var rng = random.new(1)
+  for check_size in 1..max_block_size {
+    codec = Codec(check_size)
+    for blanks in [0, rng.below(check_size), check_size] {
+      expect_repair(edit rng, codec, codec.max_message_size(), (check_size - blanks) / 2, blanks)
+    }
+  }
+}
+
+// Small codes take much of this noise for some other block, which then has to be a true one.
+test "noise is refused, or becomes a valid block within the limit" (seed: u64) {
+  var rng = random.new(seed)
+  for check_size in 1..=8 {
+    received = rng.bytes(check_size + rng.below(256 - check_size))
+    blanks = positions_in(edit rng, received.size, rng.below(check_size + 1))
+    var block = copy received
+    decoded = Codec(check_size).decode(edit block, blanks) catch Unreadable.too_damaged {
+      expect block == received
+      continue
+    }
+
+    changed = plain.differences(received, block)
+    expect plain.is_valid(block, check_size) and decoded.changed() == changed
+    expect decoded.margin == plain.margin(check_size, changed, blanks)
+  }
+}

@@ -10,32 +10,76 @@ import ./rows { Buffer }
 must not panic
 
 // Both polynomials have their lowest term first.
-pub type Locator {
-  check_size: Size,
+type Locator {
   degree: Size,
   terms: Buffer,
-  // The locator times the syndromes, of which only the first `check_size` terms mean anything. It's
+  // The locator times the syndromes, of which only a term for each check byte means anything. It's
   // kept up to date, so that Berlekamp-Massey can look each discrepancy up instead of summing it.
   product: Buffer,
-} where degree <= check_size < field.period
+} where degree < field.period
 
-// Starts with no position known to be damaged.
-pub fn Locator.new(block: [u8], check_size: Size) -> Locator {
-  require check_size < field.period, block.size <= field.period
+// What's known about a block's damage: its syndromes, and which positions are blanks. A blank's
+// byte isn't believed. It takes one check byte to repair, where an error takes two, since it
+// doesn't have to be found first.
+pub type Damage {
+  pub readonly block_size: Size,
+  pub readonly check_size: Size,
+  is_blank: [Bool; 256],
+  of_blanks: Locator,
+} where check_size < field.period, check_size <= block_size <= field.period
+
+// Starts with no blanks.
+pub fn Damage.new(block: [u8], check_size: Size) -> Damage {
+  require check_size < field.period, check_size <= block.size <= field.period
 
   var terms = [u8(0); 256]
   terms[0] = 1
-  Locator { check_size, degree: 0, terms, product: rows.evaluate(block, check_size) }
+  of_blanks = Locator { degree: 0, terms, product: rows.evaluate(block, check_size) }
+  Damage { block_size: block.size, check_size, is_blank: [false; 256], of_blanks }
 }
 
-// Returns the only repair whose errors take no more than `budget` check bytes at two each, if there
-// is one.
-pub fn Locator.solve(self, block_size: Size, budget: Size) -> Repair? {
-  require block_size <= field.period
+pub fn Damage.blank_count(self) -> Size { @of_blanks.degree }
 
-  var found = copy self
-  if not found.add_errors(budget) { return none }
-  found.repair(block_size)
+pub fn Damage.has_blank(self, position: u8) -> Bool { @is_blank[position] }
+
+pub simd fn Damage.add_blank(edit self, position: u8) {
+  require position < @block_size, not @has_blank(position), @blank_count() < @check_size
+
+  factor = field.power_of_two(u8(@block_size - 1 - position))
+  @is_blank[position] = true
+  @of_blanks.degree += 1
+  add_factor(edit @of_blanks.terms, factor, @of_blanks.degree + 1)
+  add_factor(edit @of_blanks.product, factor, @check_size)
+}
+
+// Multiplies the first `size` terms of a polynomial by 1 + `factor` x.
+inline fn add_factor(edit polynomial: Buffer, factor: u8, size: Size) {
+  require size <= 256
+
+  var times_x = [u8(0); 256 + rows.width]
+  times_x[1..257].copy_from(polynomial)
+  for index in 0..rows.needed_for(size) {
+    at = index * rows.width
+    var row = rows.load(polynomial, at)
+    rows.add_scaled(edit row, rows.load(times_x, at), factor)
+    rows.store(edit polynomial, at, row)
+  }
+}
+
+// The check bytes that a repair leaves, at one for each blank and two for each other change.
+pub fn Damage.margin_of(self, repair: Repair) -> Int {
+  @check_size - @blank_count() - 2 * repair.positions().count(position => not @has_blank(position))
+}
+
+// Returns the repair that leaves a margin of at least `min_margin`, if there is one. There can't be
+// two, since valid blocks differ in more places than they have check bytes.
+pub fn Damage.solve(self, min_margin: Size) -> Repair? {
+  spare = @check_size - @blank_count() - min_margin
+  if spare < 0 { return none }
+
+  var locator = copy @of_blanks
+  if not locator.add_errors(@check_size, spare / 2) { return none }
+  locator.repair(@block_size)
 }
 
 // A polynomial after 256 zeros, so that reading it from an earlier offset multiplies it by a power
@@ -48,20 +92,24 @@ fn padded(terms: Buffer) -> Padded {
   made
 }
 
-// The Berlekamp-Massey algorithm. It grows the locator into the shortest one that accounts for
-// every syndrome, and returns false as soon as that's over the budget.
-simd fn Locator.add_errors(edit self, budget: Size) -> Bool {
+// The Berlekamp-Massey algorithm. It grows a locator of blanks into the shortest one that accounts
+// for every syndrome, and returns false as soon as that takes too many errors.
+simd fn Locator.add_errors(edit self, check_size: Size, max_errors: Size) -> Bool {
+  require check_size < field.period
+
+  blanks = @degree
+
   // The locator as it was before it last grew, the discrepancy that made it grow, and when.
   var earlier_terms = padded(@terms), earlier_product = padded(@product)
-  var earlier_discrepancy: u8 = 1, grew_at = -1
+  var earlier_discrepancy: u8 = 1, grew_at = blanks - 1
 
-  for at in 0..@check_size {
+  for at in blanks..check_size {
     discrepancy = @product[at]
     if discrepancy == 0 { continue }
 
-    grows = 2 * @degree <= at
-    degree = if grows { at + 1 - @degree } else { @degree }
-    if 2 * degree > budget { return false }
+    grows = 2 * @degree <= at + blanks
+    degree = if grows { at + 1 + blanks - @degree } else { @degree }
+    if degree - blanks > max_errors { return false }
 
     step = Step {
       factor: field.divide(discrepancy, earlier_discrepancy),
@@ -70,7 +118,7 @@ simd fn Locator.add_errors(edit self, budget: Size) -> Bool {
     }
 
     step.apply(edit @terms, edit earlier_terms, degree + 1)
-    step.apply(edit @product, edit earlier_product, @check_size)
+    step.apply(edit @product, edit earlier_product, check_size)
     @degree = degree
     if grows { (earlier_discrepancy, grew_at) = (discrepancy, at) }
   }

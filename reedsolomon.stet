@@ -8,6 +8,7 @@ pub module
 
 import ./field
 import ./damage { Damage }
+import ./hints
 import ./repair { Repair }
 import ./rows { Row }
 
@@ -20,7 +21,11 @@ pub const max_block_size = field.period
 pub type CheckSize = Int where 1 <= it < max_block_size
 
 // The arguments don't describe a block of this codec.
-pub type BadInput = message_too_long | wrong_block_size | blank_outside_block(u8)
+pub type BadInput =
+  | message_too_long
+  | wrong_block_size
+  | blank_outside_block(u8)
+  | wrong_confidence_size
 
 BadInput is Shown {
   fn text(self) -> Text {
@@ -28,17 +33,19 @@ BadInput is Shown {
       :message_too_long => "the message and its check bytes would be over {max_block_size} bytes"
       :wrong_block_size => "the block isn't the size of a message and its check bytes"
       :blank_outside_block(position) => "the blank at {position} is past the end of the block"
+      :wrong_confidence_size => "there has to be one confidence for each byte of the block"
     }
   }
 }
 
-// The block couldn't be repaired.
-pub type Unreadable = too_damaged
+// The block couldn't be repaired. Only a decode with hints can end in a tie.
+pub type Unreadable = too_damaged | tie
 
 Unreadable is Shown {
   fn text(self) -> Text {
     match self {
       :too_damaged => "the block has more damage than its check bytes can repair"
+      :tie => "two different repairs overrule the same amount of confidence"
     }
   }
 }
@@ -49,6 +56,8 @@ pub type Decoded {
   message_size: Size,
   // The check bytes that the repair didn't need. Each error takes two, and each blank one.
   pub readonly margin: Size,
+  // How many of the least trusted bytes were treated as blanks. It's 0 if the hints weren't needed.
+  pub readonly guesses: Size,
   repair: Repair,
 } where message_size <= max_block_size
 
@@ -127,7 +136,38 @@ pub fn Codec.decode(self, edit block: [u8], blanks: [u8] = []) -> Decoded
 
   damage = @assess(block, blanks)
   repair = damage.solve(0) else fail Unreadable.too_damaged
-  @finish(edit block, repair, damage.margin_of(repair))
+  @finish(edit block, repair, damage.margin_of(repair), 0)
+}
+
+// Does what `decode` does, and if that fails, treats more and more of the least trusted bytes as
+// blanks. `confidence` has a number for each byte of the block, which is higher for one that's more
+// trusted. Of the repairs that this finds, the one whose changed bytes have the lowest total wins.
+//
+// A guessed repair only counts if it leaves `min_margin` check bytes unspent, to confirm it. With
+// 0, even pure noise gets "repaired". Each one more makes that about 256 times rarer, and 2 is a
+// good start.
+pub fn Codec.decode_with_hints(
+  self,
+  edit block: [u8],
+  confidence: [u8],
+  min_margin: Size,
+  blanks: [u8] = [],
+) -> Decoded fails BadInput | Unreadable {
+  claim if fails { block == old block }
+  claim never allocates
+
+  if confidence.size != block.size { fail BadInput.wrong_confidence_size }
+
+  damage = @assess(block, blanks)
+  if damage.solve(0) is some(repair) {
+    return @finish(edit block, repair, damage.margin_of(repair), 0)
+  }
+
+  match hints.search(damage, confidence, min_margin) {
+    :won(winner) => @finish(edit block, winner.repair, winner.margin, winner.guesses)
+    :tied => fail Unreadable.tie
+    :no_candidate => fail Unreadable.too_damaged
+  }
 }
 
 fn Codec.assess(self, block: [u8], blanks: [u8]) -> Damage {
@@ -147,12 +187,12 @@ fn Codec.assess(self, block: [u8], blanks: [u8]) -> Damage {
 }
 
 // The only place where decoding writes to the block. Nothing can fail after it.
-fn Codec.finish(self, edit block: [u8], repair: Repair, margin: Size) -> Decoded {
+fn Codec.finish(self, edit block: [u8], repair: Repair, margin: Size, guesses: Size) -> Decoded {
   require @check_size <= block.size <= max_block_size
 
   repair.apply(edit block)
   message_size = block.size - @check_size
   var message_slots = [u8(0); max_block_size]
   message_slots[..message_size].copy_from(block[..message_size])
-  Decoded { message_slots, message_size, margin, repair }
+  Decoded { message_slots, message_size, margin, guesses, repair }
 }

@@ -155,3 +155,81 @@ test "noise is refused, or becomes a valid block within the limit" (seed: u64) {
     expect decoded.margin == plain.margin(check_size, changed, blanks)
   }
 }
+
+// Trusts every byte but the ones that are named.
+fn doubting(block: [u8], positions: [u8]) -> List<u8> {
+  List.filled_by(block.size, at => if positions.has(u8(at)) { u8(10) } else { 200 })
+}
+
+test "hints repair what plain decoding can't" {
+  codec = Codec(8)
+  var block = encoded(codec, "hello, world")
+  block[..4].copy_from("HELL")
+  block[9] = 'R'
+  expect codec.decode(edit block) fails Unreadable.too_damaged
+
+  // One error isn't doubted at all.
+  confidence = doubting(block, [0, 1, 2, 3])
+  expect codec.decode_with_hints(edit block, confidence, 3) fails Unreadable.too_damaged
+  decoded = codec.decode_with_hints(edit block, confidence, 2)
+  expect decoded.message() == "hello, world" and decoded.changed() == [0, 1, 2, 3, 9]
+  expect decoded.guesses == 4 and decoded.margin == 2
+}
+
+// With one check byte, a block is valid if its bytes add up to 0, so there's a repair at each.
+test "with no margin, hints repair as many bytes as there are check bytes" {
+  var block = encoded(Codec(1), "abc")
+  block[1] = 'x'
+  decoded = Codec(1).decode_with_hints(edit block, [9, 8, 9, 9], 0)
+  expect decoded.message() == "abc" and decoded.guesses == 1 and decoded.margin == 0
+}
+
+test "a tie is reported, and one point of confidence settles it" {
+  codec = Codec(8)
+  (a, b) = (encoded(codec, "a"), encoded(codec, "b"))
+
+  // The two blocks differ in all nine places. With two guesses, a is three errors away, and with
+  // eight, b is in reach. Repairing to a changes bytes 0, 1 and 6 to 8, and to b, bytes 0 to 5.
+  received = concat([[a[0] ^ b[0], a[1] ^ b[1]], a[2..6], b[6..]])
+  var block = copy received
+  expect codec.decode_with_hints(edit block, [0, 0, 3, 3, 3, 3, 4, 4, 4], 0) fails Unreadable.tie
+  expect block == received
+
+  expect codec.decode_with_hints(edit block, [0, 0, 3, 3, 3, 4, 4, 4, 4], 0).message() == "a"
+  block = copy received
+  expect codec.decode_with_hints(edit block, [0, 0, 3, 3, 3, 3, 4, 4, 5], 0).message() == "b"
+}
+
+test "hints can't spoil a block that plain decoding repairs" (
+  check_size: CheckSize,
+  seed: u64,
+  min_margin: Size,
+) {
+  var rng = random.new(seed)
+  codec = Codec(check_size)
+  sent = encoded(codec, rng.bytes(rng.below(codec.max_message_size() + 1)))
+  blank_count = rng.below(check_size + 1)
+  positions = positions_in(edit rng, sent.size, blank_count + (check_size - blank_count) / 2)
+  var block = damaged(edit rng, sent, positions)
+  decoded =
+    codec.decode_with_hints(edit block, rng.bytes(sent.size), min_margin, positions[..blank_count])
+  expect block == sent and decoded.guesses == 0
+}
+
+test "good hints repair a full block of any code, with all but four check bytes" {
+  set_time_limit(120s)
+  var rng = random.new(2)
+  for check_size in [16, 31, 32, 33, 64, 65, 128, 200, 254] {
+    codec = Codec(check_size)
+    sent = encoded(codec, rng.bytes(codec.max_message_size()))
+    wrong = positions_in(edit rng, sent.size, check_size - 4)
+    var block = damaged(edit rng, sent, wrong)
+    decoded = codec.decode_with_hints(edit block, doubting(sent, wrong), 4, wrong[..2])
+    expect block == sent and decoded.margin == 4 and decoded.guesses == check_size - 6
+  }
+}
+
+test "hints of the wrong size are refused" {
+  var block = encoded(Codec(2), "abc")
+  expect Codec(2).decode_with_hints(edit block, [1, 2, 3], 0) fails BadInput.wrong_confidence_size
+}

@@ -41,3 +41,66 @@ pub fn differences(a: [u8], b: [u8]) -> List<u8> {
 pub fn margin(check_size: Int, changed: [u8], blanks: [u8]) -> Int {
   check_size - 2 * changed.count(position => not blanks.has(position)) - blanks.size
 }
+
+// Every valid block whose message is one byte. They're the multiples of the polynomial that has
+// just the code's roots.
+pub fn shortest_blocks(check_size: Int) -> List<List<u8>> {
+  var product: List<u8> = [1], root: u8 = 1
+  for _ in 0..check_size {
+    times_x = concat([product, [0]])
+    times_root = concat([[0], product.map(term => multiply(term, root))])
+    product = List.filled_by(times_x.size, at => times_x[at] ^ times_root[at])
+    root = multiply(root, 2)
+  }
+
+  List.filled_by(256, factor => product.map(term => multiply(term, u8(factor))))
+}
+
+pub data Case {
+  check_size: Int,
+  received: List<u8>,
+  blanks: List<u8>,
+  confidence: List<u8>,
+  min_margin: Size,
+}
+
+pub data Repaired { block: List<u8>, changed: List<u8>, margin: Int, guesses: Int }
+pub type Answer = repaired(Repaired) | tie | too_damaged
+
+// The declared blanks, and then the other positions from the least trusted up.
+pub fn Case.blanking_order(self) -> List<u8> {
+  others = List.filled_by(@received.size, at => u8(at)).filter(at => not @blanks.has(at))
+  @blanks + others.sorted_by(at => @confidence[at])
+}
+
+// Decodes as SPEC.md words it, by trying each of the valid blocks. It guesses one blank at a time.
+pub fn Case.answer(self, valid_blocks: [List<u8>]) -> Answer {
+  order = @blanking_order()
+  var candidates = List<Repaired>()
+  for block in valid_blocks {
+    changed = differences(@received, block)
+    margins = List.filled_by(order.size - @blanks.size + 1, guesses => {
+      margin(@check_size, changed, order[..@blanks.size + guesses])
+    })
+
+    if margins[0] >= 0 {
+      return :repaired(Repaired { block, changed, margin: margins[0], guesses: 0 })
+    }
+
+    guesses = margins.find_max_by(each => each) else panic("there's a margin with no guesses")
+    if margins[guesses] >= @min_margin {
+      candidates.push(Repaired { block, changed, margin: margins[guesses], guesses })
+    }
+  }
+
+  costs = candidates.map(candidate => {
+    candidate.changed.filter(at => not @blanks.has(at)).sum(at => Int(@confidence[at]))
+  })
+
+  cheapest = costs.find_min_by(cost => cost) else return :too_damaged
+  if costs.count(cost => cost == costs[cheapest]) > 1 {
+    :tie
+  } else {
+    :repaired(candidates[cheapest])
+  }
+}

@@ -233,3 +233,101 @@ test "hints of the wrong size are refused" {
   var block = encoded(Codec(2), "abc")
   expect Codec(2).decode_with_hints(edit block, [1, 2, 3], 0) fails BadInput.wrong_confidence_size
 }
+
+fn answer_to(case: plain.Case) -> plain.Answer {
+  var block = copy case.received
+  codec = Codec(case.check_size)
+  decoded = codec.decode_with_hints(
+    edit block,
+    case.confidence,
+    case.min_margin,
+    case.blanks,
+  ) catch Unreadable(reason) {
+    expect block == case.received
+    return match reason {
+      :tie => :tie
+      :too_damaged => :too_damaged
+    }
+  }
+
+  expect decoded.message() == block[..block.size - case.check_size]
+  changed = copy decoded.changed()
+  :repaired(plain.Repaired { block, changed, margin: decoded.margin, guesses: decoded.guesses })
+}
+
+// Has few levels of confidence at times, so that ties are common.
+fn case_of(edit rng: random.Rng, check_size: Int, received: [u8]) -> plain.Case {
+  levels = [2, 4, 256][rng.below(3)]
+  plain.Case {
+    check_size,
+    received,
+    blanks: positions_in(edit rng, received.size, rng.below(min(check_size, 3))),
+    confidence: List.filled_by(received.size, _ => u8(rng.below(levels))),
+    min_margin: [0, 0, 1, 2, 3][rng.below(5)],
+  }
+}
+
+// A block that's partway between two valid ones is where candidates compete.
+fn case_between(edit rng: random.Rng, check_size: Int, valid_blocks: [List<u8>]) -> plain.Case {
+  sources = [valid_blocks[rng.below(256)], valid_blocks[rng.below(256)], rng.bytes(check_size + 1)]
+  received = List.filled_by(check_size + 1, at => sources[rng.below(5) / 2][at])
+  case_of(edit rng, check_size, received)
+}
+
+test "short blocks get the answer that trying every valid block gives" (seed: u64) {
+  var rng = random.new(seed)
+  check_size = 1 + rng.below(14)
+  valid_blocks = plain.shortest_blocks(check_size)
+  for _ in 0..5 {
+    case = case_between(edit rng, check_size, valid_blocks)
+    expect answer_to(case) == case.answer(valid_blocks)
+  }
+}
+
+// There are too many long blocks to try, so plain decoding lists the ones that guesses can reach.
+fn reachable_blocks(case: plain.Case) -> List<List<u8>> {
+  codec = Codec(case.check_size)
+  order = case.blanking_order()
+  var found = List<List<u8>>()
+  for count in case.blanks.size..=case.check_size {
+    var block = copy case.received
+    _ = codec.decode(edit block, order[..count]) catch Unreadable.too_damaged { continue }
+    found.push_unique(block)
+  }
+
+  found
+}
+
+test "long blocks get the answer that guessing one blank at a time gives" (seed: u64) {
+  var rng = random.new(seed)
+  codec = Codec(1 + rng.below(40))
+  sent = encoded(codec, rng.bytes(rng.below(codec.max_message_size() + 1)))
+  wrong = positions_in(edit rng, sent.size, codec.check_size - rng.below(codec.check_size / 2 + 1))
+  var case = case_of(edit rng, codec.check_size, damaged(edit rng, sent, wrong))
+
+  // The hints are mostly right.
+  for position, edit level in case.confidence {
+    level /= 2
+    if not wrong.has(u8(position)) or rng.below(8) == 0 { level += 100 }
+  }
+
+  expect answer_to(case) == case.answer(reachable_blocks(case))
+}
+
+// Generated runs are too few to be sure of meeting a tie.
+test "many long contests agree with the plain version, and end in every way" {
+  set_time_limit(120s)
+  var rng = random.new(3), ties = 0, guessed = 0, refused = 0
+  for _ in 0..400 {
+    case = case_of(edit rng, 3 + rng.below(6), rng.bytes(60))
+    answer = answer_to(case)
+    expect answer == case.answer(reachable_blocks(case))
+    match answer {
+      :tie => ties += 1
+      :too_damaged => refused += 1
+      :repaired(repaired) => guessed += Int(repaired.guesses > 0)
+    }
+  }
+
+  expect ties > 0 and guessed > 0 and refused > 0
+}

@@ -27,6 +27,7 @@ pub type Damage {
   is_blank: [Bool; 256],
   of_blanks: Locator,
 } where check_size < field.period, check_size <= block_size <= field.period
+  claim @is_blank.count(is_blank => is_blank) == @of_blanks.degree
 
 // Starts with no blanks.
 pub fn Damage.new(block: [u8], check_size: Size) -> Damage {
@@ -41,6 +42,10 @@ pub fn Damage.new(block: [u8], check_size: Size) -> Damage {
 pub fn Damage.blank_count(self) -> Size { @of_blanks.degree }
 
 pub fn Damage.has_blank(self, position: u8) -> Bool { @is_blank[position] }
+
+pub spec fn Damage.blanks_before(self, end: Size) -> Int {
+  @is_blank[..min(end, 256)].count(is_blank => is_blank)
+}
 
 pub simd fn Damage.add_blank(edit self, position: u8) {
   require position < @block_size, not @has_blank(position), @blank_count() < @check_size
@@ -74,6 +79,8 @@ pub fn Damage.margin_of(self, repair: Repair) -> Int {
 // Returns the repair that leaves a margin of at least `min_margin`, if there is one. There can't be
 // two, since valid blocks differ in more places than they have check bytes.
 pub fn Damage.solve(self, min_margin: Size) -> Repair? {
+  claim if result is some(repair) { repair.fits(@block_size) }
+
   spare = @check_size - @blank_count() - min_margin
   if spare < 0 { return none }
 
@@ -150,6 +157,7 @@ inline fn Step.apply(self, edit current: Buffer, edit earlier: Padded, size: Siz
 // backward, which inverts their roots, and scales the two sides of Forney's fraction alike.
 fn Locator.repair(self, block_size: Size) -> Repair? {
   require block_size <= field.period
+  claim if result is some(repair) { repair.fits(block_size) }
 
   var repair = Repair()
   if @degree == 0 { return repair }
@@ -159,6 +167,11 @@ fn Locator.repair(self, block_size: Size) -> Repair? {
 
   var roots = [Root { from_end: 0, weight: 0 }; field.period], count: Size = 0, end = block_size
   while values[..end].find_last(0) is some(from_end) {
+    invariant every i in 0..count { end <= roots[i].from_end < block_size }
+    invariant every i in 0..count {
+      every j in 0..i { roots[i].from_end < roots[j].from_end }
+    }
+
     if slopes[from_end] == 0 { return none }  // This root is repeated, and no position is.
     weight = field.divide(field.power_of_two(u8(from_end)), slopes[from_end])
     roots[count] = Root { from_end: u8(from_end), weight }
@@ -169,7 +182,10 @@ fn Locator.repair(self, block_size: Size) -> Repair? {
   if count != @degree { return none }
 
   numerators = rows.evaluate(@product[..@degree], block_size)
-  for root in roots[..count] {
+  for at, root in roots[..count] {
+    invariant repair.positions().size <= at
+    invariant repair.fits(if at == 0 { 0 } else { block_size - roots[at - 1].from_end })
+
     flips = field.multiply(numerators[root.from_end], root.weight)
     if flips != 0 { repair.add(u8(block_size - 1 - root.from_end), flips) }
   }

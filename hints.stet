@@ -14,6 +14,7 @@ pub type Outcome = won(Winner) | tied | no_candidate
 // `declared` has the caller's own blanks, and plain decoding has already failed on it.
 pub fn search(declared: Damage, confidence: [u8], min_margin: Size) -> Outcome {
   require confidence.size == declared.block_size
+  claim if result is :won(winner) { winner.repair.fits(declared.block_size) }
 
   max_guesses = declared.check_size - declared.blank_count() - min_margin
   if max_guesses <= 0 { return :no_candidate }
@@ -27,6 +28,11 @@ pub fn search(declared: Damage, confidence: [u8], min_margin: Size) -> Outcome {
   doubtful = least_trusted(declared, confidence, max_guesses)
   var damage = copy declared, contest = Contest()
   for at, position in doubtful[..max_guesses] {
+    invariant damage.block_size == declared.block_size and damage.check_size == declared.check_size
+    invariant damage.blank_count() == declared.blank_count() + at
+    invariant every later in at..max_guesses { not damage.has_blank(doubtful[later]) }
+    invariant if contest.leader is some(leader) { leader.fits(declared.block_size) }
+
     damage.add_blank(position)
 
     // Errors take check bytes in pairs. While there's an odd one over, the next guess is free, and
@@ -46,25 +52,64 @@ pub fn search(declared: Damage, confidence: [u8], min_margin: Size) -> Outcome {
 
 // Lists the first `count` positions that aren't blanks, by rising confidence and then by position.
 simd fn least_trusted(declared: Damage, confidence: [u8], count: Size) -> [u8; 256] {
-  require confidence.size == declared.block_size, count <= 256
+  require confidence.size == declared.block_size
+  require count <= declared.block_size - declared.blank_count()
+  claim every i in 0..count {
+    result[i] < declared.block_size and not declared.has_blank(result[i])
+  }
+
+  claim every i in 0..count {
+    every j in 0..i { result[i] != result[j] }
+  }
 
   // A key is a confidence and then a position. No position is 255, so `taken` is above them all.
   taken: u16 = 0xffff
   var keys = [taken; 256]
   for position, level in confidence {
-    key = (u16(level) << 8) | u16(position)
+    invariant every p in 0..256 {
+      if keys[p] != taken {
+        p < position and keys[p] % 256 == p and not declared.has_blank(u8(p))
+      }
+    }
+
+    invariant keys.count(key => key != taken) == position - declared.blanks_before(position)
+
+    key = u16(level) * 256 + u16(position)
     keys[position] = if declared.has_blank(u8(position)) { taken } else { key }
   }
 
   var positions = [u8(0); 256]
-  for edit position in positions[..count] {
-    var least = taken
-    for key in keys { least = min(least, key) }
-    position = u8(least & 0xff)
-    keys[position] = taken
+  for at in 0..count {
+    invariant every p in 0..256 {
+      if keys[p] != taken {
+        p < confidence.size and keys[p] % 256 == p and not declared.has_blank(u8(p))
+      }
+    }
+
+    invariant keys.count(key => key != taken) >= count - at
+    invariant every i in 0..at {
+      positions[i] < confidence.size
+        and not declared.has_blank(positions[i])
+        and keys[positions[i]] == taken
+    }
+
+    invariant every i in 0..at {
+      every j in 0..i { positions[i] != positions[j] }
+    }
+
+    positions[at] = u8(least_of(keys) % 256)
+    keys[positions[at]] = taken
   }
 
   positions
+}
+
+inline fn least_of(keys: [u16; 256]) -> u16 {
+  claim keys.has(result) and every key in keys { result <= key }
+
+  var least = keys[0]
+  for key in keys { least = min(least, key) }
+  least
 }
 
 // A right guess turns an error into a blank, which saves a check byte, and a wrong one wastes one.

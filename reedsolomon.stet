@@ -55,7 +55,7 @@ pub type Decoded {
   message_slots: [u8; max_block_size],
   message_size: Size,
   // The check bytes that the repair didn't need. Each error takes two, and each blank one.
-  pub readonly margin: Size,
+  pub readonly margin: Int,
   // How many of the least trusted bytes were treated as blanks. It's 0 if the hints weren't needed.
   pub readonly guesses: Size,
   repair: Repair,
@@ -65,6 +65,24 @@ pub fn Decoded.message(self) -> [u8] { @message_slots[..@message_size] }
 
 // The positions in the block whose bytes were changed, in rising order. Check bytes count too.
 pub fn Decoded.changed(self) -> [u8] { @repair.positions() }
+
+// The message is the front of the repaired block, and the changed positions are just those where it
+// differs from the received one, each listed once.
+pub spec fn Decoded.describes(self, received: [u8], repaired: [u8], check_size: Size) -> Bool {
+  changed = @changed()
+  repaired.size == received.size
+    and check_size <= repaired.size
+    and @message() == repaired[..repaired.size - check_size]
+    and (every position in changed {
+      position < repaired.size and repaired[position] != received[position]
+    })
+    and (every at in 0..repaired.size {
+      repaired[at] == received[at] or any position in changed { position == at }
+    })
+    and every i in 0..changed.size {
+      every j in 0..i { changed[j] < changed[i] }
+    }
+}
 
 // Check bytes are linear in the message, so `unit_checks` has those of a message that's a single 1,
 // for each place that the 1 can be. Each list holds the next 32 of them.
@@ -131,8 +149,9 @@ pub fn Codec.encode(self, message: [u8], edit block: [u8]) fails BadInput {
 // any order. It succeeds whenever twice the errors plus the blanks don't exceed the check bytes.
 pub fn Codec.decode(self, edit block: [u8], blanks: [u8] = []) -> Decoded
     fails BadInput | Unreadable {
-  claim if fails { block == old block }
+  claim if succeeds { result.describes(old block, block, @check_size) } else { block == old block }
   claim never allocates
+  claim terminates
 
   damage = @assess(block, blanks)
   repair = damage.solve(0) else fail Unreadable.too_damaged
@@ -153,8 +172,9 @@ pub fn Codec.decode_with_hints(
   min_margin: Size,
   blanks: [u8] = [],
 ) -> Decoded fails BadInput | Unreadable {
-  claim if fails { block == old block }
+  claim if succeeds { result.describes(old block, block, @check_size) } else { block == old block }
   claim never allocates
+  claim terminates
 
   if confidence.size != block.size { fail BadInput.wrong_confidence_size }
 
@@ -171,6 +191,10 @@ pub fn Codec.decode_with_hints(
 }
 
 fn Codec.assess(self, block: [u8], blanks: [u8]) -> Damage {
+  claim if succeeds {
+    result.block_size == block.size and result.check_size == @check_size
+  }
+
   if not (@check_size <= block.size <= max_block_size) { fail BadInput.wrong_block_size }
   for position in blanks {
     if position >= block.size { fail BadInput.blank_outside_block(position) }
@@ -187,8 +211,9 @@ fn Codec.assess(self, block: [u8], blanks: [u8]) -> Damage {
 }
 
 // The only place where decoding writes to the block. Nothing can fail after it.
-fn Codec.finish(self, edit block: [u8], repair: Repair, margin: Size, guesses: Size) -> Decoded {
-  require @check_size <= block.size <= max_block_size
+fn Codec.finish(self, edit block: [u8], repair: Repair, margin: Int, guesses: Size) -> Decoded {
+  require @check_size <= block.size <= max_block_size, repair.fits(block.size)
+  claim result.describes(old block, block, @check_size)
 
   repair.apply(edit block)
   message_size = block.size - @check_size

@@ -9,7 +9,11 @@ pub fn overruled(repair: Repair, confidence: [u8; 256]) -> Int {
 }
 
 // The first of the cheapest repairs so far, and whether a different one cost the same.
-pub type Contest { pub readonly leader: Repair?, cost: Int, pub readonly is_tied: Bool }
+pub type Contest {
+  pub readonly leader: Repair?,
+  pub readonly cost: Int,
+  pub readonly is_tied: Bool,
+}
 
 pub fn Contest.new() -> Contest { Contest { leader: none, cost: 0, is_tied: false } }
 

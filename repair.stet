@@ -15,6 +15,9 @@ pub type Repair {
     every j in 0..i { @position_slots[j] < @position_slots[i] }
   }
 
+  // Unused slots are zero, so two repairs that make the same changes are `==`.
+  claim every i in @size..field.period { @position_slots[i] == 0 and @flip_slots[i] == 0 }
+
 pub fn Repair.new() -> Repair { Repair {} }
 
 // In rising order.

@@ -331,3 +331,34 @@ test "many long contests agree with the plain version, and end in every way" {
 
   expect ties > 0 and guessed > 0 and refused > 0
 }
+
+// The harm that hints could do is to pass noise off as a message. With a margin of 1, that happens
+// about once in 100 full blocks, and with 2, once in 25,000.
+test "a margin keeps noise from being taken for a message" {
+  set_time_limit(120s)
+  var rng = random.new(4), accepted = [0; 3]
+  codec = Codec(20)
+  for _ in 0..500 {
+    for min_margin, edit count in accepted {
+      var block = rng.bytes(max_block_size)
+      _ = codec.decode_with_hints(
+        edit block,
+        rng.bytes(max_block_size),
+        min_margin,
+      ) catch Unreadable(_) {
+        continue
+      }
+
+      count += 1
+    }
+  }
+
+  expect accepted[0] >= 490 and accepted[1] <= 12 and accepted[2] == 0
+}
+
+test "the buffer can be used again while its message is kept" {
+  var block = encoded(Codec(2), "abc")
+  decoded = Codec(2).decode(edit block)
+  block.fill(0)
+  expect decoded.message() == "abc"
+}

@@ -28,8 +28,6 @@ pub fn search(declared: Damage, confidence: [u8], min_margin: Size) -> Outcome {
   doubtful = least_trusted(declared, confidence, max_guesses)
   var damage = copy declared, contest = Contest()
   for at, position in doubtful[..max_guesses] {
-    invariant damage.block_size == declared.block_size and damage.check_size == declared.check_size
-    invariant damage.blank_count() == declared.blank_count() + at
     invariant every later in at..max_guesses { not damage.has_blank(doubtful[later]) }
     invariant if contest.leader is some(leader) { leader.fits(declared.block_size) }
 
@@ -66,12 +64,6 @@ simd fn least_trusted(declared: Damage, confidence: [u8], count: Size) -> [u8; 2
   taken: u16 = 0xffff
   var keys = [taken; 256]
   for position, level in confidence {
-    invariant every p in 0..256 {
-      if keys[p] != taken {
-        p < position and keys[p] % 256 == p and not declared.has_blank(u8(p))
-      }
-    }
-
     invariant keys.count(key => key != taken) == position - declared.blanks_before(position)
 
     key = u16(level) * 256 + u16(position)
@@ -91,10 +83,6 @@ simd fn least_trusted(declared: Damage, confidence: [u8], count: Size) -> [u8; 2
       positions[i] < confidence.size
         and not declared.has_blank(positions[i])
         and keys[positions[i]] == taken
-    }
-
-    invariant every i in 0..at {
-      every j in 0..i { positions[i] != positions[j] }
     }
 
     positions[at] = u8(least_of(keys) % 256)

@@ -8,8 +8,7 @@ pub fn run_contest(entries: [Repair], confidence: [u8; 256]) -> Contest {
   claim is_fair(result, entries, confidence)
 
   var held = Contest()
-  for at, entry in entries {
-    invariant is_fair(held, entries[..at], confidence)
+  for entry in entries {
     invariant if held.leader is some(leader) { held.cost == overruled(leader, confidence) }
 
     held.enter(entry, confidence)

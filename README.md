@@ -1,2 +1,81 @@
 # reedsolomon
-A Reed-Solomon codec for short messages, which can use a caller's confidence in each byte to repair more than its usual limit. SPEC.md describes it.
+A Reed-Solomon codec for short messages. It adds check bytes to a message, and repairs errors at unknown positions. If you know which bytes are shaky, such as from a radio's signal strength, it uses that to repair more than the usual limit. Nothing is allocated for a block.
+
+Add it to a program with `stet add PATH/TO/THIS/FOLDER local/reedsolomon`, and then:
+
+```stet
+import local/reedsolomon { Codec }
+
+const codec = Codec(8)  // Eight check bytes repair four errors with no help.
+
+fn main() {
+  var block = [u8(0); 12 + 8]
+  codec.encode("hello, world", edit block)
+
+  // Five bytes go wrong, and the receiver has its doubts about four of them.
+  block[..4].copy_from("????")
+  block[9] = 'x'
+  var confidence = [u8(200); 20]
+  confidence[..4].fill(10)
+
+  decoded = codec.decode_with_hints(edit block, confidence, min_margin: 2)
+  Console.print(decoded.message().utf8_lossy())  // hello, world
+  Console.print("{decoded.changed().size} changed, margin {decoded.margin}")  // 5 changed, margin 2
+}
+```
+demo/main.stet is a longer example. Build it with `stet build demo/main.stet -o tmp/demo`.
+
+## Calls
+A *block* is a message followed by its check bytes, and has at most 255 bytes. The code is the one that QR codes use. A *blank*, or erasure, is a position whose byte is known to be lost.
+
+| Call | What it does |
+|-|-|
+| `Codec(check_size)` | Builds the tables for 1 to 254 check bytes. It allocates, so do it once, or in a `const`. Check a size from outside with `CheckSize.of(n)`. |
+| `encode(message, edit block)` | Writes the message and its check bytes to a block of just that size. |
+| `decode(edit block, blanks = [])` | Repairs the block in place, whenever twice the errors plus the blanks don't exceed the check bytes. |
+| `decode_with_hints(edit block, confidence, min_margin, blanks = [])` | Does the same, and turns to the hints only if that fails. |
+
+A decode returns:
+- `message()`, the repaired message.
+- `changed()`, the positions in the block that it changed, in rising order.
+- `margin`, the check bytes that were left over, after two for each error and one for each blank, declared or guessed.
+- `guesses`, how many doubtful bytes it treated as blanks to get that margin. It's 0 if the hints weren't needed.
+
+It fails with `Unreadable.too_damaged` or `Unreadable.tie`, or with a `BadInput` if a size or a position is wrong. The block is then as it was.
+
+## Hints
+`confidence` has a number from 0 to 255 for each byte of the block, and a higher one means more trust. The decoder treats the least trusted bytes as blanks, two more each time, and decodes again. Each repair that it finds is scored by the total confidence of the bytes that it would change, not counting declared blanks. The lowest wins. If two different repairs share the lowest, that's a tie.
+
+Each guess uses up a check byte that could have exposed a wrong answer. So `min_margin` says how many a guessed repair has to leave, and **2 is a good start**. It only lets hints help if there are at least 5 check bytes.
+
+| `min_margin` | Doubted errors that 32 check bytes can repair | Blocks of pure noise that hints take for a message (255 bytes, measured) |
+|-|-|-|
+| 0 | 32 | nearly all |
+| 1 | 31 | 1 in 100 |
+| 2 | 30 | 1 in 25,000 |
+| 3 | 29 | none in a million |
+
+`min_margin` doesn't apply to plain decoding, which can also mistake heavy damage for another message, most of all with few check bytes or many blanks. With 8 check bytes in 255, it accepts 1 block of noise in 25. If a wrong message would do harm, put a checksum inside the message.
+
+## Speed
+bench/main.stet gave these times for one block, on one core of a Xeon server with AVX2.
+
+| Block, check bytes | Encode | Decode, clean | Errors at the plain limit | Hinted, at the limit of `min_margin: 2` |
+|-|-|-|-|-|
+| 32, 8 | 27 ns | 57 ns | 170 ns | 530 ns |
+| 255, 32 | 210 ns | 260 ns | 930 ns | 5 µs |
+| 255, 254 | 33 ns | 2.1 µs | 8.2 µs | 240 µs |
+
+## What's proved
+- A decode that fails leaves the block unchanged, and so does an encode.
+- After a decode that succeeds, `changed()` lists exactly the bytes that differ, once each and in order, and `message()` is the front of the block.
+- `encode` succeeds exactly when the sizes fit, and the block then starts with the message.
+- Encoding and decoding never allocate, always finish, and can't panic, whatever the block, blanks and hints.
+- Of the repairs that are scored, one with the lowest score is chosen, and it's marked as tied exactly when a different one has the same score (proved.stet).
+
+## What's only tested
+The algebra isn't proved, so a decoder that refused every block would satisfy the list above. These are tested:
+- **The check bytes are right:** against two published QR codes, and a plain version that shares no code with the package.
+- **Damage within the limit is always repaired, whatever the hints:** on generated blocks, and without hints at the limit for all 254 sizes of code.
+- **A repaired block is valid, and its margin is right:** on damaged blocks and on noise.
+- **The hinted search finds the right candidates, leaves declared blanks out of their scores, and reports the winner or the tie:** against a plain version that tries every valid block, for one-byte messages, and one that guesses a blank at a time, for long ones.

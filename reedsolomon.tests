@@ -98,6 +98,13 @@ test "a blank takes one check byte, even if it's named twice or was right all al
   expect decoded.message() == "hello" and decoded.changed() == [0, 4] and decoded.margin == 2
 }
 
+test "a blank can be named again when every check byte is already spent" {
+  var block = encoded(Codec(2), "hello")
+  block[..2].copy_from("??")
+  decoded = Codec(2).decode(edit block, blanks: [0, 1, 0])
+  expect decoded.message() == "hello" and decoded.changed() == [0, 1] and decoded.margin == 0
+}
+
 test "blanks that are outside the block, or outnumber the check bytes, are refused" {
   var block = encoded(Codec(2), "hello")
   expect Codec(2).decode(edit block, [7]) fails BadInput.blank_outside_block(7)
@@ -200,6 +207,37 @@ test "a tie is reported, and one point of confidence settles it" {
   expect codec.decode_with_hints(edit block, [0, 0, 3, 3, 3, 3, 4, 4, 5], 0).message() == "b"
 }
 
+test "a tie is reported at the top of the scale, where 255 outweighs 254" {
+  codec = Codec(8)
+  (a, b) = (encoded(codec, "a"), encoded(codec, "b"))
+
+  // As above, but both repairs overrule 762: three times 254, or 190 + 190 + 191 + 191.
+  received = concat([[a[0] ^ b[0], a[1] ^ b[1]], a[2..6], b[6..]])
+  var block = copy received, confidence: List<u8> = [0, 0, 190, 190, 191, 191, 254, 254, 254]
+  expect codec.decode_with_hints(edit block, confidence, 0) fails Unreadable.tie
+
+  confidence[8] = 255
+  expect codec.decode_with_hints(edit block, confidence, 0).message() == "b"
+}
+
+test "a tie is reported when a margin is asked for" {
+  var block: List<u8> = [97, 68, 140, 169, 185, 42, 0, 197, 113]
+  confidence: List<u8> = [2, 1, 1, 0, 1, 2, 0, 2, 1]
+  expect Codec(8).decode_with_hints(edit block, confidence, 1) fails Unreadable.tie
+}
+
+test "hints work beside any number of declared blanks" {
+  codec = Codec(16)
+  sent = encoded(codec, "hello, world")
+  for blank_count in 0..=11 {
+    var rng = random.new(u64(blank_count))
+    wrong = positions_in(edit rng, sent.size, 14)
+    var block = damaged(edit rng, sent, wrong)
+    decoded = codec.decode_with_hints(edit block, doubting(sent, wrong), 2, wrong[..blank_count])
+    expect block == sent and decoded.margin == 2 and decoded.guesses == 14 - blank_count
+  }
+}
+
 test "hints can't spoil a block that plain decoding repairs" (
   check_size: CheckSize,
   seed: u64,
@@ -234,6 +272,7 @@ test "hints of the wrong size are refused" {
   expect Codec(2).decode_with_hints(edit block, [1, 2, 3], 0) fails BadInput.wrong_confidence_size
 }
 
+// Names each blank twice, which has to make no difference.
 fn answer_to(case: plain.Case) -> plain.Answer {
   var block = copy case.received
   codec = Codec(case.check_size)
@@ -241,7 +280,7 @@ fn answer_to(case: plain.Case) -> plain.Answer {
     edit block,
     case.confidence,
     case.min_margin,
-    case.blanks,
+    case.blanks + case.blanks,
   ) catch Unreadable(reason) {
     expect block == case.received
     return match reason {
@@ -255,14 +294,16 @@ fn answer_to(case: plain.Case) -> plain.Answer {
   :repaired(plain.Repaired { block, changed, margin: decoded.margin, guesses: decoded.guesses })
 }
 
-// Has few levels of confidence at times, so that ties are common.
+// Has few levels of confidence at times, at either end of the scale, so that ties are common.
 fn case_of(edit rng: random.Rng, check_size: Int, received: [u8]) -> plain.Case {
   levels = [2, 4, 256][rng.below(3)]
+  lowest = [0, 256 - levels][rng.below(2)]
+  max_blanks = [min(check_size - 1, 2), check_size][rng.below(2)]
   plain.Case {
     check_size,
     received,
-    blanks: positions_in(edit rng, received.size, rng.below(min(check_size, 3))),
-    confidence: List.filled_by(received.size, _ => u8(rng.below(levels))),
+    blanks: positions_in(edit rng, received.size, rng.below(max_blanks + 1)),
+    confidence: List.filled_by(received.size, _ => u8(lowest + rng.below(levels))),
     min_margin: [0, 0, 1, 2, 3][rng.below(5)],
   }
 }
@@ -318,7 +359,7 @@ test "long blocks get the answer that guessing one blank at a time gives" (seed:
 test "many long contests agree with the plain version, and end in every way" {
   set_time_limit(120s)
   var rng = random.new(3), ties = 0, guessed = 0, refused = 0
-  for _ in 0..400 {
+  for _ in 0..800 {
     case = case_of(edit rng, 3 + rng.below(6), rng.bytes(60))
     answer = answer_to(case)
     expect answer == case.answer(reachable_blocks(case))

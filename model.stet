@@ -1,0 +1,28 @@
+// What the claims mean, in the words of the mathematics. It's written to be read and not to be run,
+// and it calls nothing of the codec's, so that the two can't share a mistake.
+
+// Multiplies by x, modulo x^8 + x^4 + x^3 + x^2 + 1.
+pub spec fn doubled(a: u8) -> u8 {
+  (a <<% 1) ^ if a >= 0x80 { 0x1d } else { 0 }
+}
+
+// The product in GF(256), by long multiplication. Adding and subtracting are both `^`.
+pub spec fn times(a: u8, b: u8) -> u8 {
+  opaque
+
+  claim (result == 0) == (a == 0 or b == 0) by bits
+  claim (if a == 1 { result == b }) and (if b == 1 { result == a }) by bits
+
+  var product: u8 = 0
+  for bit in reverse 0..8 {
+    product = doubled(product) ^ if (b >> bit) & 1 == 1 { a } else { 0 }
+  }
+
+  product
+}
+
+pub spec fn two_to(exponent: Int) -> u8 {
+  claim result != 0
+
+  if exponent <= 0 { 1 } else { times(two_to(exponent - 1), 2) }
+}

@@ -26,3 +26,17 @@ pub spec fn two_to(exponent: Int) -> u8 {
 
   if exponent <= 0 { 1 } else { times(two_to(exponent - 1), 2) }
 }
+
+// A polynomial's terms go on as zeros, in both directions.
+pub spec fn term(terms: [u8], at: Int) -> u8 {
+  if 0 <= at < terms.size { terms[at] } else { 0 }
+}
+
+// The value at x of the first `count` terms, as a polynomial whose highest term comes first.
+pub spec fn value_at(terms: [u8], count: Int, x: u8) -> u8 {
+  if count <= 0 {
+    0
+  } else {
+    times(value_at(terms, count - 1, x), x) ^ term(terms, count - 1)
+  }
+}

@@ -40,3 +40,10 @@ pub spec fn value_at(terms: [u8], count: Int, x: u8) -> u8 {
     times(value_at(terms, count - 1, x), x) ^ term(terms, count - 1)
   }
 }
+
+// The block's value at 2^n, as a polynomial.
+pub spec fn syndrome(block: [u8], n: Int) -> u8 { value_at(block, block.size, two_to(n)) }
+
+pub spec fn is_valid(block: [u8], check_size: Int) -> Bool {
+  every n in 0..check_size { syndrome(block, n) == 0 }
+}

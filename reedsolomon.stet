@@ -9,6 +9,9 @@ pub module
 import ./field
 import ./damage { Damage }
 import ./hints
+import ./model { is_valid, times, two_to }
+import ./proofs/columns
+import ./proofs/encoding
 import ./repair { Repair }
 import ./rows { Row }
 
@@ -88,6 +91,7 @@ pub spec fn Decoded.describes(self, received: [u8], repaired: [u8], check_size: 
 // for each place that the 1 can be. Each list holds the next 32 of them.
 pub type Codec { pub readonly check_size: CheckSize, unit_checks: List<[Row; max_block_size]> }
   where unit_checks.size == rows.needed_for(check_size)
+  claim encoding.has_remainders(@unit_checks, @check_size, @check_size)
 
 // This allocates, so make a codec once and use it for every block.
 pub fn Codec.new(check_size: CheckSize) -> Codec {
@@ -97,16 +101,48 @@ pub fn Codec.new(check_size: CheckSize) -> Codec {
   // The remainder of a power of x, divided by the generator. Each pass raises the power by one.
   var remainder = [u8(0); max_block_size]
   remainder[0] = 1
+  prove every n in 0..check_size {
+    model.value_at(remainder, check_size, two_to(n)) == columns.raised(two_to(n), check_size - 1)
+  } by {
+    encoding.first_remainder(remainder, check_size, two_to(n))
+  }
+
   for place in reverse check_size..max_block_size {
+    invariant encoding.is_remainder(remainder, check_size, check_size + max_block_size - 1 - place)
+    invariant remainder[check_size] == 0
+    invariant encoding.has_remainders(unit_checks, check_size, place)
+
+    spec before = remainder
     carry = remainder[0]
     for at in 0..check_size {
+      invariant encoding.is_next(remainder, before, generator, at)
+      invariant every later in at..max_block_size { remainder[later] == before[later] }
+
       remainder[at] = remainder[at + 1] ^ field.multiply(carry, generator[at + 1])
     }
 
+    proof encoding.next_remainder(
+      remainder,
+      before,
+      generator,
+      check_size,
+      check_size + 253 - place,
+    )
+    spec stored = unit_checks
     for strip, edit places in unit_checks {
+      invariant every at in 0..min(strip * rows.width, check_size) {
+        unit_checks[at / rows.width][place][at % rows.width] == remainder[at]
+      }
+
+      invariant every each in 0..stored.size {
+        every other in place + 1..max_block_size { unit_checks[each][other] == stored[each][other] }
+      }
+
       checks = remainder[..check_size].chunk_up_to(strip, rows.width)
       places[place][..checks.size].copy_from(checks)
     }
+
+    proof encoding.remainder_is_stored(unit_checks, stored, remainder, check_size, place)
   }
 
   Codec { check_size, unit_checks }
@@ -114,11 +150,26 @@ pub fn Codec.new(check_size: CheckSize) -> Codec {
 
 // The polynomial that every valid block is a multiple of, with its highest term first.
 fn generator_of(check_size: CheckSize) -> [u8; max_block_size] {
+  claim encoding.is_generator(result, check_size)
+
   var generator = [u8(0); max_block_size]
   generator[0] = 1
   for degree in 0..check_size {
+    invariant encoding.is_generator(generator, degree)
+    invariant every at in degree + 1..max_block_size { generator[at] == 0 }
+
+    spec before = generator
     root = field.power_of_two(u8(degree))
-    for at in reverse 0..=degree { generator[at + 1] ^= field.multiply(generator[at], root) }
+    for at in reverse 0..degree + 1 {
+      invariant every i in 0..max_block_size {
+        generator[i]
+          == if at < i <= degree + 1 { before[i] ^ times(before[i - 1], root) } else { before[i] }
+      }
+
+      generator[at + 1] ^= field.multiply(generator[at], root)
+    }
+
+    proof encoding.generator_grows(generator, before, degree)
   }
 
   generator
@@ -130,19 +181,26 @@ pub fn Codec.max_message_size(self) -> Size { max_block_size - @check_size }
 pub fn Codec.encode(self, message: [u8], edit block: [u8]) fails BadInput {
   claim fails == (block.size != message.size + @check_size or block.size > 255)
   claim if succeeds { block[..message.size] == message } else { block == old block }
+  claim if succeeds { is_valid(block, @check_size) }
   claim never allocates
   claim terminates
 
   if message.size > @max_message_size() { fail :message_too_long }
   if block.size != message.size + @check_size { fail :wrong_block_size }
 
+  spec all_checks = encoding.checks_of(@unit_checks, message, @check_size, message.size)
   for strip, places in @unit_checks {
+    invariant every at in 0..min(strip * rows.width, @check_size) {
+      block[message.size + at] == all_checks[at]
+    }
+
     sum = rows.weighted_sum(places.last_items(message.size), message)
     edit checks = block[message.size..].chunk_up_to(strip, rows.width)
     checks.copy_from(sum[..checks.size])
   }
 
   block[..message.size].copy_from(message)
+  proof encoding.block_is_valid(@unit_checks, message, @check_size, block)
 }
 
 // Repairs a block in place. `blanks` has the positions of any bytes that are known to be lost, in

@@ -47,3 +47,29 @@ pub spec fn syndrome(block: [u8], n: Int) -> u8 { value_at(block, block.size, tw
 pub spec fn is_valid(block: [u8], check_size: Int) -> Bool {
   every n in 0..check_size { syndrome(block, n) == 0 }
 }
+
+// A block as it arrived, and which of its bytes are blanks.
+pub spec data Received { bytes: [u8], is_blank: [Bool], check_size: Int }
+  where is_blank.size == bytes.size, 0 <= check_size <= bytes.size <= 255
+
+pub spec fn Received.blank_count(self) -> Int { @is_blank.count(is_blank => is_blank) }
+
+// Whether this block is one that could have been sent.
+pub spec fn Received.could_be(self, block: [u8]) -> Bool {
+  block.size == @bytes.size and is_valid(block, @check_size)
+}
+
+// If `block` was sent, this byte went wrong, and it isn't a blank.
+pub spec fn Received.is_error(self, block: [u8], at: Int) -> Bool {
+  0 <= at < @bytes.size and not @is_blank[at] and @bytes[at] != term(block, at)
+}
+
+pub spec fn Received.error_count(self, block: [u8]) -> Int {
+  range_list(0, @bytes.size).count(at => @is_error(block, at))
+}
+
+// The check bytes that are left if `block` was sent, after two for each error and one for each
+// blank.
+pub spec fn Received.margin(self, block: [u8]) -> Int {
+  @check_size - 2 * @error_count(block) - @blank_count()
+}

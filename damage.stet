@@ -4,6 +4,9 @@
 // A position that's n from the end of the block stands for 2^n. A *locator* is a polynomial with a
 // factor of 1 + 2^n x for each damaged position.
 import ./field
+import ./model { Received, times }
+import ./proofs/locators { Parts }
+import ./proofs/polynomials { is_sum }
 import ./repair { Repair }
 import ./rows { Buffer }
 
@@ -18,6 +21,8 @@ type Locator {
   product: Buffer,
 } where degree < field.period
 
+spec fn Locator.parts(self) -> Parts { Parts { degree: @degree, terms: @terms, product: @product } }
+
 // What's known about a block's damage: its syndromes, and which positions are blanks. A blank's
 // byte isn't believed. It takes one check byte to repair, where an error takes two, since it
 // doesn't have to be found first.
@@ -26,44 +31,84 @@ pub type Damage {
   pub readonly check_size: Size,
   is_blank: [Bool; 256],
   of_blanks: Locator,
+  pub readonly received: ProofOnly<Received>,
 } where check_size < field.period, check_size <= block_size <= field.period
-  claim @is_blank.count(is_blank => is_blank) == @of_blanks.degree
+  claim @received.bytes.size == @block_size and @received.check_size == @check_size
+  claim every at in 0..256 {
+    @is_blank[at] == (at < @block_size and @received.is_blank[at])
+  }
+  claim @received.blank_count() == @of_blanks.degree and @of_blanks.degree <= @check_size
+  claim @of_blanks.parts().fits(@received)
 
 // Starts with no blanks.
 pub fn Damage.new(block: [u8], check_size: Size) -> Damage {
   require check_size < field.period, check_size <= block.size <= field.period
+  claim result.received == model.as_received(block, [], check_size)
 
   var terms = [u8(0); 256]
   terms[0] = 1
   of_blanks = Locator { degree: 0, terms, product: rows.evaluate(block, check_size) }
-  Damage { block_size: block.size, check_size, is_blank: [false; 256], of_blanks }
+  spec received = model.as_received(block, [], check_size)
+  proof locators.first_fits(received, of_blanks.parts())
+  Damage {
+    block_size: block.size,
+    check_size,
+    is_blank: [false; 256],
+    of_blanks,
+    received: proof_only(received),
+  }
 }
 
-pub fn Damage.blank_count(self) -> Size { @of_blanks.degree }
+pub fn Damage.blank_count(self) -> Size {
+  claim result == @received.blank_count()
 
-pub fn Damage.has_blank(self, position: u8) -> Bool { @is_blank[position] }
+  @of_blanks.degree
+}
+
+pub fn Damage.has_blank(self, position: u8) -> Bool {
+  claim result == (position < @block_size and @received.is_blank[position])
+
+  @is_blank[position]
+}
 
 pub spec fn Damage.blanks_before(self, end: Size) -> Int {
-  @is_blank[..min(end, 256)].count(is_blank => is_blank)
+  @received.is_blank[..min(end, @block_size)].count(is_blank => is_blank)
 }
 
 pub simd fn Damage.add_blank(edit self, position: u8) {
   require position < @block_size, not @has_blank(position), @blank_count() < @check_size
+  claim @received == (old @received).with_blank(position)
 
   factor = field.power_of_two(u8(@block_size - 1 - position))
   @is_blank[position] = true
   @of_blanks.degree += 1
   add_factor(edit @of_blanks.terms, factor, @of_blanks.degree + 1)
   add_factor(edit @of_blanks.product, factor, @check_size)
+  proof locators.blank_fits(@received, @of_blanks.parts(), (old @of_blanks).parts(), position)
+  @received = proof_only(@received.with_blank(position))
 }
 
 // Multiplies the first `size` terms of a polynomial by 1 + `factor` x.
 inline fn add_factor(edit polynomial: Buffer, factor: u8, size: Size) {
   require size <= 256
+  claim every at in 0..256 {
+    polynomial[at]
+      == (old polynomial)[at]
+        ^ if at < rows.needed_for(size) * rows.width {
+          times(model.term(old polynomial, at - 1), factor)
+        } else {
+          0
+        }
+  }
 
   var times_x = [u8(0); 256 + rows.width]
   times_x[1..257].copy_from(polynomial)
   for index in 0..rows.needed_for(size) {
+    invariant every i in 0..256 {
+      polynomial[i]
+        == (old polynomial)[i] ^ if i < index * rows.width { times(times_x[i], factor) } else { 0 }
+    }
+
     at = index * rows.width
     var row = rows.load(polynomial, at)
     rows.add_scaled(edit row, rows.load(times_x, at), factor)

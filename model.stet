@@ -73,3 +73,20 @@ pub spec fn Received.error_count(self, block: [u8]) -> Int {
 pub spec fn Received.margin(self, block: [u8]) -> Int {
   @check_size - 2 * @error_count(block) - @blank_count()
 }
+
+pub spec fn Received.with_blank(self, at: Int) -> Received {
+  require 0 <= at < @bytes.size
+
+  Received { ..self, is_blank: @is_blank.with_item_at(at, true) }
+}
+
+// A blank that's declared twice counts once.
+pub spec fn as_received(bytes: [u8], blanks: [u8], check_size: Int) -> Received {
+  require 0 <= check_size <= bytes.size <= 255
+
+  Received {
+    bytes,
+    is_blank: range_list(0, bytes.size).map(at => any blank in blanks { blank == at }),
+    check_size,
+  }
+}

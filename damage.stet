@@ -6,6 +6,7 @@
 import ./field
 import ./model { Received, times }
 import ./proofs/locators { Parts }
+import ./proofs/massey
 import ./proofs/polynomials { is_sum }
 import ./repair { Repair }
 import ./rows { Buffer }
@@ -130,7 +131,7 @@ pub fn Damage.solve(self, min_margin: Size) -> Repair? {
   if spare < 0 { return none }
 
   var locator = copy @of_blanks
-  if not locator.add_errors(@check_size, spare / 2) { return none }
+  if not locator.add_errors(@check_size, spare / 2, @received) { return none }
   locator.repair(@block_size)
 }
 
@@ -138,7 +139,13 @@ pub fn Damage.solve(self, min_margin: Size) -> Repair? {
 // of x.
 type Padded = [u8; 512]
 
+spec fn is_padded(polynomial: Padded) -> Bool {
+  every at in 0..256 { polynomial[at] == 0 }
+}
+
 fn padded(terms: Buffer) -> Padded {
+  claim is_padded(result) and result[256..] == terms
+
   var made = [u8(0); 512]
   made[256..].copy_from(terms)
   made
@@ -146,8 +153,20 @@ fn padded(terms: Buffer) -> Padded {
 
 // The Berlekamp-Massey algorithm. It grows a locator of blanks into the shortest one that accounts
 // for every syndrome, and returns false as soon as that takes too many errors.
-simd fn Locator.add_errors(edit self, check_size: Size, max_errors: Size) -> Bool {
+simd fn Locator.add_errors(
+  edit self,
+  check_size: Size,
+  max_errors: Size,
+  received: ProofOnly<Received>,
+) -> Bool {
   require check_size < field.period
+  proved require @parts().fits(received), received.check_size == check_size
+  proved require @degree == received.blank_count(), @degree <= check_size
+  claim if result {
+    massey.is_shortest(@parts(), received) and @degree - received.blank_count() <= max_errors
+  } else {
+    massey.has_errors(received, max_errors + 1)
+  }
 
   blanks = @degree
 
@@ -156,8 +175,22 @@ simd fn Locator.add_errors(edit self, check_size: Size, max_errors: Size) -> Boo
   var earlier_discrepancy: u8 = 1, grew_at = blanks - 1
 
   for at in blanks..check_size {
+    spec earlier = Parts {
+      degree: grew_at + 1 + blanks - @degree,
+      terms: earlier_terms[256..],
+      product: earlier_product[256..],
+    }
+
+    spec state = massey.State { locator: @parts(), earlier, earlier_discrepancy, grew_at }
+
+    invariant state.has_reached(received, at) and @degree - blanks <= max_errors
+    invariant is_padded(earlier_terms) and is_padded(earlier_product)
+
+    spec before = state
     discrepancy = @product[at]
     if discrepancy == 0 { continue }
+
+    proof massey.discrepancy_shows_errors(received, @parts(), at)
 
     grows = 2 * @degree <= at + blanks
     degree = if grows { at + 1 + blanks - @degree } else { @degree }
@@ -172,6 +205,17 @@ simd fn Locator.add_errors(edit self, check_size: Size, max_errors: Size) -> Boo
     step.apply(edit @terms, edit earlier_terms, degree + 1)
     step.apply(edit @product, edit earlier_product, check_size)
     @degree = degree
+    prove is_sum(@terms, before.locator.terms, before.earlier.terms, step.factor, step.shift, 256)
+    prove is_sum(
+      @product, before.locator.product, before.earlier.product, step.factor, step.shift, check_size,
+    )
+    proof massey.cancels(received, before, @parts(), step.factor, at)
+    prove earlier_terms[256..] == if grows { before.locator.terms } else { before.earlier.terms }
+    prove every n in 0..check_size {
+      earlier_product[256 + n]
+        == if grows { before.locator.product[n] } else { before.earlier.product[n] }
+    }
+
     if grows { (earlier_discrepancy, grew_at) = (discrepancy, at) }
   }
 
@@ -181,11 +225,43 @@ simd fn Locator.add_errors(edit self, check_size: Size, max_errors: Size) -> Boo
 // Cancels a discrepancy, by adding the earlier polynomial times `factor` times x^`shift`.
 data Step { factor: u8, shift: Size, grows: Bool } where shift <= 256
 
+// The step has been applied to the terms in `from..to`, and to no others.
+spec fn Step.has_changed(
+  self,
+  current: Buffer,
+  earlier: Padded,
+  old_current: Buffer,
+  old_earlier: Padded,
+  from: Int,
+  to: Int,
+) -> Bool {
+  (every at in 0..256 {
+    current[at]
+      == if from <= at < to {
+        old_current[at] ^ times(old_earlier[256 + at - @shift], @factor)
+      } else {
+        old_current[at]
+      }
+  })
+    and every at in 0..512 {
+      earlier[at]
+        == if @grows and 256 <= at and from <= at - 256 < to {
+          old_current[at - 256]
+        } else {
+          old_earlier[at]
+        }
+    }
+}
+
 inline fn Step.apply(self, edit current: Buffer, edit earlier: Padded, size: Size) {
   require size <= 256
+  spec end = rows.needed_for(size) * rows.width
+  claim @has_changed(current, earlier, old current, old earlier, 0, end)
 
   // In reverse, so that no row of `earlier` is replaced before it has been read.
   for index in reverse 0..rows.needed_for(size) {
+    invariant @has_changed(current, earlier, old current, old earlier, index * rows.width, end)
+
     at = index * rows.width
     before = rows.load(current, at)
     var after = copy before

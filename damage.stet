@@ -5,9 +5,12 @@
 // factor of 1 + 2^n x for each damaged position.
 import ./field
 import ./model { Received, times }
+import ./proofs/distance { point }
+import ./proofs/forney
 import ./proofs/locators { Parts }
 import ./proofs/massey
 import ./proofs/polynomials { is_sum }
+import ./proofs/roots { root_is_simple, slope }
 import ./repair { Repair }
 import ./rows { Buffer }
 
@@ -125,14 +128,18 @@ pub fn Damage.margin_of(self, repair: Repair) -> Int {
 // Returns the repair that leaves a margin of at least `min_margin`, if there is one. There can't be
 // two, since valid blocks differ in more places than they have check bytes.
 pub fn Damage.solve(self, min_margin: Size) -> Repair? {
-  claim if result is some(repair) { repair.fits(@block_size) }
+  claim if result is some(repair) {
+    repair.fits(@block_size) and @received.reaches(repair.applied_to(@received.bytes), min_margin)
+  } else {
+    every block: List<u8> { not @received.reaches(block, min_margin) }
+  }
 
   spare = @check_size - @blank_count() - min_margin
   if spare < 0 { return none }
 
   var locator = copy @of_blanks
   if not locator.add_errors(@check_size, spare / 2, @received) { return none }
-  locator.repair(@block_size)
+  locator.repair(@block_size, @received)
 }
 
 // A polynomial after 256 zeros, so that reading it from an earlier offset multiplies it by a power
@@ -276,15 +283,46 @@ inline fn Step.apply(self, edit current: Buffer, edit earlier: Padded, size: Siz
 //
 // The roots are the inverses of the positions' powers of 2. But `evaluate` reads these polynomials
 // backward, which inverts their roots, and scales the two sides of Forney's fraction alike.
-fn Locator.repair(self, block_size: Size) -> Repair? {
+fn Locator.repair(self, block_size: Size, received: ProofOnly<Received>) -> Repair? {
   require block_size <= field.period
-  claim if result is some(repair) { repair.fits(block_size) }
+  proved require block_size == received.bytes.size, massey.is_shortest(@parts(), received)
+  claim if result is some(repair) {
+    repair.fits(block_size)
+      and received.could_be(repair.applied_to(received.bytes))
+      and received.error_count(repair.applied_to(received.bytes))
+        <= @degree - received.blank_count()
+  } else {
+    forney.is_out_of_reach(received)
+  }
 
+  spec parts = @parts()
   var repair = Repair()
-  if @degree == 0 { return repair }
+  if @degree == 0 {
+    prove every at in 0..block_size { not parts.has_root(block_size, at) }
+    proof forney.no_roots_between(parts, block_size, 0, block_size)
+    proof forney.block_is_valid(
+      received,
+      parts,
+      repair.flips(block_size),
+      repair.applied_to(received.bytes),
+    )
+    return repair
+  }
 
   // In this field, a polynomial's derivative is just its odd terms.
   (values, slopes) = rows.evaluate_with_odd_terms(@terms[..@degree + 1], block_size)
+  proof forney.has_all_roots(received, parts)
+  prove every at in 0..block_size {
+    parts.has_root(block_size, at) == (values[block_size - 1 - at] == 0)
+  } by {
+    forney.reads_position(
+      parts,
+      block_size,
+      at,
+      values[block_size - 1 - at],
+      slopes[block_size - 1 - at],
+    )
+  }
 
   var roots = [Root { from_end: 0, weight: 0 }; field.period], count: Size = 0, end = block_size
   while values[..end].find_last(0) is some(from_end) {
@@ -293,26 +331,80 @@ fn Locator.repair(self, block_size: Size) -> Repair? {
       every j in 0..i { roots[i].from_end < roots[j].from_end }
     }
 
+    invariant block_size - end == past(roots, count, block_size)
+    invariant count == forney.found_before(parts, block_size, block_size - end)
+    invariant every i in 0..count {
+      roots[i].is_next(parts, block_size, past(roots, i, block_size))
+    }
+
+    spec position = block_size - 1 - from_end
+    prove every at in block_size - end..position { not parts.has_root(block_size, at) } by {
+      prove values[..end][block_size - 1 - at] != 0
+    }
+
+    proof forney.no_roots_between(parts, block_size, block_size - end, position)
+    proof forney.reads_position(parts, block_size, position, values[from_end], slopes[from_end])
+    proof if not forney.is_out_of_reach(received) {
+      root_is_simple(@terms, @degree, block_size, position)
+    }
+
     if slopes[from_end] == 0 { return none }  // This root is repeated, and no position is.
     weight = field.divide(field.power_of_two(u8(from_end)), slopes[from_end])
     roots[count] = Root { from_end: u8(from_end), weight }
+    prove roots[count].is_next(parts, block_size, block_size - end)
     count += 1
     end = from_end
   }
 
+  prove every at in block_size - end..block_size { not parts.has_root(block_size, at) } by {
+    prove values[..end][block_size - 1 - at] != 0
+  }
+
+  proof forney.no_roots_between(parts, block_size, block_size - end, block_size)
   if count != @degree { return none }
 
   numerators = rows.evaluate(@product[..@degree], block_size)
   for at, root in roots[..count] {
     invariant repair.positions().size <= at
-    invariant repair.fits(if at == 0 { 0 } else { block_size - roots[at - 1].from_end })
+    invariant repair.fits(past(roots, at, block_size))
+    invariant every done in 0..past(roots, at, block_size) {
+      forney.is_right_flip(parts, block_size, done, repair.flips_at(done))
+    }
 
+    prove root.is_next(parts, block_size, past(roots, at, block_size))
+    proof forney.weight_is_right(
+      parts,
+      block_size,
+      block_size - 1 - root.from_end,
+      root.weight,
+      numerators[root.from_end],
+    )
     flips = field.multiply(numerators[root.from_end], root.weight)
     if flips != 0 { repair.add(u8(block_size - 1 - root.from_end), flips) }
   }
 
+  proof forney.block_is_valid(
+    received,
+    parts,
+    repair.flips(block_size),
+    repair.applied_to(received.bytes),
+  )
   repair
 }
 
 // `weight` is all of Forney's formula but its numerator.
 data Root { from_end: u8, weight: u8 }
+
+// It's the locator's first root from the position `start` on, and has the right weight.
+spec fn Root.is_next(self, locator: Parts, block_size: Int, start: Int) -> Bool {
+  position = block_size - 1 - @from_end
+  x = point(block_size, position)
+  (every at in start..position { not locator.has_root(block_size, at) })
+    and locator.has_root(block_size, position)
+    and times(@weight, times(slope(locator.terms, locator.degree, x), x)) == x
+}
+
+// The position just past the first `count` roots.
+spec fn past(roots: [Root], count: Int, block_size: Int) -> Int {
+  if 0 < count <= roots.size { block_size - roots[count - 1].from_end } else { 0 }
+}

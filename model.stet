@@ -74,6 +74,11 @@ pub spec fn Received.margin(self, block: [u8]) -> Int {
   @check_size - 2 * @error_count(block) - @blank_count()
 }
 
+// Whether `block` could have been sent, with a margin of at least `min_margin`.
+pub spec fn Received.reaches(self, block: [u8], min_margin: Int) -> Bool {
+  @could_be(block) and @margin(block) >= min_margin
+}
+
 pub spec fn Received.with_blank(self, at: Int) -> Received {
   require 0 <= at < @bytes.size
 

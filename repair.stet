@@ -1,6 +1,7 @@
 // The changes that would turn a received block into a valid one. Decoding works these out without
 // touching the block, and applies them last.
 import ./field
+import ./proofs/distance
 
 must not panic
 
@@ -18,7 +19,38 @@ pub type Repair {
   // Unused slots are zero, so two repairs that make the same changes are `==`.
   claim every i in @size..field.period { @position_slots[i] == 0 and @flip_slots[i] == 0 }
 
-pub fn Repair.new() -> Repair { Repair {} }
+pub fn Repair.new() -> Repair {
+  claim result.positions() == [] and every at in 0..256 { result.flips_at(at) == 0 }
+
+  Repair {}
+}
+
+// The bits that it changes at a position.
+pub spec fn Repair.flips_at(self, at: Int) -> u8 {
+  opaque
+
+  claim (result != 0) == any position in @positions() { position == at }
+  claim every i in 0..@size {
+    if @position_slots[i] == at { result == @flip_slots[i] }
+  }
+
+  i = @positions().find_where(position => position == at) else return 0
+  @flip_slots[i]
+}
+
+pub spec fn Repair.flips(self, block_size: Int) -> [u8] {
+  opaque
+
+  claim result.size == max(block_size, 0)
+  claim every at in 0..block_size { result[at] == @flips_at(at) }
+
+  range_list(0, block_size).map(at => @flips_at(at))
+}
+
+// The block that it would make of this one.
+pub spec fn Repair.applied_to(self, block: [u8]) -> [u8] {
+  distance.difference(block, @flips(block.size))
+}
 
 // In rising order.
 pub fn Repair.positions(self) -> [u8] { @position_slots[..@size] }
@@ -33,6 +65,9 @@ pub fn Repair.fits(self, end: Size) -> Bool {
 pub fn Repair.add(edit self, position: u8, flips: u8) {
   require @size < field.period, @fits(position), flips != 0
   claim @positions() == (old self).positions() + [position]
+  claim every at in 0..256 {
+    @flips_at(at) == if at == position { flips } else { (old self).flips_at(at) }
+  }
 
   @position_slots[@size] = position
   @flip_slots[@size] = flips
@@ -41,10 +76,18 @@ pub fn Repair.add(edit self, position: u8, flips: u8) {
 
 pub fn Repair.apply(self, edit block: [u8]) {
   require @fits(block.size)
+  claim block == @applied_to(old block)
   claim every position in @positions() { block[position] != (old block)[position] }
   claim every at in 0..block.size {
     block[at] == (old block)[at] or any position in @positions() { position == at }
   }
 
-  for at, position in @positions() { block[position] ^= @flip_slots[at] }
+  for at, position in @positions() {
+    invariant every i in 0..block.size {
+      block[i]
+        == (old block)[i] ^ if at > 0 and i <= @position_slots[at - 1] { @flips_at(i) } else { 0 }
+    }
+
+    block[position] ^= @flip_slots[at]
+  }
 }

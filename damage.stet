@@ -10,6 +10,7 @@ import ./proofs/forney
 import ./proofs/locators { Parts }
 import ./proofs/massey
 import ./proofs/polynomials { is_sum }
+import ./proofs/repairs
 import ./proofs/roots { root_is_simple, slope }
 import ./repair { Repair }
 import ./rows { Buffer }
@@ -122,6 +123,12 @@ inline fn add_factor(edit polynomial: Buffer, factor: u8, size: Size) {
 
 // The check bytes that a repair leaves, at one for each blank and two for each other change.
 pub fn Damage.margin_of(self, repair: Repair) -> Int {
+  proved require repair.fits(@block_size)
+  claim result == @received.margin(repair.applied_to(@received.bytes))
+
+  proof repairs.counts_errors(repair, @received, repair.positions().size, @block_size)
+  prove repair.positions().count(position => not @has_blank(position))
+    == repairs.errors_among(repair.positions(), @received)
   @check_size - @blank_count() - 2 * repair.positions().count(position => not @has_blank(position))
 }
 

@@ -102,6 +102,8 @@ inline fn least_of(keys: [u16; 256]) -> u16 {
 
 // A right guess turns an error into a blank, which saves a check byte, and a wrong one wastes one.
 fn with_best_margin(repair: Repair, declared: Damage, doubtful: [u8]) -> Winner {
+  proved require repair.fits(declared.block_size)
+
   var margin = declared.margin_of(repair)
   var best = Winner { repair, margin, guesses: 0 }
   for at, position in doubtful {

@@ -95,3 +95,8 @@ pub spec fn as_received(bytes: [u8], blanks: [u8], check_size: Int) -> Received 
     check_size,
   }
 }
+
+// The block has a possible size, and the blanks are inside it.
+pub spec fn is_well_formed(bytes: [u8], blanks: [u8], check_size: Int) -> Bool {
+  0 <= check_size <= bytes.size <= 255 and every blank in blanks { blank < bytes.size }
+}

@@ -9,8 +9,10 @@ pub module
 import ./field
 import ./damage { Damage }
 import ./hints
-import ./model { is_valid, times, two_to }
+import ./model { as_received, is_valid, is_well_formed, times, two_to }
+import ./proofs/blanks as declaring
 import ./proofs/columns
+import ./proofs/distance
 import ./proofs/encoding
 import ./repair { Repair }
 import ./rows { Row }
@@ -207,12 +209,35 @@ pub fn Codec.encode(self, message: [u8], edit block: [u8]) fails BadInput {
 // any order. It succeeds whenever twice the errors plus the blanks don't exceed the check bytes.
 pub fn Codec.decode(self, edit block: [u8], blanks: [u8] = []) -> Decoded
     fails BadInput | Unreadable {
+  spec is_good_input = is_well_formed(old block, blanks, @check_size)
+  spec received = as_received(old block, blanks, @check_size)
+
+  // The main promise: whichever block was sent, it comes back if the damage is within the limit.
+  claim if is_good_input {
+    every sent: List<u8> {
+      if received.reaches(sent, 0) { succeeds and block == sent }
+    }
+  }
+
+  claim if succeeds {
+    is_good_input
+      and received.could_be(block)
+      and result.margin == received.margin(block)
+      and result.margin >= 0
+      and result.guesses == 0
+  }
+
+  claim if fails {
+    if is_good_input { fails Unreadable.too_damaged } else { fails BadInput }
+  }
+
   claim if succeeds { result.describes(old block, block, @check_size) } else { block == old block }
   claim never allocates
   claim terminates
 
   damage = @assess(block, blanks)
   repair = damage.solve(0) else fail Unreadable.too_damaged
+  proof distance.is_the_only_one(received, repair.applied_to(block))
   @finish(edit block, repair, damage.margin_of(repair), 0)
 }
 
@@ -249,8 +274,13 @@ pub fn Codec.decode_with_hints(
 }
 
 fn Codec.assess(self, block: [u8], blanks: [u8]) -> Damage {
-  claim if succeeds {
-    result.block_size == block.size and result.check_size == @check_size
+  spec received = as_received(block, blanks, @check_size)
+  claim if not is_well_formed(block, blanks, @check_size) {
+    fails BadInput
+  } else if received.blank_count() > @check_size {
+    fails Unreadable.too_damaged
+  } else {
+    succeeds and result.received == received
   }
 
   if not (@check_size <= block.size <= max_block_size) { fail BadInput.wrong_block_size }
@@ -259,7 +289,11 @@ fn Codec.assess(self, block: [u8], blanks: [u8]) -> Damage {
   }
 
   var damage = Damage(block, @check_size)
-  for position in blanks {
+  for at, position in blanks {
+    invariant damage.received == as_received(block, blanks[..at], @check_size)
+
+    proof declaring.declares_next(block, blanks, @check_size, at)
+    proof declaring.later_only_add(block, blanks, @check_size, at + 1)
     if damage.has_blank(position) { continue }
     if damage.blank_count() == @check_size { fail Unreadable.too_damaged }
     damage.add_blank(position)
@@ -272,6 +306,7 @@ fn Codec.assess(self, block: [u8], blanks: [u8]) -> Damage {
 fn Codec.finish(self, edit block: [u8], repair: Repair, margin: Int, guesses: Size) -> Decoded {
   require @check_size <= block.size <= max_block_size, repair.fits(block.size)
   claim result.describes(old block, block, @check_size)
+  claim block == repair.applied_to(old block), result.margin == margin, result.guesses == guesses
 
   repair.apply(edit block)
   message_size = block.size - @check_size

@@ -194,3 +194,12 @@ pub proof fn one_in_reach(received: Received, a: [u8], b: [u8]) {
   light_is_zero(difference(a, b), received.check_size)
   prove every at in 0..a.size { a[at] == b[at] } by { prove difference(a, b)[at] == 0 }
 }
+
+pub proof fn is_the_only_one(received: Received, found: [u8]) {
+  require received.reaches(found, 0)
+  claim every block: List<u8> {
+    if received.reaches(block, 0) { block == found }
+  } by {
+    one_in_reach(received, block, found)
+  }
+}

@@ -2,6 +2,8 @@
 // is Forney's generalized minimum distance decoding.
 import ./contest { Contest }
 import ./damage { Damage }
+import ./model { Hinted, Received }
+import ./proofs/order { guessed, is_order }
 import ./repair { Repair }
 
 must not panic
@@ -14,6 +16,7 @@ pub type Outcome = won(Winner) | tied | no_candidate
 // `declared` has the caller's own blanks, and plain decoding has already failed on it.
 pub fn search(declared: Damage, confidence: [u8], min_margin: Size) -> Outcome {
   require confidence.size == declared.block_size
+  spec hinted = Hinted { received: declared.received, confidence, min_margin }
   claim if result is :won(winner) { winner.repair.fits(declared.block_size) }
 
   max_guesses = declared.check_size - declared.blank_count() - min_margin
@@ -25,7 +28,7 @@ pub fn search(declared: Damage, confidence: [u8], min_margin: Size) -> Outcome {
     stakes[position] = if declared.has_blank(u8(position)) { 0 } else { level }
   }
 
-  doubtful = least_trusted(declared, confidence, max_guesses)
+  doubtful = least_trusted(declared, confidence, max_guesses, proof_only(hinted))
   var damage = copy declared, contest = Contest()
   for at, position in doubtful[..max_guesses] {
     invariant every later in at..max_guesses { not damage.has_blank(doubtful[later]) }
@@ -49,9 +52,16 @@ pub fn search(declared: Damage, confidence: [u8], min_margin: Size) -> Outcome {
 }
 
 // Lists the first `count` positions that aren't blanks, by rising confidence and then by position.
-simd fn least_trusted(declared: Damage, confidence: [u8], count: Size) -> [u8; 256] {
+simd fn least_trusted(
+  declared: Damage,
+  confidence: [u8],
+  count: Size,
+  hinted: ProofOnly<Hinted>,
+) -> [u8; 256] {
   require confidence.size == declared.block_size
   require count <= declared.block_size - declared.blank_count()
+  proved require hinted.received == declared.received, hinted.confidence == confidence
+  claim is_order(hinted, result, count)
   claim every i in 0..count {
     result[i] < declared.block_size and not declared.has_blank(result[i])
   }
@@ -65,11 +75,15 @@ simd fn least_trusted(declared: Damage, confidence: [u8], count: Size) -> [u8; 2
   var keys = [taken; 256]
   for position, level in confidence {
     invariant keys.count(key => key != taken) == position - declared.blanks_before(position)
+    invariant every p in 0..256 {
+      keys[p] == if p < position { key_of(hinted, declared.received, p) } else { taken }
+    }
 
     key = u16(level) * 256 + u16(position)
     keys[position] = if declared.has_blank(u8(position)) { taken } else { key }
   }
 
+  proof order.starts_with_none(hinted)
   var positions = [u8(0); 256]
   for at in 0..count {
     invariant every p in 0..256 {
@@ -79,6 +93,9 @@ simd fn least_trusted(declared: Damage, confidence: [u8], count: Size) -> [u8; 2
     }
 
     invariant keys.count(key => key != taken) >= count - at
+    invariant every p in 0..256 { keys[p] == key_of(hinted, guessed(hinted, at), p) }
+    invariant guessed(hinted, at).blank_count() == declared.blank_count() + at
+    invariant is_order(hinted, positions, at)
     invariant every i in 0..at {
       positions[i] < confidence.size
         and not declared.has_blank(positions[i])
@@ -86,10 +103,20 @@ simd fn least_trusted(declared: Damage, confidence: [u8], count: Size) -> [u8; 2
     }
 
     positions[at] = u8(least_of(keys) % 256)
+    prove keys[positions[at]] != taken and every p in 0..256 { keys[positions[at]] <= keys[p] }
+    proof order.least_is_next(hinted, at, positions[at])
     keys[positions[at]] = taken
   }
 
   positions
+}
+
+spec fn key_of(hinted: Hinted, so_far: Received, at: Int) -> Int {
+  if so_far.is_blank.get(at) == some(false) {
+    Int(model.term(hinted.confidence, at)) * 256 + at
+  } else {
+    0xffff
+  }
 }
 
 inline fn least_of(keys: [u16; 256]) -> u16 {

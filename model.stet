@@ -100,3 +100,27 @@ pub spec fn as_received(bytes: [u8], blanks: [u8], check_size: Int) -> Received 
 pub spec fn is_well_formed(bytes: [u8], blanks: [u8], check_size: Int) -> Bool {
   0 <= check_size <= bytes.size <= 255 and every blank in blanks { blank < bytes.size }
 }
+
+// A received block, how far each of its bytes is trusted, and the margin that a guess has to leave.
+pub spec data Hinted { received: Received, confidence: [u8], min_margin: Int }
+  where confidence.size == received.bytes.size, min_margin >= 0
+
+// The less trusted of two bytes is guessed first, or else the earlier. A blank is never guessed.
+pub spec fn Hinted.is_guessed_before(self, a: Int, b: Int) -> Bool {
+  0 <= a < @confidence.size
+    and not @received.is_blank[a]
+    and (@confidence[a] < term(@confidence, b)
+      or (@confidence[a] == term(@confidence, b) and a < b))
+}
+
+// How many bytes are guessed before this one.
+pub spec fn Hinted.rank(self, at: Int) -> Int {
+  range_list(0, @confidence.size).count(other => @is_guessed_before(other, at))
+}
+
+// The block with so many of its least trusted bytes as blanks too.
+pub spec fn Hinted.after(self, guesses: Int) -> Received {
+  is_blank =
+    range_list(0, @confidence.size).map(at => @received.is_blank[at] or @rank(at) < guesses)
+  Received { ..@received, is_blank }
+}

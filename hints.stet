@@ -3,6 +3,7 @@
 import ./contest { Contest }
 import ./damage { Damage }
 import ./model { Hinted, Received }
+import ./proofs/margins
 import ./proofs/order { guessed, is_order }
 import ./repair { Repair }
 
@@ -48,7 +49,7 @@ pub fn search(declared: Damage, confidence: [u8], min_margin: Size) -> Outcome {
 
   repair = contest.leader else return :no_candidate
   if contest.is_tied { return :tied }
-  :won(with_best_margin(repair, declared, doubtful[..max_guesses]))
+  :won(with_best_margin(repair, declared, doubtful[..max_guesses], proof_only(hinted)))
 }
 
 // Lists the first `count` positions that aren't blanks, by rising confidence and then by position.
@@ -128,13 +129,32 @@ inline fn least_of(keys: [u16; 256]) -> u16 {
 }
 
 // A right guess turns an error into a blank, which saves a check byte, and a wrong one wastes one.
-fn with_best_margin(repair: Repair, declared: Damage, doubtful: [u8]) -> Winner {
-  proved require repair.fits(declared.block_size)
+fn with_best_margin(
+  repair: Repair,
+  declared: Damage,
+  doubtful: [u8],
+  hinted: ProofOnly<Hinted>,
+) -> Winner {
+  spec block = repair.applied_to(hinted.received.bytes)
+  proved require repair.fits(declared.block_size), hinted.received == declared.received
+  proved require is_order(hinted, doubtful, doubtful.size)
+  claim result.repair == repair
+  claim margins.is_best_up_to(hinted, block, result.margin, result.guesses, doubtful.size)
 
+  proof order.starts_with_none(hinted)
   var margin = declared.margin_of(repair)
   var best = Winner { repair, margin, guesses: 0 }
   for at, position in doubtful {
+    invariant margin == guessed(hinted, at).margin(block)
+    invariant margins.is_best_up_to(hinted, block, best.margin, best.guesses, at)
+
+    proof margins.one_guess(hinted, block, at, position)
+    prove repair.positions().has(position) == (repair.flips_at(position) != 0)
+    prove block[position] == hinted.received.bytes[position] ^ repair.flips_at(position)
+    prove repair.positions().has(position)
+      == (hinted.received.bytes[position] != model.term(block, position))
     margin += if repair.positions().has(position) { 1 } else { -1 }
+    prove margin == guessed(hinted, at + 1).margin(block)
     if margin > best.margin { (best.margin, best.guesses) = (margin, at + 1) }
   }
 

@@ -124,3 +124,21 @@ pub spec fn Hinted.after(self, guesses: Int) -> Received {
     range_list(0, @confidence.size).map(at => @received.is_blank[at] or @rank(at) < guesses)
   Received { ..@received, is_blank }
 }
+
+// Some number of guesses brings this block within reach, with the margin that was asked for.
+pub spec fn Hinted.is_candidate(self, block: [u8]) -> Bool {
+  any guesses in 0..=@confidence.size { @after(guesses).reaches(block, @min_margin) }
+}
+
+// The total confidence of the bytes that it contradicts. Nobody vouched for a declared blank.
+pub spec fn Hinted.overruled_by(self, block: [u8]) -> Int {
+  range_list(0, @confidence.size)
+    .sum(at => if @received.is_error(block, at) { Int(term(@confidence, at)) } else { 0 })
+}
+
+// No number of guesses gives the block a higher margin, and no fewer give it as much.
+pub spec fn Hinted.is_best_margin(self, block: [u8], margin: Int, guesses: Int) -> Bool {
+  @after(guesses).margin(block) == margin
+    and (every other in 0..=@confidence.size { @after(other).margin(block) <= margin })
+    and every fewer in 0..guesses { @after(fewer).margin(block) < margin }
+}

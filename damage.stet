@@ -299,7 +299,7 @@ fn Locator.repair(self, block_size: Size, received: ProofOnly<Received>) -> Repa
       and received.error_count(repair.applied_to(received.bytes))
         <= @degree - received.blank_count()
   } else {
-    forney.is_out_of_reach(received)
+    received.is_out_of_reach()
   }
 
   spec parts = @parts()
@@ -351,7 +351,7 @@ fn Locator.repair(self, block_size: Size, received: ProofOnly<Received>) -> Repa
 
     proof forney.no_roots_between(parts, block_size, block_size - end, position)
     proof forney.reads_position(parts, block_size, position, values[from_end], slopes[from_end])
-    proof if not forney.is_out_of_reach(received) {
+    proof if not received.is_out_of_reach() {
       root_is_simple(@terms, @degree, block_size, position)
     }
 

@@ -5,6 +5,8 @@ import ./damage { Damage }
 import ./model { Hinted, Received }
 import ./proofs/margins
 import ./proofs/order { guessed, is_order }
+import ./proofs/repairs
+import ./proofs/standings
 import ./repair { Repair }
 
 must not panic
@@ -18,7 +20,23 @@ pub type Outcome = won(Winner) | tied | no_candidate
 pub fn search(declared: Damage, confidence: [u8], min_margin: Size) -> Outcome {
   require confidence.size == declared.block_size
   spec hinted = Hinted { received: declared.received, confidence, min_margin }
-  claim if result is :won(winner) { winner.repair.fits(declared.block_size) }
+  proved require declared.received.is_out_of_reach()
+  claim match result {
+    :won(winner) => {
+      block = winner.repair.applied_to(declared.received.bytes)
+      winner.repair.fits(declared.block_size)
+        and hinted.is_won_by(block)
+        and hinted.is_best_margin(block, winner.margin, winner.guesses)
+        and winner.margin >= min_margin
+    }
+    :tied => hinted.is_tied()
+    :no_candidate => hinted.has_no_candidate()
+  }
+
+  proof {
+    order.starts_with_none(hinted)
+    standings.starts_empty(hinted)
+  }
 
   max_guesses = declared.check_size - declared.blank_count() - min_margin
   if max_guesses <= 0 { return :no_candidate }
@@ -26,6 +44,8 @@ pub fn search(declared: Damage, confidence: [u8], min_margin: Size) -> Outcome {
   // Nobody vouched for a declared blank, so changing one overrules nothing.
   var stakes = [u8(0); 256]
   for position, level in confidence {
+    invariant repairs.are_stakes(stakes, hinted, position)
+
     stakes[position] = if declared.has_blank(u8(position)) { 0 } else { level }
   }
 
@@ -33,23 +53,48 @@ pub fn search(declared: Damage, confidence: [u8], min_margin: Size) -> Outcome {
   var damage = copy declared, contest = Contest()
   for at, position in doubtful[..max_guesses] {
     invariant every later in at..max_guesses { not damage.has_blank(doubtful[later]) }
-    invariant if contest.leader is some(leader) { leader.fits(declared.block_size) }
+    invariant damage.received == guessed(hinted, at)
+      and damage.blank_count() == declared.blank_count() + at
+    invariant standings.is_fair(contest, hinted, at - (max_guesses - at) % 2)
 
+    prove order.is_next(hinted, at, position)
     damage.add_blank(position)
 
     // Errors take check bytes in pairs. While there's an odd one over, the next guess is free, and
     // its try finds whatever this one would have.
     if (max_guesses - at - 1) % 2 == 1 { continue }
 
-    // While the leader is in reach, no other repair can be.
-    if contest.leader is some(leader) and damage.margin_of(leader) >= 0 { continue }
+    proof standings.even_guess_is_try(hinted, at + 1, position)
 
-    if damage.solve(min_margin) is some(repair) { contest.enter(repair, stakes) }
+    // While the leader is in reach, no other repair can be.
+    if contest.leader is some(leader) and damage.margin_of(leader) >= 0 {
+      proof standings.leader_blocks_others(contest, hinted, at + 1, leader)
+      continue
+    }
+
+    spec before = contest
+    if damage.solve(min_margin) is some(repair) {
+      contest.enter(repair, stakes)
+      proof repairs.score_is_right(repair, hinted, stakes)
+      proof standings.entry_is_fair(contest, before, hinted, at + 1, repair)
+    } else {
+      proof standings.finds_nothing_new(contest, hinted, at + 1)
+    }
   }
 
+  proof standings.is_final(contest, hinted, max_guesses)
   repair = contest.leader else return :no_candidate
   if contest.is_tied { return :tied }
-  :won(with_best_margin(repair, declared, doubtful[..max_guesses], proof_only(hinted)))
+
+  winner = with_best_margin(repair, declared, doubtful[..max_guesses], proof_only(hinted))
+  proof margins.best_of_all(
+    hinted,
+    standings.block_of(hinted, repair),
+    winner.margin,
+    winner.guesses,
+    max_guesses,
+  )
+  :won(winner)
 }
 
 // Lists the first `count` positions that aren't blanks, by rising confidence and then by position.

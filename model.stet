@@ -79,6 +79,11 @@ pub spec fn Received.reaches(self, block: [u8], min_margin: Int) -> Bool {
   @could_be(block) and @margin(block) >= min_margin
 }
 
+// The damage is past the limit, whichever block was sent.
+pub spec fn Received.is_out_of_reach(self) -> Bool {
+  every block: List<u8> { not @reaches(block, 0) }
+}
+
 pub spec fn Received.with_blank(self, at: Int) -> Received {
   require 0 <= at < @bytes.size
 
@@ -141,4 +146,27 @@ pub spec fn Hinted.is_best_margin(self, block: [u8], margin: Int, guesses: Int) 
   @after(guesses).margin(block) == margin
     and (every other in 0..=@confidence.size { @after(other).margin(block) <= margin })
     and every fewer in 0..guesses { @after(fewer).margin(block) < margin }
+}
+
+pub spec fn Hinted.is_cheapest(self, block: [u8]) -> Bool {
+  @is_candidate(block) and every other: List<u8> {
+    if @is_candidate(other) { @overruled_by(other) >= @overruled_by(block) }
+  }
+}
+
+// The three ways for the hints to turn out. Exactly one of them is so.
+pub spec fn Hinted.is_won_by(self, block: [u8]) -> Bool {
+  @is_candidate(block) and every other: List<u8> {
+    if @is_candidate(other) and other != block { @overruled_by(other) > @overruled_by(block) }
+  }
+}
+
+pub spec fn Hinted.is_tied(self) -> Bool {
+  any a: List<u8> {
+    any b: List<u8> { a != b and @is_cheapest(a) and @is_cheapest(b) }
+  }
+}
+
+pub spec fn Hinted.has_no_candidate(self) -> Bool {
+  every block: List<u8> { not @is_candidate(block) }
 }

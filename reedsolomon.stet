@@ -9,11 +9,12 @@ pub module
 import ./field
 import ./damage { Damage }
 import ./hints
-import ./model { as_received, is_valid, is_well_formed, times, two_to }
+import ./model { Hinted, as_received, is_valid, is_well_formed, times, two_to }
 import ./proofs/blanks as declaring
 import ./proofs/columns
 import ./proofs/distance
 import ./proofs/encoding
+import ./proofs/standings
 import ./repair { Repair }
 import ./rows { Row }
 
@@ -255,14 +256,50 @@ pub fn Codec.decode_with_hints(
   min_margin: Size,
   blanks: [u8] = [],
 ) -> Decoded fails BadInput | Unreadable {
+  spec is_good_input =
+    is_well_formed(old block, blanks, @check_size) and confidence.size == (old block).size
+  spec received = as_received(old block, blanks, @check_size)
+  spec hinted = Hinted { received, confidence, min_margin }
+
+  // The main promise holds whatever the hints say.
+  claim if is_good_input {
+    every sent: List<u8> {
+      if received.reaches(sent, 0) {
+        succeeds
+          and block == sent
+          and result.margin == received.margin(sent)
+          and result.guesses == 0
+      }
+    }
+  }
+
+  // Past the limit, the hints decide.
+  claim if is_good_input and received.is_out_of_reach() {
+    if succeeds {
+      hinted.is_won_by(block)
+        and hinted.is_best_margin(block, result.margin, result.guesses)
+        and result.margin >= min_margin
+        and result.guesses > 0
+    } else if fails Unreadable.tie {
+      hinted.is_tied()
+    } else {
+      fails Unreadable.too_damaged and hinted.has_no_candidate()
+    }
+  }
+
+  claim (fails BadInput) == not is_good_input
+  claim if succeeds { is_valid(block, @check_size) and result.margin >= 0 }
   claim if succeeds { result.describes(old block, block, @check_size) } else { block == old block }
   claim never allocates
   claim terminates
 
   if confidence.size != block.size { fail BadInput.wrong_confidence_size }
 
+  proof if is_good_input and received.blank_count() > @check_size { standings.starts_empty(hinted) }
+
   damage = @assess(block, blanks)
   if damage.solve(0) is some(repair) {
+    proof distance.is_the_only_one(received, repair.applied_to(block))
     return @finish(edit block, repair, damage.margin_of(repair), 0)
   }
 

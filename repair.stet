@@ -91,3 +91,45 @@ pub fn Repair.apply(self, edit block: [u8]) {
     block[position] ^= @flip_slots[at]
   }
 }
+
+proof fn same_first_changes(a: Repair, b: Repair, count: Int) {
+  require 0 <= count <= field.period, every at in 0..256 { a.flips_at(at) == b.flips_at(at) }
+  decreases count
+  claim min(a.size, count) == min(b.size, count)
+  claim every i in 0..count {
+    a.position_slots[i] == b.position_slots[i] and a.flip_slots[i] == b.flip_slots[i]
+  }
+
+  if count > 0 {
+    same_first_changes(a, b, count - 1)
+    if count <= a.size { next_is_no_later(a, b, count - 1) }
+    if count <= b.size { next_is_no_later(b, a, count - 1) }
+    prove a.flips_at(a.position_slots[count - 1]) == b.flips_at(a.position_slots[count - 1])
+  }
+}
+
+proof fn next_is_no_later(a: Repair, b: Repair, next: Int) {
+  require 0 <= next < a.size, b.flips_at(a.position_slots[next]) != 0
+  require every i in 0..next { a.position_slots[i] == b.position_slots[i] }
+  claim next < b.size and b.position_slots[next] <= a.position_slots[next]
+}
+
+// Comparing two repairs is as good as comparing the blocks that they'd make.
+pub proof fn same_block_is_same_repair(a: Repair, b: Repair, block: [u8]) {
+  require block.size <= field.period, a.fits(block.size), b.fits(block.size)
+  claim (a == b) == (a.applied_to(block) == b.applied_to(block))
+
+  if a.applied_to(block) == b.applied_to(block) {
+    prove every at in 0..256 { a.flips_at(at) == b.flips_at(at) } by {
+      if at < block.size {
+        prove a.applied_to(block)[at] == block[at] ^ a.flips_at(at)
+        prove b.applied_to(block)[at] == block[at] ^ b.flips_at(at)
+      } else {
+        prove a.flips_at(at) == 0 and b.flips_at(at) == 0
+      }
+    }
+
+    same_first_changes(a, b, field.period)
+    prove a.position_slots == b.position_slots and a.flip_slots == b.flip_slots
+  }
+}

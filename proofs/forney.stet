@@ -30,15 +30,9 @@ proof fn damage_is_at_roots(received: Received, locator: Parts, block: [u8], end
   if end > 0 { damage_is_at_roots(received, locator, block, end - 1) }
 }
 
-pub spec fn is_out_of_reach(received: Received) -> Bool {
-  every block: List<u8> {
-    if received.could_be(block) { received.margin(block) < 0 }
-  }
-}
-
 pub proof fn has_all_roots(received: Received, locator: Parts) {
   require is_shortest(locator, received)
-  claim is_out_of_reach(received)
+  claim received.is_out_of_reach()
     or found_before(locator, received.bytes.size, received.bytes.size) == locator.degree
 
   size = received.bytes.size

@@ -1,27 +1,84 @@
-// Laws about several calls. Nothing imports this file, which is only here for its proofs.
-import ./contest { Contest, overruled }
-import ./repair { Repair }
+// Laws about several calls, in a sender's words. They count the damage for themselves, so they'd
+// fail if model.stet had the wrong idea of a valid block, a margin or the order of guesses. Nothing
+// imports this file, which is only here for its proofs.
+import ./model { Hinted, as_received }
+import ./proofs/channel
+import ./reedsolomon { Codec }
 
-// Whatever repairs are entered, in whatever order, the leader is one that overrules the least. It's
-// tied exactly when a different one overrules as little.
-pub fn run_contest(entries: [Repair], confidence: [u8; 256]) -> Contest {
-  claim is_fair(result, entries, confidence)
-
-  var held = Contest()
-  for entry in entries {
-    invariant if held.leader is some(leader) { held.cost == overruled(leader, confidence) }
-
-    held.enter(entry, confidence)
-  }
-
-  held
+// A byte that arrived wrong, and that wasn't declared a blank.
+spec fn is_wrong(sent: [u8], arrived: [u8], blanks: [u8], at: Int) -> Bool {
+  sent.get(at) != arrived.get(at) and every blank in blanks { blank != at }
 }
 
-spec fn is_fair(held: Contest, entries: [Repair], confidence: [u8; 256]) -> Bool {
-  leader = held.leader else return entries.is_empty()
-  least = overruled(leader, confidence)
-  entries.has(leader)
-    and (every entry in entries { overruled(entry, confidence) >= least })
-    and held.is_tied
-      == any entry in entries { entry != leader and overruled(entry, confidence) == least }
+spec fn wrong_count(sent: [u8], arrived: [u8], blanks: [u8]) -> Int {
+  range_list(0, sent.size).count(at => is_wrong(sent, arrived, blanks, at))
+}
+
+// Whatever arrives in place of an encoded message, both decoders give the message back if twice the
+// errors plus the blanks don't exceed the check bytes.
+pub fn message_comes_back(
+  codec: Codec,
+  message: [u8],
+  arrived: [u8],
+  blanks: [u8],
+  confidence: [u8],
+  min_margin: Size,
+) -> ProofOnly<Bool> {
+  require arrived.size == message.size + codec.check_size, arrived.size <= 255
+  require confidence.size == arrived.size, every blank in blanks { blank < arrived.size }
+  claim succeeds and result
+
+  var sent = copy arrived, plain = copy arrived, hinted = copy arrived
+  codec.encode(message, edit sent)
+  is_plain_right = (codec.decode(edit plain, blanks).message() == message) catch _ { false }
+  is_hinted_right = (codec.decode_with_hints(edit hinted, confidence, min_margin, blanks).message()
+      == message) catch _ {
+    false
+  }
+
+  spec received = as_received(arrived, blanks, codec.check_size)
+  proof channel.no_more_than_declared(arrived, blanks, codec.check_size, blanks.size)
+  prove received.error_count(sent) == wrong_count(sent, arrived, blanks)
+  spec is_within_limit = 2 * wrong_count(sent, arrived, blanks) + blanks.size <= codec.check_size
+  prove if is_within_limit { received.reaches(sent, 0) }
+  proof_only(not is_within_limit or (is_plain_right and is_hinted_right))
+}
+
+// If just the wrong bytes have no confidence at all, each of them takes one check byte and not two.
+// Only a block that plain decoding took for another message can go wrong then.
+pub fn right_hints_double_the_limit(
+  codec: Codec,
+  message: [u8],
+  arrived: [u8],
+  blanks: [u8],
+  confidence: [u8],
+  min_margin: Size,
+) -> ProofOnly<Bool> {
+  require arrived.size == message.size + codec.check_size, arrived.size <= 255
+  require confidence.size == arrived.size, every blank in blanks { blank < arrived.size }
+  claim succeeds and result
+
+  var sent = copy arrived, plain = copy arrived, hinted = copy arrived
+  codec.encode(message, edit sent)
+  needs_hints = (codec.decode(edit plain, blanks).margin < 0) catch _ { true }
+  is_right = (codec.decode_with_hints(edit hinted, confidence, min_margin, blanks).message()
+      == message) catch _ {
+    false
+  }
+
+  spec are_hints_right = every at in 0..sent.size {
+    (confidence[at] == 0) == is_wrong(sent, arrived, blanks, at)
+  }
+
+  spec is_within_limit =
+    wrong_count(sent, arrived, blanks) + blanks.size + min_margin <= codec.check_size
+  spec received = as_received(arrived, blanks, codec.check_size)
+  proof channel.no_more_than_declared(arrived, blanks, codec.check_size, blanks.size)
+  prove received.error_count(sent) == wrong_count(sent, arrived, blanks)
+  proof if are_hints_right and is_within_limit {
+    channel.right_hints_win(Hinted { received, confidence, min_margin }, sent)
+    channel.outcomes_differ(Hinted { received, confidence, min_margin }, sent)
+  }
+
+  proof_only(not (needs_hints and are_hints_right and is_within_limit) or is_right)
 }

@@ -127,8 +127,6 @@ pub fn Damage.margin_of(self, repair: Repair) -> Int {
   claim result == @received.margin(repair.applied_to(@received.bytes))
 
   proof repairs.counts_errors(repair, @received, repair.positions().size, @block_size)
-  prove repair.positions().count(position => not @has_blank(position))
-    == repairs.errors_among(repair.positions(), @received)
   @check_size - @blank_count() - 2 * repair.positions().count(position => not @has_blank(position))
 }
 
@@ -345,10 +343,6 @@ fn Locator.repair(self, block_size: Size, received: ProofOnly<Received>) -> Repa
     }
 
     spec position = block_size - 1 - from_end
-    prove every at in block_size - end..position { not parts.has_root(block_size, at) } by {
-      prove values[..end][block_size - 1 - at] != 0
-    }
-
     proof forney.no_roots_between(parts, block_size, block_size - end, position)
     proof forney.reads_position(parts, block_size, position, values[from_end], slopes[from_end])
     proof if not received.is_out_of_reach() {
@@ -358,13 +352,8 @@ fn Locator.repair(self, block_size: Size, received: ProofOnly<Received>) -> Repa
     if slopes[from_end] == 0 { return none }  // This root is repeated, and no position is.
     weight = field.divide(field.power_of_two(u8(from_end)), slopes[from_end])
     roots[count] = Root { from_end: u8(from_end), weight }
-    prove roots[count].is_next(parts, block_size, block_size - end)
     count += 1
     end = from_end
-  }
-
-  prove every at in block_size - end..block_size { not parts.has_root(block_size, at) } by {
-    prove values[..end][block_size - 1 - at] != 0
   }
 
   proof forney.no_roots_between(parts, block_size, block_size - end, block_size)
@@ -372,13 +361,11 @@ fn Locator.repair(self, block_size: Size, received: ProofOnly<Received>) -> Repa
 
   numerators = rows.evaluate(@product[..@degree], block_size)
   for at, root in roots[..count] {
-    invariant repair.positions().size <= at
     invariant repair.fits(past(roots, at, block_size))
     invariant every done in 0..past(roots, at, block_size) {
       forney.is_right_flip(parts, block_size, done, repair.flips_at(done))
     }
 
-    prove root.is_next(parts, block_size, past(roots, at, block_size))
     proof forney.weight_is_right(
       parts,
       block_size,

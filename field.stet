@@ -81,10 +81,7 @@ proof fn logarithms_invert(a: u8) {
   claim if a != 0 { logarithms[a] < period and two_to(logarithms[a]) == a }
   claim two_to(period) == 1
 
-  prove if a != 0 { powers[logarithms[a]] == a } by { cases a }
-
   powers_are_right(logarithms[a])
-  powers_are_right(period)
 }
 
 pub proof fn powers_differ(m: Int, n: Int) {
@@ -92,7 +89,6 @@ pub proof fn powers_differ(m: Int, n: Int) {
   claim two_to(m) != two_to(n)
 
   powers_are_right(m)
-  powers_are_right(n)
   prove logarithms[powers[m]] == m
   prove logarithms[powers[n]] == n
 }

@@ -141,12 +141,9 @@ simd fn least_trusted(
     invariant keys.count(key => key != taken) >= count - at
     invariant every p in 0..256 { keys[p] == key_of(hinted, guessed(hinted, at), p) }
     invariant guessed(hinted, at).blank_count() == declared.blank_count() + at
+
+    // The positions so far are the model's first guesses.
     invariant is_order(hinted, positions, at)
-    invariant every i in 0..at {
-      positions[i] < confidence.size
-        and not declared.has_blank(positions[i])
-        and keys[positions[i]] == taken
-    }
 
     positions[at] = u8(least_of(keys) % 256)
     prove keys[positions[at]] != taken and every p in 0..256 { keys[positions[at]] <= keys[p] }
@@ -199,7 +196,6 @@ fn with_best_margin(
     prove repair.positions().has(position)
       == (hinted.received.bytes[position] != model.term(block, position))
     margin += if repair.positions().has(position) { 1 } else { -1 }
-    prove margin == guessed(hinted, at + 1).margin(block)
     if margin > best.margin { (best.margin, best.guesses) = (margin, at + 1) }
   }
 

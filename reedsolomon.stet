@@ -111,16 +111,13 @@ pub fn Codec.new(check_size: CheckSize) -> Codec {
   }
 
   for place in reverse check_size..max_block_size {
+    // A 1 at `place` stands for x^(check_size + 254 - place), and the later places are done.
     invariant encoding.is_remainder(remainder, check_size, check_size + max_block_size - 1 - place)
-    invariant remainder[check_size] == 0
-    invariant encoding.has_remainders(unit_checks, check_size, place)
+      and encoding.has_remainders(unit_checks, check_size, place)
 
     spec before = remainder
     carry = remainder[0]
     for at in 0..check_size {
-      invariant encoding.is_next(remainder, before, generator, at)
-      invariant every later in at..max_block_size { remainder[later] == before[later] }
-
       remainder[at] = remainder[at + 1] ^ field.multiply(carry, generator[at + 1])
     }
 
@@ -133,14 +130,6 @@ pub fn Codec.new(check_size: CheckSize) -> Codec {
     )
     spec stored = unit_checks
     for strip, edit places in unit_checks {
-      invariant every at in 0..min(strip * rows.width, check_size) {
-        unit_checks[at / rows.width][place][at % rows.width] == remainder[at]
-      }
-
-      invariant every each in 0..stored.size {
-        every other in place + 1..max_block_size { unit_checks[each][other] == stored[each][other] }
-      }
-
       checks = remainder[..check_size].chunk_up_to(strip, rows.width)
       places[place][..checks.size].copy_from(checks)
     }
@@ -295,6 +284,7 @@ pub fn Codec.decode_with_hints(
 
   if confidence.size != block.size { fail BadInput.wrong_confidence_size }
 
+  // If `assess` finds more blanks than check bytes, no guess could have helped.
   proof if is_good_input and received.blank_count() > @check_size { standings.starts_empty(hinted) }
 
   damage = @assess(block, blanks)

@@ -104,7 +104,6 @@ proof fn same_first_changes(a: Repair, b: Repair, count: Int) {
     same_first_changes(a, b, count - 1)
     if count <= a.size { next_is_no_later(a, b, count - 1) }
     if count <= b.size { next_is_no_later(b, a, count - 1) }
-    prove a.flips_at(a.position_slots[count - 1]) == b.flips_at(a.position_slots[count - 1])
   }
 }
 
@@ -130,6 +129,5 @@ pub proof fn same_block_is_same_repair(a: Repair, b: Repair, block: [u8]) {
     }
 
     same_first_changes(a, b, field.period)
-    prove a.position_slots == b.position_slots and a.flip_slots == b.flip_slots
   }
 }

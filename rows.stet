@@ -33,8 +33,6 @@ const products = make_products()
 fn make_products() -> ProductTable {
   var made = [Products { low: [0; 16], high: [0; 16] }; 256]
   for factor, edit entry in made {
-    invariant every done in 0..factor { made[done].are_of(u8(done), 16) }
-
     for half in 0..16 {
       invariant entry.are_of(u8(factor), half)
 
@@ -69,11 +67,7 @@ pub simd fn weighted_sum(rows: [Row], factors: [u8]) -> Row {
   claim every lane in 0..width { result[lane] == column_sum(rows, factors, lane, rows.size) }
 
   var sum = zero
-  for at, factor in factors {
-    invariant every lane in 0..width { sum[lane] == column_sum(rows, factors, lane, at) }
-
-    add_scaled(edit sum, rows[at], factor)
-  }
+  for at, factor in factors { add_scaled(edit sum, rows[at], factor) }
 
   sum
 }
@@ -117,8 +111,6 @@ const point_powers = make_point_powers()
 fn make_point_powers() -> PointPowers {
   var made = [[zero; field.period]; 8]
   for point in 0..field.period {
-    invariant every done in 0..point { has_point(made, done, field.period) }
-
     for exponent in 0..field.period {
       invariant every done in 0..point { has_point(made, done, field.period) }
       invariant has_point(made, point, exponent)
@@ -152,8 +144,6 @@ proof fn sums_are_values(
   claim every point in group * width..min(group * width + width, field.period) {
     sum[point - group * width] == value_at(polynomial, polynomial.size, two_to(point))
   } by {
-    prove has_point(table.by_group, point, field.period)
-    prove point / width == group and point % width == point - group * width
     columns.sum_is_value(powers, polynomial, point - group * width, powers.size, two_to(point))
   }
 }

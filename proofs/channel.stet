@@ -1,6 +1,5 @@
 // What the laws in proved.stet need to know about the model.
 import ../model { Hinted, as_received }
-import ./blanks as declaring
 import ./distance { blanks_before, errors_before }
 import ./order { guessed, rank_before }
 
@@ -9,10 +8,7 @@ pub proof fn no_more_than_declared(bytes: [u8], blanks: [u8], check_size: Int, c
   decreases count
   claim as_received(bytes, blanks[..count], check_size).blank_count() <= count
 
-  if count > 0 {
-    no_more_than_declared(bytes, blanks, check_size, count - 1)
-    declaring.declares_next(bytes, blanks, check_size, count - 1)
-  }
+  if count > 0 { no_more_than_declared(bytes, blanks, check_size, count - 1) }
 }
 
 // A winner rules out a tie, another winner, and there being no candidate.
@@ -21,11 +17,6 @@ pub proof fn outcomes_differ(hinted: Hinted, winner: [u8]) {
   claim not hinted.is_tied() and not hinted.has_no_candidate()
   claim every block: List<u8> {
     if hinted.is_won_by(block) { block == winner }
-  }
-
-  prove winner.size <= 255
-  prove every block: List<u8> {
-    if hinted.is_cheapest(block) { block == winner }
   }
 }
 
@@ -81,8 +72,6 @@ pub proof fn right_hints_win(hinted: Hinted, sent: [u8]) {
   }
 
   guesses_are_errors(hinted, sent, after, sent.size)
-  prove hinted.after(errors).reaches(sent, hinted.min_margin)
-  prove hinted.is_candidate(sent)
   prove hinted.overruled_by(sent) == 0
 
   // A block that overrules nothing differs only at those guesses, so it's in reach of the same try.

@@ -56,7 +56,6 @@ pub proof fn horner_step(value: u8, next: u8, x: u8, left: Int) {
 
   power = raised(x, left)
   laws.distributes(times(value, x), next, power)
-  laws.swaps(value, x, power)
   laws.associates(value, power, x)
   laws.commutes(next, power)
 }

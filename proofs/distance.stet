@@ -192,7 +192,6 @@ pub proof fn one_in_reach(received: Received, a: [u8], b: [u8]) {
   }
 
   light_is_zero(difference(a, b), received.check_size)
-  prove every at in 0..a.size { a[at] == b[at] } by { prove difference(a, b)[at] == 0 }
 }
 
 pub proof fn is_the_only_one(received: Received, found: [u8]) {

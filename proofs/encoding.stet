@@ -195,7 +195,6 @@ proof fn values_join(a: [u8], b: [u8], count: Int, x: u8) {
       x,
     )
     laws.associates(value_at(a, a.size, x), raised(x, count - 1), x)
-    prove term(a + b, a.size + count - 1) == term(b, count - 1)
   }
 }
 

@@ -45,8 +45,9 @@ pub proof fn has_all_roots(received: Received, locator: Parts) {
       found_before(locator, size, size) >= locator.degree
     }
   } by {
-    prove received.error_count(block) >= locator.degree - received.blank_count()
     massey.finds_all(received, block, locator, received.check_size)
+
+    // So the roots are at least as many as the errors and the blanks, and those bound the degree.
     damage_is_at_roots(received, locator, block, size)
   }
 }
@@ -128,17 +129,6 @@ proof fn one_share(locator: Parts, flips: [u8], root: Int) {
   distance.lone_value(parts, root, flips.size)
 }
 
-proof fn shares_roots(locator: Parts, other: [u8], size: Int, end: Int) {
-  require every at in 0..end {
-    if locator.has_root(size, at) { value_at(other, locator.degree, point(size, at)) == 0 }
-  }
-
-  decreases end
-  claim root_count(other, locator.degree, size, end) >= found_before(locator, size, end)
-
-  if end > 0 { shares_roots(locator, other, size, end - 1) }
-}
-
 // The flips have the same product as the block has. Their low terms agree at too many roots to
 // differ, and their high terms are zero.
 proof fn products_agree(received: Received, locator: Parts, flips: [u8], n: Int) {
@@ -150,9 +140,6 @@ proof fn products_agree(received: Received, locator: Parts, flips: [u8], n: Int)
   claim product_at(flips, locator.terms, n) == term(locator.product, n)
 
   size = flips.size
-  prove every at in 0..size { flips[at] == 0 or locator.has_root(size, at) } by {
-    prove is_right_flip(locator, size, at, flips[at])
-  }
 
   if n < locator.degree {
     own = product_of(flips, locator.terms)
@@ -160,14 +147,11 @@ proof fn products_agree(received: Received, locator: Parts, flips: [u8], n: Int)
     prove every at in 0..size {
       if locator.has_root(size, at) { value_at(gap, locator.degree, point(size, at)) == 0 }
     } by {
-      prove is_right_flip(locator, size, at, flips[at])
       one_share(locator, flips, at)
       polynomials.values_add(gap, own, locator.product, 1, 0, locator.degree, point(size, at))
     }
 
-    shares_roots(locator, gap, size, size)
     roots.too_many_roots(gap, locator.degree, size)
-    prove term(gap, n) == 0
   } else {
     products.tail_is_syndromes(flips, locator.terms, locator.degree, n, 0)
     polynomials.zero_value(
@@ -192,11 +176,6 @@ pub proof fn block_is_valid(received: Received, locator: Parts, flips: [u8], blo
   }
 
   products.zero_if_valid(block, locator.terms, received.check_size)
-  prove every at in 0..flips.size {
-    if received.is_error(block, at) { locator.has_root(flips.size, at) }
-  } by {
-    prove is_right_flip(locator, flips.size, at, flips[at])
-  }
 
   damage_is_at_roots(received, locator, block, flips.size)
 }
@@ -239,5 +218,4 @@ pub proof fn weight_is_right(locator: Parts, size: Int, at: Int, weight: u8, num
   polynomials.same_value(locator.product[..locator.degree], locator.product, locator.degree, x)
   laws.associates(weight, slope(locator.terms, locator.degree, x), x)
   laws.cancels(times(weight, slope(locator.terms, locator.degree, x)), 1, x)
-  laws.associates(numerator, weight, slope(locator.terms, locator.degree, x))
 }

@@ -18,7 +18,6 @@ pub proof fn swaps(a: u8, b: u8, c: u8) {
   claim times(times(a, b), c) == times(times(a, c), b)
 
   associates(a, b, c)
-  associates(a, c, b)
   commutes(b, c)
 }
 

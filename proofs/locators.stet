@@ -61,7 +61,6 @@ pub proof fn sum_fits(received: Received, sum: Parts, a: Parts, b: Parts, factor
   require a.fits(received), b.fits(received), sum.combines(a, b, factor, shift, received.check_size)
   claim sum.fits(received)
 
-  prove term(sum.terms, 0) == 1
   prove every at in sum.degree + 1..256 { sum.terms[at] == 0 } by { prove term(sum.terms, at) == 0 }
   prove every n in 0..received.check_size {
     term(sum.product, n) == product_at(received.bytes, sum.terms, n)
@@ -70,8 +69,6 @@ pub proof fn sum_fits(received: Received, sum: Parts, a: Parts, b: Parts, factor
     if n < shift {
       products.starts_with_zeros(received.bytes, b.terms, n - shift)
     }
-
-    prove term(b.product, n - shift) == product_at(received.bytes, b.terms, n - shift)
   }
 
   prove every at in 0..received.bytes.size {
@@ -79,7 +76,6 @@ pub proof fn sum_fits(received: Received, sum: Parts, a: Parts, b: Parts, factor
   } by {
     x = point(received.bytes.size, at)
     polynomials.values_add(sum.terms, a.terms, b.terms, factor, shift, sum.degree + 1, x)
-    products.stays_a_root(a.terms, a.degree, sum.degree + 1, x)
     products.stays_a_root(b.terms, b.degree, sum.degree + 1 - shift, x)
   }
 }

@@ -43,8 +43,6 @@ pub proof fn no_more_to_gain(hinted: Hinted, block: [u8], last: Int, later: Int)
   require guessed(hinted, later).margin(block) >= hinted.min_margin
   claim guessed(hinted, later).margin(block) == guessed(hinted, last).margin(block)
 
-  order.blanks_after(hinted, last)
-  order.blanks_after(hinted, later)
   blanks_hide_errors(guessed(hinted, last), guessed(hinted, later), block, hinted.confidence.size)
 }
 
@@ -66,11 +64,7 @@ pub proof fn reaches_every_candidate(hinted: Hinted, block: [u8], last: Int) {
   prove every guesses in 0..hinted.confidence.size + 1 {
     if hinted.after(guesses).reaches(block, hinted.min_margin) { is_reached(hinted, block, last) }
   } by {
-    prove guessed(hinted, guesses).reaches(block, hinted.min_margin)
-    if guesses > last {
-      no_more_to_gain(hinted, block, last, guesses)
-      prove guessed(hinted, last).reaches(block, hinted.min_margin)
-    }
+    if guesses > last { no_more_to_gain(hinted, block, last, guesses) }
   }
 }
 
@@ -85,9 +79,6 @@ pub proof fn tries_pair_up(hinted: Hinted, block: [u8], guesses: Int, position: 
       or guessed(hinted, guesses + 1).reaches(block, hinted.min_margin))
 
   one_guess(hinted, block, guesses, position)
-  prove if guessed(hinted, guesses).reaches(block, hinted.min_margin) {
-    guessed(hinted, guesses + 1).reaches(block, hinted.min_margin)
-  }
 }
 
 // The same as the model's `is_best_margin`, among the first `last` guesses.
@@ -111,11 +102,9 @@ pub proof fn best_of_all(hinted: Hinted, block: [u8], margin: Int, guesses: Int,
     is_best_up_to(hinted, block, margin, guesses, last)
   claim hinted.is_best_margin(block, margin, guesses) and margin >= hinted.min_margin
 
-  prove margin >= hinted.min_margin
   prove every other in 0..hinted.confidence.size + 1 {
     hinted.after(other).margin(block) <= margin
   } by {
-    prove guessed(hinted, last).margin(block) <= margin
     if other > last and guessed(hinted, other).margin(block) >= hinted.min_margin {
       no_more_to_gain(hinted, block, last, other)
     }
@@ -123,7 +112,5 @@ pub proof fn best_of_all(hinted: Hinted, block: [u8], margin: Int, guesses: Int,
     prove guessed(hinted, other).margin(block) <= margin
   }
 
-  prove every fewer in 0..guesses { hinted.after(fewer).margin(block) < margin } by {
-    prove guessed(hinted, fewer).margin(block) < margin
-  }
+  prove every fewer in 0..guesses { hinted.after(fewer).margin(block) < margin }
 }

@@ -48,7 +48,6 @@ proof fn product_is_unlocated(received: Received, block: [u8], locator: Parts, n
 
   products.blocks_add(received.bytes, block, locator.terms, n)
   products.zero_if_valid(block, locator.terms, received.check_size)
-  prove product_at(block, locator.terms, n) == 0
   products.tail_is_syndromes(difference(received.bytes, block), locator.terms, locator.degree, n, 0)
 }
 
@@ -69,11 +68,6 @@ pub proof fn finds_all(received: Received, block: [u8], locator: Parts, end: Int
   }
 
   distance.light_is_zero(left, end - locator.degree)
-  prove every at in 0..block.size {
-    if received.is_error(block, at) { locator.has_root(block.size, at) }
-  } by {
-    prove left[at] == 0
-  }
 
   if end < received.check_size {
     product_is_unlocated(received, block, locator, end)
@@ -128,6 +122,5 @@ pub proof fn cancels(received: Received, before: State, after: Parts, factor: u8
   prove every n in after.degree..at + 1 { term(after.product, n) == 0 } by {
     prove term(after.product, n)
       == term(before.locator.product, n) ^ times(term(before.earlier.product, n - shift), factor)
-    cases n == at
   }
 }

@@ -30,12 +30,7 @@ pub proof fn blanks_after(hinted: Hinted, guesses: Int) {
   }
 }
 
-pub proof fn starts_with_none(hinted: Hinted) {
-  claim guessed(hinted, 0) == hinted.received
-
-  blanks_after(hinted, 0)
-  prove guessed(hinted, 0).is_blank == hinted.received.is_blank
-}
+pub proof fn starts_with_none(hinted: Hinted) { claim guessed(hinted, 0) == hinted.received }
 
 proof fn rank_rises(hinted: Hinted, a: Int, b: Int, end: Int) {
   require hinted.is_guessed_before(a, b)
@@ -80,7 +75,6 @@ pub proof fn least_is_next(hinted: Hinted, guesses: Int, least: Int) {
   claim guessed(hinted, guesses + 1).blank_count() == so_far.blank_count() + 1
 
   blanks_after(hinted, guesses)
-  blanks_after(hinted, guesses + 1)
   prove every at in 0..size {
     if hinted.is_guessed_before(least, at) {
       rank_before(hinted, at, size) > rank_before(hinted, least, size)
@@ -90,12 +84,9 @@ pub proof fn least_is_next(hinted: Hinted, guesses: Int, least: Int) {
   }
 
   rank_is_guesses(hinted, so_far, least, size)
-  prove rank_before(hinted, least, size) == guesses
   prove every at in 0..size {
     guessed(hinted, guesses + 1).is_blank[at] == (so_far.is_blank[at] or at == least)
   }
-
-  prove guessed(hinted, guesses + 1).is_blank == so_far.is_blank.with_item_at(least, true)
 }
 
 // The list starts with the first `count` guesses.

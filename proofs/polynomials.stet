@@ -18,8 +18,6 @@ pub proof fn values_add(sum: [u8], a: [u8], b: [u8], factor: u8, shift: Int, cou
 
   if count > 0 {
     values_add(sum, a, b, factor, shift, count - 1, x)
-    prove value_at(b, count - shift, x)
-      == times(value_at(b, count - 1 - shift, x), x) ^ term(b, count - 1 - shift)
     steps_add(
       value_at(a, count - 1, x),
       term(a, count - 1),

@@ -91,8 +91,6 @@ pub proof fn zero_if_valid(block: [u8], terms: [u8], count: Int) {
   if count > 0 {
     zero_if_valid(block, terms, count - 1)
     if is_valid(block, count - 1) { latest_syndrome(block, terms, count - 1, 0) }
-    prove is_valid(block, count) == (is_valid(block, count - 1) and syndrome(block, count - 1) == 0)
-    prove (product_at(block, terms, count - 1) == 0) or not is_valid(block, count)
   }
 }
 

@@ -86,9 +86,7 @@ pub proof fn too_many_roots(terms: [u8], count: Int, size: Int) {
     x = point(size, root)
     quotient_keeps_roots(terms, count - 1, size, root, size)
     too_many_roots(quotient(terms, x), count - 1, size)
-    prove every n in 0..count + 1 { value_at(terms, n, x) == 0 } by {
-      if 0 < n < count { prove term(quotient(terms, x), n - 1) == 0 }
-    }
+    prove every n in 0..count + 1 { value_at(terms, n, x) == 0 }
 
     prove every at in 0..count { term(terms, at) == 0 } by {
       prove value_at(terms, at, x) == 0 and value_at(terms, at + 1, x) == 0

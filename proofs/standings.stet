@@ -63,11 +63,6 @@ pub proof fn finds_nothing_new(held: Contest, hinted: Hinted, guesses: Int) {
   }
 
   claim is_fair(held, hinted, guesses)
-
-  unfold is_try(hinted, guesses)
-  prove every block: List<u8> {
-    is_reached(hinted, block, guesses) == is_reached(hinted, block, guesses - 2)
-  }
 }
 
 pub proof fn leader_blocks_others(held: Contest, hinted: Hinted, guesses: Int, leader: Repair) {
@@ -75,10 +70,7 @@ pub proof fn leader_blocks_others(held: Contest, hinted: Hinted, guesses: Int, l
   require guessed(hinted, guesses).margin(block_of(hinted, leader)) >= 0
   claim is_fair(held, hinted, guesses)
 
-  prove hinted.received.could_be(block_of(hinted, leader))
-
   distance.is_the_only_one(guessed(hinted, guesses), block_of(hinted, leader))
-  finds_nothing_new(held, hinted, guesses)
 }
 
 pub proof fn entry_is_fair(
@@ -98,13 +90,11 @@ pub proof fn entry_is_fair(
 
   claim is_fair(after, hinted, guesses)
 
-  unfold is_try(hinted, guesses)
   distance.is_the_only_one(guessed(hinted, guesses), found)
   prove every block: List<u8> {
     is_reached(hinted, block, guesses) == (is_reached(hinted, block, guesses - 2) or block == found)
   }
 
-  prove is_reached(hinted, found, guesses)
   if before.leader is some(leader) {
     same_block_is_same_repair(leader, entry, hinted.received.bytes)
   }
@@ -124,14 +114,7 @@ pub proof fn is_final(held: Contest, hinted: Hinted, last: Int) {
     margins.reaches_every_candidate(hinted, block, last)
   }
 
-  if held.leader is some(leader) {
-    prove hinted.is_cheapest(block_of(hinted, leader))
-    prove every block: List<u8> {
-      if is_reached(hinted, block, last) and hinted.overruled_by(block) == held.cost {
-        hinted.is_cheapest(block)
-      }
-    }
-  }
+  if held.leader is some(leader) { prove hinted.is_cheapest(block_of(hinted, leader)) }
 }
 
 // Before any guess, there's no candidate. If there's nothing to spare, there never is.
@@ -143,7 +126,6 @@ pub proof fn starts_empty(hinted: Hinted) {
   }
 
   order.starts_with_none(hinted)
-  prove every block: List<u8> { not is_reached(hinted, block, 0) }
   if is_last(hinted, 0) {
     prove every block: List<u8> { not hinted.is_candidate(block) } by {
       margins.reaches_every_candidate(hinted, block, 0)

@@ -36,6 +36,7 @@ pub type Damage {
   pub readonly check_size: Size,
   is_blank: [Bool; 256],
   of_blanks: Locator,
+  // The block and the blanks that all this was worked out from. Only proofs see it.
   pub readonly received: ProofOnly<Received>,
 } where check_size < field.period, check_size <= block_size <= field.period
   claim @received.bytes.size == @block_size and @received.check_size == @check_size

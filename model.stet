@@ -44,6 +44,7 @@ pub spec fn value_at(terms: [u8], count: Int, x: u8) -> u8 {
 // The block's value at 2^n, as a polynomial.
 pub spec fn syndrome(block: [u8], n: Int) -> u8 { value_at(block, block.size, two_to(n)) }
 
+// It's zero at each of the code's roots, as every block that `encode` makes is.
 pub spec fn is_valid(block: [u8], check_size: Int) -> Bool {
   every n in 0..check_size { syndrome(block, n) == 0 }
 }
@@ -148,13 +149,14 @@ pub spec fn Hinted.is_best_margin(self, block: [u8], margin: Int, guesses: Int) 
     and every fewer in 0..guesses { @after(fewer).margin(block) < margin }
 }
 
+// No candidate overrules less, though another may overrule as little.
 pub spec fn Hinted.is_cheapest(self, block: [u8]) -> Bool {
   @is_candidate(block) and every other: List<u8> {
     if @is_candidate(other) { @overruled_by(other) >= @overruled_by(block) }
   }
 }
 
-// The three ways for the hints to turn out. Exactly one of them is so.
+// This and the next two are the ways for the hints to turn out, and each rules out the others.
 pub spec fn Hinted.is_won_by(self, block: [u8]) -> Bool {
   @is_candidate(block) and every other: List<u8> {
     if @is_candidate(other) and other != block { @overruled_by(other) > @overruled_by(block) }

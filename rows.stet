@@ -19,6 +19,7 @@ pub fn needed_for(size: Size) -> Size { (size + width - 1) / width }
 // a single shuffle instruction, for a whole row at once.
 data Products { low: [u8; 16], high: [u8; 16] }
 
+// Each constant table is in a type of its own, since that's how proofs know what it holds.
 type ProductTable { by_factor: [Products; 256] }
   claim every factor in 0..256 { @by_factor[factor].are_of(u8(factor), 16) }
 

@@ -1,5 +1,5 @@
 // Why a weighted sum of remainders makes a block valid.
-import ../model { is_valid, syndrome, term, times, two_to, value_at }
+import ../model { syndrome, term, times, two_to, value_at }
 import ./columns { column_sum, raised }
 import ./laws
 import ./polynomials

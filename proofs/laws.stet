@@ -1,4 +1,4 @@
-// The bytes are a field under `^` and `times`, and the first 255 powers of 2 are all different.
+// The bytes obey a field's laws under `^` and `times`.
 import ../model { times, doubled, two_to }
 
 pub proof fn doubles(a: u8) { claim times(a, 2) == doubled(a) by bits }

@@ -1,5 +1,5 @@
 // What a locator has to do with a received block, and that the ways of growing one keep it so.
-import ../model { Received, syndrome, term, times, value_at }
+import ../model { Received, syndrome, term, value_at }
 import ./distance { point }
 import ./polynomials { is_sum }
 import ./products { ends_at, product_at }

@@ -1,7 +1,7 @@
 // How a block's margin moves from one guess to the next, and so which tries the search can skip.
 import ../model { Hinted, Received }
 import ./distance { blanks_before, errors_before }
-import ./order { guessed, is_next, is_order }
+import ./order { guessed, is_next }
 
 proof fn blank_hides_error(received: Received, block: [u8], position: Int, end: Int) {
   require 0 <= position < received.bytes.size

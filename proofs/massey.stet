@@ -1,11 +1,11 @@
 // The Berlekamp-Massey algorithm finds a locator that accounts for every syndrome, and it only
 // grows that locator when every valid block has as many errors.
-import ../model { Received, is_valid, syndrome, term, times, two_to, value_at }
-import ./distance { difference, errors_before, point, weight }
+import ../model { Received, syndrome, term, times, two_to }
+import ./distance { difference, errors_before, weight }
 import ./laws
 import ./locators { Parts }
 import ./polynomials
-import ./products { product_at, weighted }
+import ./products { weighted }
 
 // Whichever block was sent, at least `count` errors befell it.
 pub spec fn has_errors(received: Received, count: Int) -> Bool {

@@ -8,7 +8,7 @@
 ## Rules that must always hold
 1. I get my message back whenever twice the errors plus the blanks that I declared don't exceed the check bytes, whatever my hints say.
 2. A decode that fails leaves my buffer as it was.
-3. A decode that succeeds leaves a valid block, and tells me exactly which bytes it changed and how much margin is left.
+3. A decode that succeeds leaves a valid block, and tells me exactly which bytes it changed and how much margin is left. A guessed repair leaves at least the `min_margin` that I asked for.
 4. Among hinted candidates, the one that overrules the least confidence wins. If two different ones share the least, I'm told of the tie and get neither.
 5. Encoding or decoding a block never allocates.
 6. No block, blank or hint can crash or hang my program.

@@ -67,15 +67,35 @@ bench/main.stet gave these times for one block, on one core of a Xeon server wit
 | 255, 254 | 33 ns | 2.1 µs | 8.2 µs | 240 µs |
 
 ## What's proved
-- A decode that fails leaves the block unchanged, and so does an encode.
-- After a decode that succeeds, `changed()` lists exactly the bytes that differ, once each and in order, and `message()` is the front of the block.
-- `encode` succeeds exactly when the sizes fit, and the block then starts with the message.
-- Encoding and decoding never allocate, always finish, and can't panic, whatever the block, blanks and hints.
-- Of the repairs that are scored, one with the lowest score is chosen, and it's marked as tied exactly when a different one has the same score (proved.stet).
+All of this holds for every size of code, and for every block, list of blanks and set of hints. It's proved of the code that runs, including its tables and its vector loops.
+
+**Encoding**
+- `encode` succeeds exactly when the sizes fit. The block then starts with the message, and is valid. Otherwise it's unchanged.
+
+**Decoding**
+- If twice the errors plus the blanks don't exceed the check bytes, both decoders return the block that was sent, whatever the hints say. A blank that's declared twice counts once.
+- A decode that succeeds leaves a valid block. Its `margin` is right, and is never below 0. `changed()` lists exactly the bytes that differ, once each and in order, and `message()` is the front of the block.
+- A decode that fails leaves the block unchanged. It's a `BadInput` exactly when a size or a blank's position is wrong. Otherwise `decode` only fails with `too_damaged`, and only if no valid block is within the limit.
+
+**Hints,** when no valid block is within the limit. A *candidate* is any valid block that leaves `min_margin` once some number of the least trusted bytes are blanks too. That covers every number of guesses, including those that the search skips.
+- If one candidate overrules less confidence than all the others, it's returned. If two share the least, the decode fails with `tie`, and if there's none, with `too_damaged`.
+- The `margin` is the highest that any number of guesses gives that block, and is at least `min_margin`. `guesses` is the fewest that give it, and isn't 0.
+- If the errors, and only they, have a confidence of 0, each takes one check byte and not two: the message comes back as long as the errors, the blanks and `min_margin` together don't exceed the check bytes.
+
+**Running**
+- Encoding and decoding always finish and can't panic. They never allocate, which the compiler checks without a proof.
+
+The claims are on the public functions in reedsolomon.stet, and on two round trips in proved.stet. model.stet defines their words, such as *valid*, *margin* and *candidate*, and shares no code with the codec. You needn't read proofs/, which has the lemmas.
+
+### Where the proofs stop
+- Past the limit, nothing can promise that a repair is the block that was sent. Heavy damage may land within the limit of another valid block, which is then returned, hints or no hints. And with hints that are less than perfect, the cheapest candidate may be a wrong one.
+- They're about the source, and trust the compiler to turn it into vector instructions.
+
+No rule is left to a check at run time.
 
 ## What's only tested
-The algebra isn't proved, so a decoder that refused every block would satisfy the list above. These are tested:
-- **The check bytes are right:** against two published QR codes, and a plain version that shares no code with the package.
-- **Damage within the limit is always repaired, whatever the hints:** on generated blocks, and without hints at the limit for all 254 sizes of code.
-- **A repaired block is valid, and its margin is right:** on damaged blocks and on noise.
-- **The hinted search finds the right candidates, leaves declared blanks out of their scores, and reports the winner or the tie:** against a plain version that tries every valid block, for one-byte messages, and one that guesses a blank at a time, for long ones.
+- **That this is the code in QR codes:** against two published ones.
+- **How seldom noise passes for a message:** a test bounds it for `min_margin` 0, 1 and 2, with 20 check bytes. The rates and times above were measured by hand.
+- **Which `BadInput` a wrong argument gets:** by an example of each.
+
+The tests also compare the codec with a plain version (plain.tests), which shares nothing with the codec or with model.stet. It tries every valid block of a one-byte message, and for long ones it's given the blocks that `decode` finds with one more blank at a time.

@@ -80,7 +80,7 @@ All of this holds for every size of code, and for every block, list of blanks an
 **Hints,** when no valid block is within the limit. A *candidate* is any valid block that leaves `min_margin` once some number of the least trusted bytes are blanks too. That covers every number of guesses, including those that the search skips.
 - If one candidate overrules less confidence than all the others, it's returned. If two share the least, the decode fails with `tie`, and if there's none, with `too_damaged`.
 - The `margin` is the highest that any number of guesses gives that block, and is at least `min_margin`. `guesses` is the fewest that give it, and isn't 0.
-- If the errors, and only they, have a confidence of 0, each takes one check byte and not two: the message comes back as long as the errors, the blanks and `min_margin` together don't exceed the check bytes.
+- If the errors have a confidence of 0, and no other byte but a blank does, each error takes one check byte and not two: the message comes back as long as the errors, the blanks and `min_margin` together don't exceed the check bytes.
 
 **Running**
 - Encoding and decoding always finish and can't panic. They never allocate, which the compiler checks without a proof.

@@ -45,7 +45,8 @@ pub fn message_comes_back(
 }
 
 // If just the wrong bytes have no confidence at all, each of them takes one check byte and not two.
-// Only a block that plain decoding took for another message can go wrong then.
+// A blank's confidence doesn't matter. Only a block that plain decoding took for another message
+// can go wrong then.
 pub fn right_hints_double_the_limit(
   codec: Codec,
   message: [u8],
@@ -67,7 +68,8 @@ pub fn right_hints_double_the_limit(
   }
 
   spec are_hints_right = every at in 0..sent.size {
-    (confidence[at] == 0) == is_wrong(sent, arrived, blanks, at)
+    (any blank in blanks { blank == at })
+      or (confidence[at] == 0) == is_wrong(sent, arrived, blanks, at)
   }
 
   spec is_within_limit =

@@ -20,10 +20,11 @@ pub proof fn outcomes_differ(hinted: Hinted, winner: [u8]) {
   }
 }
 
-// Just the errors have no confidence.
+// Of the bytes that aren't blanks, just the errors have no confidence.
 pub spec fn are_right(hinted: Hinted, sent: [u8]) -> Bool {
   every at in 0..hinted.confidence.size {
-    (hinted.confidence[at] == 0) == hinted.received.is_error(sent, at)
+    hinted.received.is_blank[at]
+      or (hinted.confidence[at] == 0) == hinted.received.is_error(sent, at)
   }
 }
 
@@ -31,6 +32,7 @@ proof fn errors_rank_first(hinted: Hinted, sent: [u8], at: Int, end: Int) {
   require are_right(hinted, sent),
     0 <= at < hinted.confidence.size,
     0 <= end <= hinted.confidence.size
+  require not hinted.received.is_blank[at]
   decreases end
   claim if hinted.received.is_error(sent, at) {
     rank_before(hinted, at, end) <= errors_before(hinted.received, sent, end) - Int(at < end)
@@ -68,7 +70,7 @@ pub proof fn right_hints_win(hinted: Hinted, sent: [u8]) {
   prove every at in 0..sent.size {
     after.is_blank[at] == (hinted.received.is_blank[at] or hinted.received.is_error(sent, at))
   } by {
-    errors_rank_first(hinted, sent, at, sent.size)
+    if not hinted.received.is_blank[at] { errors_rank_first(hinted, sent, at, sent.size) }
   }
 
   guesses_are_errors(hinted, sent, after, sent.size)

@@ -17,7 +17,9 @@ pub data Winner { repair: Repair, margin: Int, guesses: Size }
 pub type Outcome = won(Winner) | tied | no_candidate
 
 // `declared` has the caller's own blanks, and plain decoding has already failed on it.
-pub fn search(declared: Damage, confidence: [u8], min_margin: Size) -> Outcome {
+// If it were `pub`, every program that imports the package would have to prove its
+// `proved require`.
+internal fn search(declared: Damage, confidence: [u8], min_margin: Size) -> Outcome {
   require confidence.size == declared.block_size
   spec hinted = Hinted { received: declared.received, confidence, min_margin }
   proved require declared.received.is_out_of_reach()

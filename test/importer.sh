@@ -13,18 +13,45 @@ cd receiver
 stet add "$package" local/reedsolomon
 
 cat > src/main.stet <<'PROGRAM'
-import local/reedsolomon { Codec }
+import local/reedsolomon { CheckSize, Codec }
 
 must not panic
 
+// Asks for all that the README promises of a call, whatever its arguments are.
+fn relay(codec: Codec, message: [u8], edit block: [u8], confidence: [u8], blanks: [u8]) -> Size {
+  claim never allocates
+  claim terminates
+
+  codec.encode(message, edit block)
+  if block.size > 0 { block[0] ^= 1 }
+  repaired = codec.decode(edit block, blanks).changed().size
+  _ = codec.decode_with_hints(edit block, confidence, 2, blanks)
+  repaired
+}
+
+// Its claim rests on the package's, and so on their lemmas.
+fn margin_of(codec: Codec, edit block: [u8], confidence: [u8]) -> Int {
+  claim if succeeds { result >= 0 } else { block == old block }
+
+  codec.decode_with_hints(edit block, confidence, 2).margin
+}
+
 fn main() {
-  codec = Codec(4)
+  codec = Codec(CheckSize.of(4) else return)
   var block = [u8(0); 9]
-  codec.encode("hello", edit block)
-  block[0] = 'j'
+  confidence = [u8(200); 9]
+  Console.print("{relay(codec, "hello", edit block, confidence, [3])} changed")
+  Console.print("margin {margin_of(codec, edit block, confidence)}")
   Console.print(codec.decode(edit block).message().utf8_lossy())
+  Console.print("up to {codec.max_message_size()} bytes")
 }
 PROGRAM
 
 stet release
-test "$(out/main)" = "hello"
+out/main > said.txt
+diff - said.txt <<'EXPECTED'
+1 changed
+margin 4
+hello
+up to 251 bytes
+EXPECTED

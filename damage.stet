@@ -123,10 +123,9 @@ inline fn add_factor(edit polynomial: Buffer, factor: u8, size: Size) {
 }
 
 // The check bytes that a repair leaves, at one for each blank and two for each other change.
-// If it were `pub`, every program that imports the package would have to prove its
-// `proved require`.
-internal fn Damage.margin_of(self, repair: Repair) -> Int {
-  proved require repair.fits(@block_size)
+pub fn Damage.margin_of(self, repair: Repair) -> Int {
+  // A `proved require` that calls `fits` would break an importer's `must not panic`.
+  require repair.fits(@block_size)
   claim result == @received.margin(repair.applied_to(@received.bytes))
 
   proof repairs.counts_errors(repair, @received, repair.positions().size, @block_size)

@@ -180,7 +180,8 @@ fn with_best_margin(
   hinted: ProofOnly<Hinted>,
 ) -> Winner {
   spec block = repair.applied_to(hinted.received.bytes)
-  proved require repair.fits(declared.block_size), hinted.received == declared.received
+  require repair.fits(declared.block_size)
+  proved require hinted.received == declared.received
   proved require is_order(hinted, doubtful, doubtful.size)
   claim result.repair == repair
   claim margins.is_best_up_to(hinted, block, result.margin, result.guesses, doubtful.size)

@@ -168,6 +168,12 @@ pub spec fn blanks_before(received: Received, end: Int) -> Int {
   }
 }
 
+proof fn differs_only_if_damaged(received: Received, a: [u8], b: [u8], at: Int) {
+  require a.size == received.bytes.size, b.size == a.size, 0 <= at < a.size
+  claim weight(difference(a, b), at + 1) - weight(difference(a, b), at)
+    <= Int(received.is_error(a, at)) + Int(received.is_error(b, at)) + Int(received.is_blank[at])
+}
+
 proof fn differ_by_damage(received: Received, a: [u8], b: [u8], end: Int) {
   require a.size == received.bytes.size, b.size == a.size, 0 <= end <= a.size
   decreases end
@@ -176,7 +182,10 @@ proof fn differ_by_damage(received: Received, a: [u8], b: [u8], end: Int) {
       + errors_before(received, b, end)
       + blanks_before(received, end)
 
-  if end > 0 { differ_by_damage(received, a, b, end - 1) }
+  if end > 0 {
+    differ_by_damage(received, a, b, end - 1)
+    differs_only_if_damaged(received, a, b, end - 1)
+  }
 }
 
 pub proof fn one_in_reach(received: Received, a: [u8], b: [u8]) {

@@ -36,18 +36,29 @@ pub proof fn divides(terms: [u8], degree: Int, x: u8, y: u8) {
       value_at(terms, degree, y),
       x,
       y,
+      term(terms, degree),
     )
+    prove value_at(quotient(terms, x), degree, y)
+      == times(value_at(quotient(terms, x), degree - 1, y), y) ^ value_at(terms, degree, x)
+    prove value_at(terms, degree + 1, x)
+      == times(value_at(terms, degree, x), x) ^ term(terms, degree)
+    prove value_at(terms, degree + 1, y)
+      == times(value_at(terms, degree, y), y) ^ term(terms, degree)
   }
 }
 
-proof fn division_step(so_far: u8, at_x: u8, at_y: u8, x: u8, y: u8) {
+proof fn division_step(so_far: u8, at_x: u8, at_y: u8, x: u8, y: u8, next: u8) {
   require times(so_far, x ^ y) == at_x ^ at_y
-  claim times(times(so_far, y) ^ at_x, x ^ y) == times(at_x, x) ^ times(at_y, y)
+  claim times(times(so_far, y) ^ at_x, x ^ y) == (times(at_x, x) ^ next) ^ (times(at_y, y) ^ next)
+
+  prove times(times(so_far, y), x ^ y) == times(at_x, y) ^ times(at_y, y) by {
+    laws.swaps(so_far, y, x ^ y)
+    laws.distributes(at_x, at_y, y)
+  }
+
+  prove times(at_x, x ^ y) == times(at_x, x) ^ times(at_x, y) by { laws.distributes(x, y, at_x) }
 
   laws.distributes(times(so_far, y), at_x, x ^ y)
-  laws.swaps(so_far, y, x ^ y)
-  laws.distributes(at_x, at_y, y)
-  laws.distributes(x, y, at_x)
 }
 
 proof fn quotient_keeps_roots(terms: [u8], degree: Int, size: Int, root: Int, end: Int) {

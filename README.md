@@ -31,6 +31,7 @@ A *block* is a message followed by its check bytes, and has at most 255 bytes. T
 | Call | What it does |
 |-|-|
 | `Codec(check_size)` | Builds the tables for 1 to 254 check bytes. It allocates, so do it once, or in a `const`. Check a size from outside with `CheckSize.of(n)`. |
+| `max_message_size()` | The longest message that fits beside the check bytes. |
 | `encode(message, edit block)` | Writes the message and its check bytes to a block of just that size. |
 | `decode(edit block, blanks = [])` | Repairs the block in place, whenever twice the errors plus the blanks don't exceed the check bytes. |
 | `decode_with_hints(edit block, confidence, min_margin, blanks = [])` | Does the same, and turns to the hints only if that fails. |
@@ -70,6 +71,7 @@ bench/main.stet gave these times for one block, on one core of a Xeon server wit
 All of this holds for every size of code, and for every block, list of blanks and set of hints. It's proved of the code that runs, including its tables and its vector loops.
 
 **Encoding**
+- A codec has the number of check bytes that you asked for, and `max_message_size()` is what they leave of 255.
 - `encode` succeeds exactly when the sizes fit. The block then starts with the message, and is valid. Otherwise it's unchanged.
 
 **Decoding**

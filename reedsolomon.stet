@@ -98,6 +98,8 @@ pub type Codec { pub readonly check_size: CheckSize, unit_checks: List<[Row; max
 
 // This allocates, so make a codec once and use it for every block.
 pub fn Codec.new(check_size: CheckSize) -> Codec {
+  claim result.check_size == check_size
+
   generator = generator_of(check_size)
   var unit_checks = List.filled(rows.needed_for(check_size), [rows.zero; max_block_size])
 
@@ -167,7 +169,11 @@ fn generator_of(check_size: CheckSize) -> [u8; max_block_size] {
   generator
 }
 
-pub fn Codec.max_message_size(self) -> Size { max_block_size - @check_size }
+pub fn Codec.max_message_size(self) -> Size {
+  claim result + @check_size == 255
+
+  max_block_size - @check_size
+}
 
 // Fills `block` with the message and then its check bytes. It has to be exactly that size.
 pub fn Codec.encode(self, message: [u8], edit block: [u8]) fails BadInput {

@@ -72,12 +72,12 @@ All of this holds for every size of code, and for every block, list of blanks an
 
 **Encoding**
 - A codec has the number of check bytes that you asked for, and `max_message_size()` is what they leave of 255.
-- `encode` succeeds exactly when the sizes fit. The block then starts with the message, and is valid. Otherwise it's unchanged.
+- `encode` succeeds exactly when the sizes fit. The block then starts with the message, and is valid. Otherwise it's unchanged, and the failure says whether the message or the block is at fault.
 
 **Decoding**
 - If twice the errors plus the blanks don't exceed the check bytes, both decoders return the block that was sent, whatever the hints say. A blank that's declared twice counts once.
 - A decode that succeeds leaves a valid block. Its `margin` is right, and is never below 0. `changed()` lists exactly the bytes that differ, once each and in order, and `message()` is the front of the block.
-- A decode that fails leaves the block unchanged. It's a `BadInput` exactly when a size or a blank's position is wrong. Otherwise `decode` only fails with `too_damaged`, and only if no valid block is within the limit.
+- A decode that fails leaves the block unchanged. It's a `BadInput` exactly when a size or a blank's position is wrong, and names one that is. Otherwise `decode` only fails with `too_damaged`, and only if no valid block is within the limit.
 
 **Hints,** when no valid block is within the limit. A *candidate* is any valid block that leaves `min_margin` once some number of the least trusted bytes are blanks too. That covers every number of guesses, including those that the search skips.
 - If one candidate overrules less confidence than all the others, it's returned. If two share the least, the decode fails with `tie`, and if there's none, with `too_damaged`.
@@ -98,6 +98,6 @@ No rule is left to a check at run time.
 ## What's only tested
 - **That this is the code in QR codes:** against two published ones.
 - **How seldom noise passes for a message:** a test bounds it for `min_margin` 0, 1 and 2, with 20 check bytes. The rates and times above were measured by hand.
-- **Which `BadInput` a wrong argument gets:** by an example of each.
+- **The words that a failure prints:** by an example of each.
 
 The tests also compare the codec with a plain version (plain.tests), which shares nothing with the codec or with model.stet. It tries every valid block of a one-byte message, and for long ones it's given the blocks that `decode` finds with one more blank at a time.

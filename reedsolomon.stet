@@ -44,6 +44,15 @@ BadInput is Shown {
   }
 }
 
+// It names something that really is wrong with a decoder's arguments.
+spec fn BadInput.is_true_of(self, block_size: Int, blanks: [u8], check_size: Int) -> Bool {
+  match self {
+    :wrong_block_size => not (check_size <= block_size <= 255)
+    :blank_outside_block(position) => blanks.has(position) and position >= block_size
+    :message_too_long | :wrong_confidence_size => false
+  }
+}
+
 // The block couldn't be repaired. Only a decode with hints can end in a tie.
 pub type Unreadable = too_damaged | tie
 
@@ -178,6 +187,10 @@ pub fn Codec.max_message_size(self) -> Size {
 // Fills `block` with the message and then its check bytes. It has to be exactly that size.
 pub fn Codec.encode(self, message: [u8], edit block: [u8]) fails BadInput {
   claim fails == (block.size != message.size + @check_size or block.size > 255)
+  claim if fails {
+    if message.size + @check_size > 255 { fails :message_too_long } else { fails :wrong_block_size }
+  }
+
   claim if succeeds { block[..message.size] == message } else { block == old block }
   claim if succeeds { is_valid(block, @check_size) }
   claim never allocates
@@ -227,6 +240,7 @@ pub fn Codec.decode(self, edit block: [u8], blanks: [u8] = []) -> Decoded
     if is_good_input { fails Unreadable.too_damaged } else { fails BadInput }
   }
 
+  claim if fails BadInput(problem) { problem.is_true_of(block.size, blanks, @check_size) }
   claim if succeeds { result.describes(old block, block, @check_size) } else { block == old block }
   claim never allocates
   claim terminates
@@ -283,6 +297,11 @@ pub fn Codec.decode_with_hints(
   }
 
   claim (fails BadInput) == not is_good_input
+  claim if fails BadInput(problem) {
+    problem.is_true_of(block.size, blanks, @check_size)
+      or (problem == :wrong_confidence_size and confidence.size != block.size)
+  }
+
   claim if succeeds { is_valid(block, @check_size) and result.margin >= 0 }
   claim if succeeds { result.describes(old block, block, @check_size) } else { block == old block }
   claim never allocates
@@ -315,6 +334,8 @@ fn Codec.assess(self, block: [u8], blanks: [u8]) -> Damage {
   } else {
     succeeds and result.received == received
   }
+
+  claim if fails BadInput(problem) { problem.is_true_of(block.size, blanks, @check_size) }
 
   if not (@check_size <= block.size <= max_block_size) { fail BadInput.wrong_block_size }
   for position in blanks {

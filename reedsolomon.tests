@@ -29,6 +29,7 @@ test "a block is its message and then valid check bytes" (check_size: CheckSize,
 test "encode refuses sizes that don't fit" {
   var block = [u8(7); 256]
   expect Codec(4).encode([0; 252], edit block) fails :message_too_long
+  expect Codec(4).encode([0; 252], edit block[..255]) fails :message_too_long
   expect Codec(4).encode("abc", edit block[..6]) fails :wrong_block_size
   expect Codec(4).encode("abc", edit block[..8]) fails :wrong_block_size
   expect block == [7; 256]
@@ -108,6 +109,7 @@ test "a blank can be named again when every check byte is already spent" {
 test "blanks that are outside the block, or outnumber the check bytes, are refused" {
   var block = encoded(Codec(2), "hello")
   expect Codec(2).decode(edit block, [7]) fails BadInput.blank_outside_block(7)
+  expect Codec(2).decode(edit block, [0, 1, 2, 255]) fails BadInput.blank_outside_block(255)
   expect Codec(2).decode(edit block, [0, 1, 2]) fails Unreadable.too_damaged
 }
 
@@ -270,6 +272,16 @@ test "good hints repair a full block of any code, with all but four check bytes"
 test "hints of the wrong size are refused" {
   var block = encoded(Codec(2), "abc")
   expect Codec(2).decode_with_hints(edit block, [1, 2, 3], 0) fails BadInput.wrong_confidence_size
+  expect Codec(2).decode_with_hints(edit block, [9; 6], 0) fails BadInput.wrong_confidence_size
+}
+
+test "each failure has its own words" {
+  expect "{BadInput.message_too_long}" == "the message and its check bytes would be over 255 bytes"
+  expect "{BadInput.wrong_block_size}".starts_with("the block isn't the size")
+  expect "{BadInput.blank_outside_block(65)}" == "the blank at 65 is past the end of the block"
+  expect "{BadInput.wrong_confidence_size}".contains("one confidence for each byte")
+  expect "{Unreadable.too_damaged}".contains("more damage")
+  expect "{Unreadable.tie}".starts_with("two different repairs")
 }
 
 // Names each blank twice, which has to make no difference.

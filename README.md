@@ -98,6 +98,8 @@ No rule is left to a check at run time.
 ## What's only tested
 - **That this is the code in QR codes:** against two published ones.
 - **How seldom noise passes for a message:** a test bounds it for `min_margin` 0, 1 and 2, with 20 check bytes. The rates and times above were measured by hand.
+- **The built code, with its vector instructions:** test/full_blocks.sh repairs full blocks with every number of check bytes.
+- **That a program which says `must not panic` can use the package:** test/importer.sh releases one.
 - **The words that a failure prints:** by an example of each.
 
 The tests also compare the codec with a plain version (plain.tests), which shares nothing with the codec or with model.stet. It tries every valid block of a one-byte message, and for long ones it's given the blocks that `decode` finds with one more blank at a time.

@@ -1,0 +1,53 @@
+// Sends full blocks through every size of code, damaged right up to each limit. test/full_blocks.sh
+// builds and runs it.
+import random
+import reedsolomon { Codec, Decoded, max_block_size }
+
+data Trial { sent: List<u8>, received: List<u8>, wrong: List<u8> }
+
+fn Trial.new(edit rng: random.Rng, codec: Codec, wrong_count: Size) -> Trial {
+  var sent = List.filled(max_block_size, u8(0))
+  codec.encode(rng.bytes(codec.max_message_size()), edit sent)
+  wrong = rng.sample(List.filled_by(max_block_size, at => u8(at)), wrong_count)
+  var received = copy sent
+  for position in wrong { received[position] ^= u8(1 + rng.below(255)) }
+  Trial { sent, received, wrong }
+}
+
+fn Trial.is_repaired(self, decoded: Decoded, margin: Int) -> Bool {
+  @received == @sent and decoded.changed() == @wrong.sorted() and decoded.margin == margin
+}
+
+fn repairs_errors_and_blanks(edit rng: random.Rng, codec: Codec) -> Bool {
+  errors = rng.below(codec.check_size / 2 + 1)
+  var trial = Trial(edit rng, codec, codec.check_size - errors)
+  decoded = codec.decode(edit trial.received, trial.wrong[errors..])
+  trial.is_repaired(decoded, 0)
+}
+
+fn repairs_doubted_errors(edit rng: random.Rng, codec: Codec) -> Bool {
+  var trial = Trial(edit rng, codec, codec.check_size - 2)
+  var confidence = List.filled_by(max_block_size, _ => u8(1 + rng.below(255)))
+  for position in trial.wrong { confidence[position] = 0 }
+  decoded = codec.decode_with_hints(edit trial.received, confidence, 2)
+  trial.is_repaired(decoded, 2)
+}
+
+// With fewer, plain decoding takes some of the hinted trials for another block.
+const min_hinted_check_size = 24
+
+fn main() {
+  var rng = random.new(1)
+  for check_size in 1..max_block_size {
+    codec = Codec(check_size)
+    for _ in 0..20 {
+      if not repairs_errors_and_blanks(edit rng, codec) {
+        panic("a plain repair with {check_size} check bytes is wrong")
+      }
+
+      if check_size >= min_hinted_check_size and not repairs_doubted_errors(edit rng, codec) {
+        panic("a hinted repair with {check_size} check bytes is wrong")
+      }
+    }
+  }
+}

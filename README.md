@@ -96,7 +96,7 @@ The claims are on the public functions in reedsolomon.stet, and on two round tri
 No rule is left to a check at run time.
 
 ## What's only tested
-- **That this is the code in QR codes:** against two published ones.
+- **That this is the code in QR codes:** against three published blocks.
 - **How seldom noise passes for a message:** a test bounds it for `min_margin` 0, 1 and 2, with 20 check bytes. The rates and times above were measured by hand.
 - **The built code, with its vector instructions:** test/full_blocks.sh repairs full blocks with every number of check bytes.
 - **That a program which says `must not panic` can use the package:** test/importer.sh releases one.

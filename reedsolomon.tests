@@ -7,13 +7,18 @@ fn encoded(codec: Codec, message: [u8]) -> List<u8> {
   block
 }
 
-test "the check bytes of two well-known QR codes" {
+test "the check bytes of three well-known QR codes" {
   // "HELLO WORLD" and the standard's own "01234567", both as version 1-M.
   hello: List<u8> = [32, 91, 11, 120, 209, 114, 220, 77, 67, 64, 236, 17, 236, 17, 236, 17]
   expect encoded(Codec(10), hello)[16..] == [196, 35, 39, 119, 235, 215, 231, 226, 93, 23]
 
   digits: List<u8> = [16, 32, 12, 86, 97, 128, 236, 17, 236, 17, 236, 17, 236, 17, 236, 17]
   expect encoded(Codec(10), digits)[16..] == [165, 36, 212, 193, 237, 54, 199, 135, 44, 85]
+
+  // The first block of a version 5-Q, which has another generator.
+  first: List<u8> = [67, 85, 70, 134, 87, 38, 85, 194, 119, 50, 6, 18, 6, 103, 38]
+  expect encoded(Codec(18), first)[15..]
+    == [213, 199, 11, 45, 115, 247, 241, 223, 229, 248, 154, 117, 154, 111, 86, 161, 111, 39]
 }
 
 test "a block is its message and then valid check bytes" (check_size: CheckSize, seed: u64) {

@@ -49,14 +49,23 @@ It fails with `Unreadable.too_damaged` or `Unreadable.tie`, or with a `BadInput`
 
 Each guess uses up a check byte that could have exposed a wrong answer. So `min_margin` says how many a guessed repair has to leave, and **2 is a good start**. It only lets hints help if there are at least 5 check bytes.
 
-| `min_margin` | Doubted errors that 32 check bytes can repair | Blocks of pure noise that hints take for a message (255 bytes, measured) |
-|-|-|-|
-| 0 | 32 | nearly all |
-| 1 | 31 | 1 in 100 |
-| 2 | 30 | 1 in 25,000 |
-| 3 | 29 | none in a million |
+These rates were measured with 32 check bytes in a block of 255. For the third column, the errors had confidences from 0 to 127, and the other bytes from 128 to 255.
 
-`min_margin` doesn't apply to plain decoding, which can also mistake heavy damage for another message, most of all with few check bytes or many blanks. With 8 check bytes in 255, it accepts 1 block of noise in 25. If a wrong message would do harm, put a checksum inside the message.
+| `min_margin` | Doubted errors that are within reach | Blocks with that many that come back as a wrong message | Blocks of pure noise that hints take for a message |
+|-|-|-|-|
+| 0 | 32 | 9 in 10 | nearly all |
+| 1 | 31 | 1 in 500 | 1 in 100 |
+| 2 | 30 | none in 100,000 | 1 in 25,000 |
+| 3 | 29 | none in 100,000 | none in a million |
+
+## Wrong messages
+`min_margin` doesn't apply to plain decoding, which comes first and can also mistake heavy damage for another message, most of all with few check bytes or many blanks. With 8 check bytes in 255, it does that to 1 in 25 of the blocks that are past its limit, even if the hints point at every error.
+
+Two faults of a link give a wrong message with a high margin, however many check bytes there are:
+- **A dead link.** A block of zeros is valid.
+- **A slip.** A block of 255 bytes that has moved along by one byte is at most one error from another valid block.
+
+If a wrong message would do harm, put a checksum inside the message, of a kind that a message of zeros fails, such as CRC-32.
 
 ## Speed
 bench/main.stet gave these times for one block, on one core of a Xeon server with AVX2.
@@ -90,14 +99,14 @@ All of this holds for every size of code, and for every block, list of blanks an
 The claims are on the public functions in reedsolomon.stet, and on two round trips in proved.stet. model.stet defines their words, such as *valid*, *margin* and *candidate*, and shares no code with the codec. You needn't read proofs/, which has the lemmas.
 
 ### Where the proofs stop
-- Past the limit, nothing can promise that a repair is the block that was sent. Heavy damage may land within the limit of another valid block, which is then returned, hints or no hints. And with hints that are less than perfect, the cheapest candidate may be a wrong one.
+- Past the limit, nothing can promise that a repair is the block that was sent. Heavy damage may land within the limit of another valid block, which is then returned, hints or no hints. And unless just the errors have a confidence of 0, the cheapest candidate may be a wrong one, even if every error is trusted less than any other byte.
 - They're about the source, and trust the compiler to turn it into vector instructions.
 
 No rule is left to a check at run time.
 
 ## What's only tested
 - **That this is the code in QR codes:** against three published blocks.
-- **How seldom noise passes for a message:** a test bounds it for `min_margin` 0, 1 and 2, with 20 check bytes. The rates and times above were measured by hand.
+- **How seldom noise passes for a message, or a wrong repair wins:** a test bounds each for `min_margin` 0, 1 and 2, with one size of code. The rates and times above were measured by hand.
 - **The built code, with its vector instructions:** test/full_blocks.sh repairs full blocks with every number of check bytes.
 - **That a program which says `must not panic` can use the package:** test/importer.sh releases one.
 - **The words that a failure prints:** by an example of each.

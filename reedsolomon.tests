@@ -420,3 +420,40 @@ test "the buffer can be used again while its message is kept" {
   block.fill(0)
   expect decoded.message() == "abc"
 }
+
+// The errors are the least trusted bytes, but they aren't at 0, so a wrong repair may cost less.
+test "hints that rank every error lowest still need a margin" {
+  set_time_limit(120s)
+  var rng = random.new(5), wrong_counts = [0; 3]
+  codec = Codec(32)
+  for _ in 0..100 {
+    for min_margin, edit count in wrong_counts {
+      sent = encoded(codec, rng.bytes(codec.max_message_size()))
+      wrong = positions_in(edit rng, sent.size, 32 - min_margin)
+      var block = damaged(edit rng, sent, wrong)
+      var confidence = List.filled_by(sent.size, _ => u8(128 + rng.below(128)))
+      for position in wrong { confidence[position] -= 128 }
+      _ = codec.decode_with_hints(edit block, confidence, min_margin) catch Unreadable.tie {
+        continue
+      }
+
+      count += Int(block != sent)
+    }
+  }
+
+  expect wrong_counts[0] >= 75 and wrong_counts[1] <= 2 and wrong_counts[2] == 0
+}
+
+test "a dead link's zeros are a valid block, whatever the hints say" {
+  var block = [u8(0); 20]
+  decoded = Codec(8).decode_with_hints(edit block, [0; 20], 2)
+  expect decoded.message() == [0; 12] and decoded.margin == 8
+}
+
+test "a full block that has slipped by a byte is one error from another valid block" {
+  var rng = random.new(6)
+  sent = encoded(Codec(32), rng.bytes(223))
+  var block = concat([sent[1..], [sent[0] ^ 1]])
+  decoded = Codec(32).decode(edit block)
+  expect decoded.message() == sent[1..224] and decoded.margin == 30
+}

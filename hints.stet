@@ -35,10 +35,7 @@ internal fn search(declared: Damage, confidence: [u8], min_margin: Size) -> Outc
     :no_candidate => hinted.has_no_candidate()
   }
 
-  proof {
-    order.starts_with_none(hinted)
-    standings.starts_empty(hinted)
-  }
+  proof standings.starts_empty(hinted)
 
   max_guesses = declared.check_size - declared.blank_count() - min_margin
   if max_guesses <= 0 { return :no_candidate }
@@ -46,14 +43,13 @@ internal fn search(declared: Damage, confidence: [u8], min_margin: Size) -> Outc
   // Nobody vouched for a declared blank, so changing one overrules nothing.
   var stakes = [u8(0); 256]
   for position, level in confidence {
-    invariant repairs.are_stakes(stakes, hinted, position)
-
     stakes[position] = if declared.has_blank(u8(position)) { 0 } else { level }
   }
 
   doubtful = least_trusted(declared, confidence, max_guesses, proof_only(hinted))
   var damage = copy declared, contest = Contest()
   for at, position in doubtful[..max_guesses] {
+    // No byte is guessed twice.
     invariant every later in at..max_guesses { not damage.has_blank(doubtful[later]) }
     invariant damage.received == guessed(hinted, at)
       and damage.blank_count() == declared.blank_count() + at
@@ -80,6 +76,7 @@ internal fn search(declared: Damage, confidence: [u8], min_margin: Size) -> Outc
       proof repairs.score_is_right(repair, hinted, stakes)
       proof standings.entry_is_fair(contest, before, hinted, at + 1, repair)
     } else {
+      // A try that finds nothing leaves the standings right.
       proof standings.finds_nothing_new(contest, hinted, at + 1)
     }
   }

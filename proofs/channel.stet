@@ -66,7 +66,6 @@ pub proof fn right_hints_win(hinted: Hinted, sent: [u8]) {
   claim hinted.is_won_by(sent)
 
   after = guessed(hinted, errors)
-  order.blanks_after(hinted, errors)
   prove every at in 0..sent.size {
     after.is_blank[at] == (hinted.received.is_blank[at] or hinted.received.is_error(sent, at))
   } by {

@@ -18,19 +18,10 @@ proof fn change_is_error(repair: Repair, received: Received, count: Int, end: In
     == (is_changed and not received.is_blank[end - 1])
 
   prove is_changed == (repair.flips_at(end - 1) != 0)
-  prove repair.applied_to(received.bytes)[end - 1]
-    == received.bytes[end - 1] ^ repair.flips_at(end - 1)
 }
 
 pub spec fn errors_among(positions: [u8], received: Received) -> Int {
   positions.count(position => not (received.is_blank.get(position) else false))
-}
-
-proof fn count_grows(positions: [u8], received: Received, count: Int) {
-  require 0 < count <= positions.size, positions[count - 1] < received.bytes.size
-  claim errors_among(positions[..count], received)
-    == errors_among(positions[..count - 1], received)
-      + Int(not received.is_blank[positions[count - 1]])
 }
 
 pub proof fn counts_errors(repair: Repair, received: Received, count: Int, end: Int) {
@@ -43,7 +34,6 @@ pub proof fn counts_errors(repair: Repair, received: Received, count: Int, end: 
     is_changed = count > 0 and repair.positions()[count - 1] == end - 1
     counts_errors(repair, received, count - Int(is_changed), end - 1)
     change_is_error(repair, received, count, end)
-    if is_changed { count_grows(repair.positions(), received, count) }
   }
 }
 
@@ -70,12 +60,6 @@ spec fn overruled_before(hinted: Hinted, block: [u8], end: Int) -> Int {
     }
 }
 
-proof fn sum_grows(positions: [u8], stakes: [u8; 256], count: Int) {
-  require 0 < count <= positions.size
-  claim positions[..count].sum(position => Int(stakes[position]))
-    == positions[..count - 1].sum(position => Int(stakes[position])) + stakes[positions[count - 1]]
-}
-
 proof fn adds_stakes(repair: Repair, hinted: Hinted, stakes: [u8; 256], count: Int, end: Int) {
   require splits_at(repair, count, end),
     0 <= end <= hinted.confidence.size,
@@ -88,7 +72,6 @@ proof fn adds_stakes(repair: Repair, hinted: Hinted, stakes: [u8; 256], count: I
     is_changed = count > 0 and repair.positions()[count - 1] == end - 1
     adds_stakes(repair, hinted, stakes, count - Int(is_changed), end - 1)
     change_is_error(repair, hinted.received, count, end)
-    if is_changed { sum_grows(repair.positions(), stakes, count) }
   }
 }
 

@@ -40,10 +40,6 @@ pub proof fn divides(terms: [u8], degree: Int, x: u8, y: u8) {
     )
     prove value_at(quotient(terms, x), degree, y)
       == times(value_at(quotient(terms, x), degree - 1, y), y) ^ value_at(terms, degree, x)
-    prove value_at(terms, degree + 1, x)
-      == times(value_at(terms, degree, x), x) ^ term(terms, degree)
-    prove value_at(terms, degree + 1, y)
-      == times(value_at(terms, degree, y), y) ^ term(terms, degree)
   }
 }
 
@@ -97,7 +93,6 @@ pub proof fn too_many_roots(terms: [u8], count: Int, size: Int) {
     x = point(size, root)
     quotient_keeps_roots(terms, count - 1, size, root, size)
     too_many_roots(quotient(terms, x), count - 1, size)
-    prove every n in 0..count + 1 { value_at(terms, n, x) == 0 }
 
     prove every at in 0..count { term(terms, at) == 0 } by {
       prove value_at(terms, at, x) == 0 and value_at(terms, at + 1, x) == 0

@@ -104,3 +104,12 @@ pub fn Case.answer(self, valid_blocks: [List<u8>]) -> Answer {
     :repaired(candidates[cheapest])
   }
 }
+
+// The positions in a frame that belong to one of its blocks.
+pub fn positions_of(frame_size: Int, depth: Int, index: Int) -> List<Int> {
+  List.filled_by(frame_size, position => position).filter(position => position % depth == index)
+}
+
+pub fn block_of(frame: [u8], depth: Int, index: Int) -> List<u8> {
+  positions_of(frame.size, depth, index).map(position => frame[position])
+}

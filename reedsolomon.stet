@@ -6,9 +6,12 @@
 
 pub module
 
+part frames
+
 import ./field
 import ./damage { Damage }
 import ./hints
+import ./interleaving
 import ./model { Hinted, as_received, is_valid, is_well_formed, times, two_to }
 import ./proofs/blanks as declaring
 import ./proofs/columns

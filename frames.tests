@@ -1,0 +1,70 @@
+import random
+import ./plain
+
+fn framed(codec: Codec, message: [u8], depth: Depth) -> List<u8> {
+  var frame = List.filled(message.size + depth * codec.check_size, u8(0xee))
+  codec.encode_frame(message, edit frame, depth)
+  frame
+}
+
+fn hello_frame() -> List<u8> { framed(Codec(4), "hello, world!", 3) }
+
+fn counting(size: Size) -> List<u8> { List.filled_by(size, at => u8(at % 251)) }
+
+test "a frame is its message and then its blocks' check bytes, interleaved" {
+  frame = hello_frame()
+  expect frame[..13] == "hello, world!"
+  expect frame[13..] == [0x60, 0xed, 0x87, 0x6b, 0x11, 0xb7, 0xd9, 0x24, 0x6f, 0xc3, 0x93, 0x28]
+  expect plain.block_of(frame, 3, 0) == concat(["hl r!", [0x87, 0xb7, 0x6f, 0x28]])
+}
+
+test "a message may be shorter than the depth" {
+  expect framed(Codec(2), "A", 3) == [0x41, 0x00, 0x00, 0xc3, 0x00, 0x00, 0x82]
+  expect framed(Codec(2), "", 3) == [0; 6]
+}
+
+test "the check bytes of a frame of 1,024 bytes" {
+  expect Codec(16).least_depth(1024) == 5
+  frame = framed(Codec(16), counting(1024), 5)
+  expect frame.size == 1104 and frame[1024..1029] == [0xf0, 0xb9, 0x0b, 0x02, 0x55]
+  expect frame.last_items(5) == [0x41, 0xf1, 0xb1, 0x88, 0xa9]
+}
+
+test "each block of a frame is an ordinary block" (check_size: CheckSize, depth: Depth, seed: u64) {
+  var rng = random.new(seed)
+  codec = Codec(check_size)
+  longest = codec.max_frame_message_size(depth)
+  for size in [rng.below(depth), rng.below(longest), longest] {
+    message = rng.bytes(size)
+    frame = framed(codec, message, depth)
+    expect frame.starts_with(message)
+    for index in 0..depth {
+      share = plain.block_of(message, depth, index)
+      var block = List.filled(share.size + check_size, u8(0))
+      codec.encode(share, edit block)
+      expect plain.block_of(frame, depth, index) == block
+    }
+  }
+}
+
+test "the least depth holds the message, and none holds too long a one" {
+  codec = Codec(32)
+  expect codec.least_depth(0) == 1 and codec.least_depth(223) == 1 and codec.least_depth(224) == 2
+  expect codec.least_depth(7136) == 32 and codec.max_frame_message_size(32) == 7136
+  expect codec.least_depth(7137) is none and codec.least_depth(1 << 56) is none
+  expect Depth.of(0) is none and Depth.of(33) is none
+}
+
+test "encode_frame refuses sizes that don't fit" {
+  var frame = [u8(7); 8161]
+  expect Codec(32).encode_frame(counting(7137), edit frame, 32) fails :message_too_long
+  expect Codec(32).encode_frame(counting(7137), edit frame[..8160], 32) fails :message_too_long
+  expect Codec(4).encode_frame("abc", edit frame[..14], 3) fails :wrong_frame_size
+  expect Codec(4).encode_frame("abc", edit frame[..16], 3) fails :wrong_frame_size
+  expect frame == [7; 8161]
+}
+
+test "each of a frame's failures has its own words" {
+  expect "{BadFrameInput.message_too_long}" == "the message is too long for a frame of this depth"
+  expect "{BadFrameInput.wrong_frame_size}".starts_with("the frame isn't the size")
+}

@@ -11,16 +11,42 @@ pub type Depth = interleaving.Depth
 pub const max_frame_size = interleaving.max_depth * max_block_size
 
 // The arguments don't describe a frame of this codec and depth.
-pub type BadFrameInput = message_too_long | wrong_frame_size
+pub type BadFrameInput = message_too_long | wrong_frame_size | blank_outside_frame(u16)
 
 BadFrameInput is Shown {
   fn text(self) -> Text {
     match self {
       :message_too_long => "the message is too long for a frame of this depth"
       :wrong_frame_size => "the frame isn't the size of a message and its check bytes"
+      :blank_outside_frame(position) => "the blank at {position} is past the end of the frame"
     }
   }
 }
+
+// The lowest-numbered block of a frame that couldn't be repaired, counting from 0, and why.
+pub data UnreadableFrame { block: Size, reason: Unreadable }
+
+UnreadableFrame is Shown {
+  fn text(self) -> Text { "block {@block} of the frame can't be read: {@reason}" }
+}
+
+// It has its own copy of the message, so the frame's buffer can be used again at once.
+pub type DecodedFrame {
+  // Repairs are made in this copy of the frame, until every block is known to have one.
+  frame_slots: [u8; max_frame_size] = [0; max_frame_size],
+  message_size: Size,
+  changed_slots: [u16; max_frame_size] = [0; max_frame_size],
+  changed_count: Size = 0,
+  // The lowest margin of any block.
+  pub readonly margin: Int,
+  // The total of the blocks' guesses.
+  pub readonly guesses: Size = 0,
+} where message_size <= max_frame_size, changed_count <= max_frame_size
+
+pub fn DecodedFrame.message(self) -> [u8] { @frame_slots[..@message_size] }
+
+// The positions in the frame whose bytes were changed, in rising order. Check bytes count too.
+pub fn DecodedFrame.changed(self) -> [u16] { @changed_slots[..@changed_count] }
 
 pub fn Codec.max_frame_message_size(self, depth: Depth) -> Size { depth * @max_message_size() }
 
@@ -43,5 +69,64 @@ pub fn Codec.encode_frame(self, message: [u8], edit frame: [u8], depth: Depth) f
     size = interleaving.gather(edit share, message, depth, index)
     @encode(share[..size], edit block[..size + @check_size]) catch _ { never }
     for at in size..size + @check_size { frame[at * depth + index] = block[at] }
+  }
+}
+
+// Repairs a frame in place, as `decode` would repair each of its blocks. `blanks` has positions in
+// the frame, in any order. If any block can't be read, the whole frame is left as it was.
+pub fn Codec.decode_frame(self, edit frame: [u8], depth: Depth, blanks: [u16] = []) -> DecodedFrame
+    fails BadFrameInput | UnreadableFrame {
+  claim never allocates
+
+  if not (depth * @check_size <= frame.size <= depth * max_block_size) {
+    fail BadFrameInput.wrong_frame_size
+  }
+
+  for position in blanks {
+    if position >= frame.size { fail BadFrameInput.blank_outside_frame(position) }
+  }
+
+  by_block = Blanks(blanks, depth)
+  var decoded = DecodedFrame { message_size: frame.size - depth * @check_size, margin: @check_size }
+  decoded.frame_slots[..frame.size].copy_from(frame)
+  for index in 0..depth {
+    found = @read_block(frame, depth, index, by_block) catch reason {
+      fail UnreadableFrame { block: index, reason }
+    }
+
+    found.repair.apply_in_frame(edit decoded.frame_slots[..frame.size], depth, index)
+    decoded.margin = min(decoded.margin, found.margin)
+  }
+
+  decoded.write_back(edit frame)
+  decoded
+}
+
+// Finds the repair that one block would get alone.
+fn Codec.read_block(self, frame: [u8], depth: Depth, index: Size, blanks: Blanks) -> Winner
+    fails Unreadable {
+  require index < depth, depth * @check_size <= frame.size <= depth * max_block_size
+
+  var block = [u8(0); max_block_size], own_blanks = [u8(0); max_block_size]
+  size = interleaving.gather(edit block, frame, depth, index)
+  blank_count = blanks.list(edit own_blanks, index, size)
+  damage = @assess(block[..size], own_blanks[..blank_count]) catch BadInput(_) { never }
+  repair = damage.solve(0) else fail Unreadable.too_damaged
+  Winner { repair, margin: damage.margin_of(repair), guesses: 0 }
+}
+
+// The only place where decoding writes to the frame. Nothing can fail after it.
+fn DecodedFrame.write_back(edit self, edit frame: [u8]) {
+  require frame.size <= max_frame_size, @changed_count == 0
+
+  var at = 0
+  loop {
+    at += frame[at..].common_prefix(@frame_slots[at..frame.size]).size
+    if at == frame.size { return }
+
+    frame[at] = @frame_slots[at]
+    @changed_slots[@changed_count] = u16(at)
+    @changed_count += 1
+    at += 1
   }
 }

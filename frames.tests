@@ -64,7 +64,78 @@ test "encode_frame refuses sizes that don't fit" {
   expect frame == [7; 8161]
 }
 
+fn run(first: Int, last: Int) -> List<u16> {
+  List.filled_by(last + 1 - first, at => u16(first + at))
+}
+
+fn flipped(frame: [u8], positions: [u16]) -> List<u8> {
+  var received = copy frame
+  for position in positions { received[position] ^= 0xff }
+  received
+}
+
+test "a run of errors is shared among the blocks" {
+  var frame = flipped(hello_frame(), run(10, 15))
+  decoded = Codec(4).decode_frame(edit frame, 3)
+  expect frame == hello_frame()
+
+  // The buffer can be used again.
+  frame.fill(0)
+  expect decoded.message() == "hello, world!" and decoded.changed() == run(10, 15)
+  expect decoded.margin == 0 and decoded.guesses == 0
+}
+
+test "a frame that fails names its first bad block, and keeps even its repairable errors" {
+  received = flipped(hello_frame(), run(10, 17))
+  var frame = copy received
+  expect Codec(4).decode_frame(edit frame, 3) fails UnreadableFrame {
+    block: 1,
+    reason: :too_damaged,
+  }
+
+  expect frame == received
+}
+
+test "a frame's blanks take one check byte each, even if they're named twice" {
+  received = flipped(hello_frame(), run(7, 18))
+  blanks = run(7, 18) + [7]
+  var frame = copy received
+  expect Codec(4).decode_frame(edit frame, 3, blanks + [19]) fails UnreadableFrame {
+    block: 1,
+    reason: :too_damaged,
+  }
+
+  expect Codec(4)
+    .decode_frame(edit frame, 3, blanks + [19, 25]) fails BadFrameInput.blank_outside_frame(25)
+  expect frame == received
+
+  decoded = Codec(4).decode_frame(edit frame, 3, blanks)
+  expect decoded.message() == "hello, world!" and decoded.changed() == run(7, 18)
+  expect decoded.margin == 0
+}
+
+test "the longest frame survives the loss of all its check bytes" {
+  var frame = flipped(framed(Codec(32), counting(7136), 32), run(7136, 8159))
+  decoded = Codec(32).decode_frame(edit frame, 32, run(7136, 8159))
+  expect decoded.message() == counting(7136) and decoded.changed() == run(7136, 8159)
+  expect decoded.margin == 0
+}
+
+test "decode_frame refuses an impossible size, and reads the shortest and the longest" {
+  var frame = [u8(0); 766]
+  expect Codec(4).decode_frame(edit frame[..11], 3) fails BadFrameInput.wrong_frame_size
+  expect Codec(4).decode_frame(edit frame, 3) fails BadFrameInput.wrong_frame_size
+  expect Codec(4).decode_frame(edit frame[..765], 3).message() == [0; 753]
+
+  decoded = Codec(4).decode_frame(edit frame[..12], 3)
+  expect decoded.message() == [] and decoded.changed() == [] and decoded.margin == 4
+}
+
 test "each of a frame's failures has its own words" {
   expect "{BadFrameInput.message_too_long}" == "the message is too long for a frame of this depth"
   expect "{BadFrameInput.wrong_frame_size}".starts_with("the frame isn't the size")
+  expect "{BadFrameInput.blank_outside_frame(300)}"
+    == "the blank at 300 is past the end of the frame"
+  expect "{UnreadableFrame { block: 12, reason: :too_damaged }}"
+    == "block 12 of the frame can't be read: {Unreadable.too_damaged}"
 }

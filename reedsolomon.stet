@@ -10,8 +10,8 @@ part frames
 
 import ./field
 import ./damage { Damage }
-import ./hints
-import ./interleaving
+import ./hints { Winner }
+import ./interleaving { Blanks }
 import ./model { Hinted, as_received, is_valid, is_well_formed, times, two_to }
 import ./proofs/blanks as declaring
 import ./proofs/columns

@@ -1,6 +1,7 @@
 // The changes that would turn a received block into a valid one. Decoding works these out without
 // touching the block, and applies them last.
 import ./field
+import ./interleaving { Depth }
 import ./proofs/distance
 
 must not panic
@@ -90,6 +91,13 @@ pub fn Repair.apply(self, edit block: [u8]) {
 
     block[position] ^= @flip_slots[at]
   }
+}
+
+// Makes the same changes to a block that's interleaved with others.
+pub fn Repair.apply_in_frame(self, edit frame: [u8], depth: Depth, index: Size) {
+  require index < depth, @fits(interleaving.block_size(frame.size, depth, index))
+
+  for at, position in @positions() { frame[Int(position) * depth + index] ^= @flip_slots[at] }
 }
 
 proof fn same_first_changes(a: Repair, b: Repair, count: Int) {

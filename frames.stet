@@ -11,7 +11,11 @@ pub type Depth = interleaving.Depth
 pub const max_frame_size = interleaving.max_depth * max_block_size
 
 // The arguments don't describe a frame of this codec and depth.
-pub type BadFrameInput = message_too_long | wrong_frame_size | blank_outside_frame(u16)
+pub type BadFrameInput =
+  | message_too_long
+  | wrong_frame_size
+  | blank_outside_frame(u16)
+  | wrong_confidence_size
 
 BadFrameInput is Shown {
   fn text(self) -> Text {
@@ -19,6 +23,7 @@ BadFrameInput is Shown {
       :message_too_long => "the message is too long for a frame of this depth"
       :wrong_frame_size => "the frame isn't the size of a message and its check bytes"
       :blank_outside_frame(position) => "the blank at {position} is past the end of the frame"
+      :wrong_confidence_size => "there has to be one confidence for each byte of the frame"
     }
   }
 }
@@ -78,6 +83,36 @@ pub fn Codec.decode_frame(self, edit frame: [u8], depth: Depth, blanks: [u16] = 
     fails BadFrameInput | UnreadableFrame {
   claim never allocates
 
+  @read_frame(edit frame, depth, blanks, none)
+}
+
+// Does what `decode_frame` does, but each block gets the answer that `decode_with_hints` would give
+// it. `confidence` has a number for each byte of the frame.
+pub fn Codec.decode_frame_with_hints(
+  self,
+  edit frame: [u8],
+  depth: Depth,
+  confidence: [u8],
+  min_margin: Size,
+  blanks: [u16] = [],
+) -> DecodedFrame fails BadFrameInput | UnreadableFrame {
+  claim never allocates
+
+  if confidence.size != frame.size { fail BadFrameInput.wrong_confidence_size }
+  @read_frame(edit frame, depth, blanks, Trust { confidence, min_margin })
+}
+
+data Trust { confidence: [u8], min_margin: Size }
+
+fn Codec.read_frame(
+  self,
+  edit frame: [u8],
+  depth: Depth,
+  blanks: [u16],
+  trust: Trust?,
+) -> DecodedFrame fails BadFrameInput | UnreadableFrame {
+  require if trust is some(given) { given.confidence.size == frame.size }
+
   if not (depth * @check_size <= frame.size <= depth * max_block_size) {
     fail BadFrameInput.wrong_frame_size
   }
@@ -90,12 +125,13 @@ pub fn Codec.decode_frame(self, edit frame: [u8], depth: Depth, blanks: [u16] = 
   var decoded = DecodedFrame { message_size: frame.size - depth * @check_size, margin: @check_size }
   decoded.frame_slots[..frame.size].copy_from(frame)
   for index in 0..depth {
-    found = @read_block(frame, depth, index, by_block) catch reason {
+    found = @read_block(frame, depth, index, by_block, trust) catch reason {
       fail UnreadableFrame { block: index, reason }
     }
 
     found.repair.apply_in_frame(edit decoded.frame_slots[..frame.size], depth, index)
     decoded.margin = min(decoded.margin, found.margin)
+    decoded.guesses += found.guesses
   }
 
   decoded.write_back(edit frame)
@@ -103,16 +139,34 @@ pub fn Codec.decode_frame(self, edit frame: [u8], depth: Depth, blanks: [u16] = 
 }
 
 // Finds the repair that one block would get alone.
-fn Codec.read_block(self, frame: [u8], depth: Depth, index: Size, blanks: Blanks) -> Winner
-    fails Unreadable {
+fn Codec.read_block(
+  self,
+  frame: [u8],
+  depth: Depth,
+  index: Size,
+  blanks: Blanks,
+  trust: Trust?,
+) -> Winner fails Unreadable {
   require index < depth, depth * @check_size <= frame.size <= depth * max_block_size
+  require if trust is some(given) { given.confidence.size == frame.size }
 
   var block = [u8(0); max_block_size], own_blanks = [u8(0); max_block_size]
   size = interleaving.gather(edit block, frame, depth, index)
   blank_count = blanks.list(edit own_blanks, index, size)
   damage = @assess(block[..size], own_blanks[..blank_count]) catch BadInput(_) { never }
-  repair = damage.solve(0) else fail Unreadable.too_damaged
-  Winner { repair, margin: damage.margin_of(repair), guesses: 0 }
+  if damage.solve(0) is some(repair) {
+    return Winner { repair, margin: damage.margin_of(repair), guesses: 0 }
+  }
+
+  // Most blocks don't get this far, so their hints are never gathered.
+  given = trust else fail Unreadable.too_damaged
+  var confidence = [u8(0); max_block_size]
+  _ = interleaving.gather(edit confidence, given.confidence, depth, index)
+  match hints.search(damage, confidence[..size], given.min_margin) {
+    :won(winner) => winner
+    :tied => fail Unreadable.tie
+    :no_candidate => fail Unreadable.too_damaged
+  }
 }
 
 // The only place where decoding writes to the frame. Nothing can fail after it.

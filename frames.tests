@@ -131,9 +131,90 @@ test "decode_frame refuses an impossible size, and reads the shortest and the lo
   expect decoded.message() == [] and decoded.changed() == [] and decoded.margin == 4
 }
 
+fn confidence_with(size: Size, positions: [u16], there: u8, elsewhere: u8) -> List<u8> {
+  List.filled_by(size, at => if positions.has(u16(at)) { there } else { elsewhere })
+}
+
+test "the worst hints can't spoil a frame that plain decoding repairs" {
+  var frame = flipped(framed(Codec(16), counting(1024), 5), run(1000, 1039))
+  confidence = confidence_with(1104, run(1000, 1039), 255, 0)
+  decoded = Codec(16).decode_frame_with_hints(edit frame, 5, confidence, 2)
+  expect decoded.message() == counting(1024) and decoded.changed() == run(1000, 1039)
+  expect decoded.margin == 0 and decoded.guesses == 0
+}
+
+test "hints repair a longer fade, if every block can leave the margin" {
+  codec = Codec(16)
+  received = flipped(framed(codec, counting(1024), 5), run(300, 361))
+  confidence = confidence_with(1104, run(300, 361), 10, 200)
+  var frame = copy received
+  expect codec.decode_frame(edit frame, 5) fails UnreadableFrame { block: 0, reason: :too_damaged }
+  expect codec.decode_frame_with_hints(edit frame, 5, confidence, 4) fails UnreadableFrame {
+    block: 0,
+    reason: :too_damaged,
+  }
+
+  expect frame == received
+
+  decoded = codec.decode_frame_with_hints(edit frame, 5, confidence, each(2, 3))
+  expect decoded.message() == counting(1024) and decoded.changed() == run(300, 361)
+  expect decoded.margin == 3 and decoded.guesses == 62
+}
+
+test "a tie in one block fails the frame, and one point of confidence settles it" {
+  received: List<u8> = [0x00, 0x01, 0x00, 0x07, 0x55, 0x00, 0x00, 0x00]
+  var frame = copy received, confidence: List<u8> = [50, 1, 50, 5, 50, 2, 50, 4]
+  expect Codec(3).decode_frame_with_hints(edit frame, 2, confidence, 0) fails UnreadableFrame {
+    block: 1,
+    reason: :tie,
+  }
+
+  expect frame == received
+
+  confidence[3] = 4
+  decoded = Codec(3).decode_frame_with_hints(edit frame, 2, confidence, 0)
+  expect frame == [0; 8] and decoded.changed() == [1, 3, 4]
+  expect decoded.margin == 0 and decoded.guesses == 1
+}
+
+test "bad input is refused as such, whatever damage the frame has" {
+  codec = Codec(4)
+  received = flipped(hello_frame(), each(List<u16>(), run(0, 24)))
+  var frame = copy received
+  expect codec.decode_frame_with_hints(
+    edit frame,
+    3,
+    [9; 24],
+    2,
+  ) fails BadFrameInput.wrong_confidence_size
+  expect codec.decode_frame_with_hints(
+    edit frame,
+    3,
+    [9; 26],
+    2,
+  ) fails BadFrameInput.wrong_confidence_size
+  expect codec.decode_frame_with_hints(
+    edit frame,
+    7,
+    [9; 25],
+    2,
+  ) fails BadFrameInput.wrong_frame_size
+  expect codec.decode_frame_with_hints(
+    edit frame,
+    3,
+    [9; 25],
+    2,
+    run(0, 24) + [65535],
+  ) fails BadFrameInput.blank_outside_frame(65535)
+  expect frame == received
+}
+
 test "each of a frame's failures has its own words" {
   expect "{BadFrameInput.message_too_long}" == "the message is too long for a frame of this depth"
   expect "{BadFrameInput.wrong_frame_size}".starts_with("the frame isn't the size")
+  expect "{BadFrameInput.wrong_confidence_size}".ends_with("confidence for each byte of the frame")
+  expect "{UnreadableFrame { block: 0, reason: :tie }}"
+    == "block 0 of the frame can't be read: {Unreadable.tie}"
   expect "{BadFrameInput.blank_outside_frame(300)}"
     == "the blank at 300 is past the end of the frame"
   expect "{UnreadableFrame { block: 12, reason: :too_damaged }}"

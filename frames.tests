@@ -220,3 +220,125 @@ test "each of a frame's failures has its own words" {
   expect "{UnreadableFrame { block: 12, reason: :too_damaged }}"
     == "block 12 of the frame can't be read: {Unreadable.too_damaged}"
 }
+
+// Checks what's always true of a decode, and gives the rest in the plain version's terms.
+fn frame_answer_to(case: plain.FrameCase, has_hints: Bool) -> plain.FrameAnswer {
+  var frame = copy case.received
+  codec = Codec(case.check_size)
+  decoded = (if has_hints {
+    codec.decode_frame_with_hints(
+      edit frame,
+      case.depth,
+      case.confidence,
+      case.min_margin,
+      case.blanks,
+    )
+  } else {
+    codec.decode_frame(edit frame, case.depth, case.blanks)
+  }) catch UnreadableFrame(failure) {
+    expect frame == case.received
+    return match failure.reason {
+      :tie => :tie_in(failure.block)
+      :too_damaged => :too_damaged_in(failure.block)
+    }
+  }
+
+  expect decoded.message() == frame[..frame.size - case.depth * case.check_size]
+  changed = copy decoded.changed()
+  :repaired(plain.RepairedFrame {
+    frame,
+    changed,
+    margin: decoded.margin,
+    guesses: decoded.guesses,
+  })
+}
+
+// A fade that may be well past the limit. The hints are mostly right, and have so few levels that
+// ties are common. Some blanks are in the fade and some aren't, and they may repeat.
+fn faded_case(edit rng: random.Rng, check_size: CheckSize, depth: Depth) -> plain.FrameCase {
+  codec = Codec(check_size)
+  longest = codec.max_frame_message_size(depth)
+  var received = framed(codec, rng.bytes(rng.below([depth, longest][rng.below(2)] + 1)), depth)
+  var confidence = List.filled_by(received.size, _ => u8(1 + rng.below(3))), blanks = List<u16>()
+  length = rng.below(depth * check_size + 1)
+  start = rng.below(received.size - length + 1)
+  for position in start..start + length {
+    received[position] = u8(rng.below(256))
+    if rng.below(8) > 0 { confidence[position] -= 1 }
+    if rng.below(4) == 0 { blanks.grow_by(1 + rng.below(2), u16(position)) }
+  }
+
+  for _ in 0..rng.below(3) { blanks.push(u16(rng.below(received.size))) }
+  rng.shuffle(edit blanks)
+  plain.FrameCase {
+    check_size,
+    depth,
+    received,
+    blanks,
+    confidence,
+    min_margin: [0, 0, 1, 2][rng.below(4)],
+  }
+}
+
+// Returns the answer with hints. No guess can leave a margin of all the check bytes, so asking for
+// that is the same as having none.
+fn expect_answers_of_blocks(case: plain.FrameCase) -> plain.FrameAnswer {
+  unhinted = plain.FrameCase { ..case, min_margin: case.check_size }
+  expect frame_answer_to(case, false) == unhinted.answer(answer_to)
+
+  answer = frame_answer_to(case, true)
+  expect answer == case.answer(answer_to)
+  answer
+}
+
+test "each block gets the answer that it would get alone" (depth: Depth, seed: u64) {
+  var rng = random.new(seed)
+  _ = expect_answers_of_blocks(faded_case(edit rng, 1 + rng.below(40), depth))
+}
+
+// Generated runs are too few to be sure of meeting a tie.
+test "many small frames agree with their blocks, and end in every way" {
+  set_time_limit(120s)
+  var rng = random.new(7), later_ties = 0, later_refusals = 0, guessed = 0
+  for _ in 0..600 {
+    match expect_answers_of_blocks(faded_case(edit rng, 2 + rng.below(7), 1 + rng.below(4))) {
+      :tie_in(block) => later_ties += Int(block > 0)
+      :too_damaged_in(block) => later_refusals += Int(block > 0)
+      :repaired(repaired) => guessed += Int(repaired.guesses > 0)
+    }
+  }
+
+  expect later_ties > 0 and later_refusals > 0 and guessed > 0
+}
+
+test "a fade at the limit is repaired, wherever it falls and whatever the hints say" (
+  check_size: CheckSize,
+  depth: Depth,
+  min_margin: Size,
+  seed: u64,
+) {
+  set_time_limit(120s)
+  var rng = random.new(seed)
+  codec = Codec(check_size)
+  message = rng.bytes(rng.below(codec.max_frame_message_size(depth) + 1))
+  sent = framed(codec, message, depth)
+  for (length, is_declared) in [(depth * (check_size / 2), false), (depth * check_size, true)] {
+    start = [0, rng.below(sent.size - length + 1), sent.size - length][rng.below(3)]
+    fade = run(start, start + length - 1)
+    var frame = copy sent
+    for position in fade { frame[position] ^= u8(1 + rng.below(255)) }
+    blanks = if is_declared { fade[..] } else { fade[..0] }
+    decoded =
+      codec.decode_frame_with_hints(edit frame, depth, rng.bytes(sent.size), min_margin, blanks)
+    expect decoded.message() == message and decoded.changed() == fade and frame == sent
+  }
+}
+
+test "a block with every byte a blank is too damaged" {
+  var frame = [u8(0); 8160]
+  expect Codec(254)
+    .decode_frame(edit frame, 32, run(0, 8159) + run(0, 8159)) fails UnreadableFrame {
+      block: 0,
+      reason: :too_damaged,
+    }
+}

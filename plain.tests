@@ -113,3 +113,47 @@ pub fn positions_of(frame_size: Int, depth: Int, index: Int) -> List<Int> {
 pub fn block_of(frame: [u8], depth: Int, index: Int) -> List<u8> {
   positions_of(frame.size, depth, index).map(position => frame[position])
 }
+
+pub data FrameCase {
+  check_size: Int,
+  depth: Int,
+  received: List<u8>,
+  blanks: List<u16>,
+  confidence: List<u8>,
+  min_margin: Size,
+}
+
+pub data RepairedFrame { frame: List<u8>, changed: List<u16>, margin: Int, guesses: Int }
+pub type FrameAnswer = repaired(RepairedFrame) | tie_in(Int) | too_damaged_in(Int)
+
+// Splits the frame by hand, and puts together what `answer_alone` says of each block.
+pub fn FrameCase.answer<E>(self, answer_alone: fn(Case) -> Answer fails E) -> FrameAnswer {
+  var frame = copy @received, margins = List<Int>(), guesses = 0
+  is_blank = Set.of(@blanks)
+  for index in 0..@depth {
+    positions = positions_of(frame.size, @depth, index)
+    case = Case {
+      check_size: @check_size,
+      received: block_of(@received, @depth, index),
+      blanks: List
+        .filled_by(positions.size, at => u8(at))
+        .filter(at => is_blank.has(u16(positions[at]))),
+      confidence: block_of(@confidence, @depth, index),
+      min_margin: @min_margin,
+    }
+
+    match answer_alone(case) {
+      :tie => return :tie_in(index)
+      :too_damaged => return :too_damaged_in(index)
+      :repaired(repaired) => {
+        for at, position in positions { frame[position] = repaired.block[at] }
+        margins.push(repaired.margin)
+        guesses += repaired.guesses
+      }
+    }
+  }
+
+  changed = List.filled_by(frame.size, at => u16(at)).filter(at => frame[at] != @received[at])
+  margin = margins.min() else panic("a frame has a block")
+  :repaired(RepairedFrame { frame, changed, margin, guesses })
+}

@@ -8,7 +8,7 @@ part of reedsolomon
 // How many blocks a frame has, from 1 to 32.
 pub type Depth = interleaving.Depth
 
-pub const max_frame_size = interleaving.max_depth * max_block_size
+pub const max_frame_size = interleaving.max_frame_size
 
 // The arguments don't describe a frame of this codec and depth.
 pub type BadFrameInput =
@@ -40,18 +40,18 @@ pub type DecodedFrame {
   // Repairs are made in this copy of the frame, until every block is known to have one.
   frame_slots: [u8; max_frame_size] = [0; max_frame_size],
   message_size: Size,
-  changed_slots: [u16; max_frame_size] = [0; max_frame_size],
+  changed_room: Room = :few([0; room.few_size]),
   changed_count: Size = 0,
   // The lowest margin of any block.
   pub readonly margin: Int,
   // The total of the blocks' guesses.
   pub readonly guesses: Size = 0,
-} where message_size <= max_frame_size, changed_count <= max_frame_size
+} where message_size <= max_frame_size, changed_count <= changed_room.slots().size
 
 pub fn DecodedFrame.message(self) -> [u8] { @frame_slots[..@message_size] }
 
 // The positions in the frame whose bytes were changed, in rising order. Check bytes count too.
-pub fn DecodedFrame.changed(self) -> [u16] { @changed_slots[..@changed_count] }
+pub fn DecodedFrame.changed(self) -> [u16] { @changed_room.slots()[..@changed_count] }
 
 pub fn Codec.max_frame_message_size(self, depth: Depth) -> Size { depth * @max_message_size() }
 
@@ -179,7 +179,8 @@ fn DecodedFrame.write_back(edit self, edit frame: [u8]) {
     if at == frame.size { return }
 
     frame[at] = @frame_slots[at]
-    @changed_slots[@changed_count] = u16(at)
+    if @changed_count == room.few_size { @changed_room.grow() }
+    @changed_room.slots()[@changed_count] = u16(at)
     @changed_count += 1
     at += 1
   }

@@ -342,3 +342,9 @@ test "a block with every byte a blank is too damaged" {
       reason: :too_damaged,
     }
 }
+
+test "every changed position is listed, however many there are" {
+  fade = run(1, each(room.few_size, room.few_size + 1, 8128))
+  var frame = flipped([0; 8160], fade)
+  expect Codec(254).decode_frame(edit frame, 32, fade).changed() == fade
+}

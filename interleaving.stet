@@ -5,6 +5,7 @@ import ./field
 must not panic
 
 pub const max_depth = 32
+pub const max_frame_size = max_depth * field.period
 
 // How many blocks a frame has.
 pub type Depth = Int where 1 <= it <= max_depth

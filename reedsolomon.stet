@@ -19,6 +19,7 @@ import ./proofs/distance
 import ./proofs/encoding
 import ./proofs/standings
 import ./repair { Repair }
+import ./room { Room }
 import ./rows { Row }
 
 must not panic

@@ -150,9 +150,9 @@ fn Codec.read_block(
   require index < depth, depth * @check_size <= frame.size <= depth * max_block_size
   require if trust is some(given) { given.confidence.size == frame.size }
 
-  var block = [u8(0); max_block_size], own_blanks = [u8(0); max_block_size]
+  var block = [u8(0); max_block_size], own_blanks = [u8(0); 256]
   size = interleaving.gather(edit block, frame, depth, index)
-  blank_count = blanks.list(edit own_blanks, index, size)
+  blank_count = blanks.list(edit own_blanks, index)
   damage = @assess(block[..size], own_blanks[..blank_count]) catch BadInput(_) { never }
   if damage.solve(0) is some(repair) {
     return Winner { repair, margin: damage.margin_of(repair), guesses: 0 }

@@ -10,9 +10,6 @@ pub const max_frame_size = max_depth * field.period
 // How many blocks a frame has.
 pub type Depth = Int where 1 <= it <= max_depth
 
-// Room for one block.
-pub type Slots = [u8; field.period]
-
 // How many of the first `size` bytes of a frame belong to one block.
 pub fn block_size(size: Size, depth: Depth, index: Size) -> Size {
   require index < depth
@@ -21,7 +18,12 @@ pub fn block_size(size: Size, depth: Depth, index: Size) -> Size {
 }
 
 // Copies out the bytes that belong to one block, and returns how many there are.
-pub inline fn gather(edit slots: Slots, bytes: [u8], depth: Depth, index: Size) -> Size {
+pub inline fn gather(
+  edit slots: [u8; field.period],
+  bytes: [u8],
+  depth: Depth,
+  index: Size,
+) -> Size {
   require index < depth, bytes.size <= depth * field.period
 
   size = block_size(bytes.size, depth, index)
@@ -30,25 +32,33 @@ pub inline fn gather(edit slots: Slots, bytes: [u8], depth: Depth, index: Size) 
 }
 
 // A frame's blanks, sorted into their blocks in one pass, so that no block has to search them all.
-pub type Blanks { marks: [Slots; max_depth] }
+// Each block has a bit for each of its positions.
+pub type Blanks { words: [[u64; 4]; max_depth] }
 
 pub fn Blanks.new(positions: [u16], depth: Depth) -> Blanks {
   require every position in positions { position < depth * field.period }
 
-  var blanks = Blanks { marks: [[0; field.period]; max_depth] }
-  for position in positions { blanks.marks[position % depth][position / depth] = 1 }
-  blanks
+  var words = [[u64(0); 4]; max_depth]
+  for position in positions {
+    at = position / depth
+    words[position % depth][at / 64] |= u64(1) << (at % 64)
+  }
+
+  Blanks { words }
 }
 
 // Lists the positions of one block's blanks in that block, and returns how many there are.
-pub fn Blanks.list(self, edit slots: Slots, index: Size, size: Size) -> Size {
-  require index < max_depth, size <= field.period
+pub fn Blanks.list(self, edit slots: [u8; 256], index: Size) -> Size {
+  require index < max_depth
 
-  var count = 0, at = 0
-  while @marks[index][at..size].find(1) is some(skipped) {
-    slots[count] = u8(at + skipped)
-    count += 1
-    at += skipped + 1
+  var count = 0
+  for number, word in @words[index] {
+    var rest = word
+    while rest != 0 {
+      slots[count] = u8(number * 64 + rest.trailing_zeros())
+      count += 1
+      rest &= rest - 1
+    }
   }
 
   count

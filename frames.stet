@@ -53,17 +53,37 @@ pub fn DecodedFrame.message(self) -> [u8] { @frame_slots[..@message_size] }
 // The positions in the frame whose bytes were changed, in rising order. Check bytes count too.
 pub fn DecodedFrame.changed(self) -> [u16] { @changed_room.slots()[..@changed_count] }
 
-pub fn Codec.max_frame_message_size(self, depth: Depth) -> Size { depth * @max_message_size() }
+pub fn Codec.max_frame_message_size(self, depth: Depth) -> Size {
+  claim result + depth * @check_size == depth * 255
+
+  depth * @max_message_size()
+}
 
 // Returns none if the message is too long for any frame.
 pub fn Codec.least_depth(self, message_size: Size) -> Depth? {
+  claim if result is some(depth) {
+    message_size + depth * @check_size <= depth * 255
+      and every fewer in 1..depth { message_size + fewer * @check_size > fewer * 255 }
+  } else {
+    every depth in 1..=32 { message_size + depth * @check_size > depth * 255 }
+  }
+
   Depth.of(max(1, message_size.ceil_div(@max_message_size())))
 }
 
 // Fills `frame` with the message and then `depth` blocks' check bytes. It has to be exactly that
 // size.
 pub fn Codec.encode_frame(self, message: [u8], edit frame: [u8], depth: Depth) fails BadFrameInput {
+  spec frame_size = message.size + depth * @check_size
+  claim fails == (frame.size != frame_size or frame_size > depth * 255)
+  claim if fails {
+    if frame_size > depth * 255 { fails :message_too_long } else { fails :wrong_frame_size }
+  }
+
+  claim if succeeds { frame[..message.size] == message } else { frame == old frame }
+  claim if succeeds { model.is_valid_frame(frame, depth, @check_size) }
   claim never allocates
+  claim terminates
 
   if message.size > @max_frame_message_size(depth) { fail :message_too_long }
   if frame.size != message.size + depth * @check_size { fail :wrong_frame_size }
@@ -71,9 +91,16 @@ pub fn Codec.encode_frame(self, message: [u8], edit frame: [u8], depth: Depth) f
   frame[..message.size].copy_from(message)
   var share = [u8(0); max_block_size], block = [u8(0); max_block_size]
   for index in 0..depth {
+    invariant frame[..message.size] == message
+    invariant every done in 0..index { is_valid(block_of(frame, depth, done), @check_size) }
+
+    proof layout.share_is_between(message.size, depth, index, 0, 255 - @check_size)
+    proof layout.whole_rounds(message.size, depth, index, @check_size)
+    spec before = frame
     size = interleaving.gather(edit share, message, depth, index)
     @encode(share[..size], edit block[..size + @check_size]) catch _ { never }
-    for at in size..size + @check_size { frame[at * depth + index] = block[at] }
+    interleaving.scatter_checks(edit frame, block[..size + @check_size], message.size, depth, index)
+    proof layout.other_blocks_stay(frame, before, depth, index)
   }
 }
 

@@ -1,6 +1,8 @@
 // Where a frame's blocks are. The byte at position p belongs to block p % depth, and is at
 // p / depth in that block.
 import ./field
+import ./model { block_of }
+import ./proofs/layout { place, share_size }
 
 must not panic
 
@@ -13,6 +15,7 @@ pub type Depth = Int where 1 <= it <= max_depth
 // How many of the first `size` bytes of a frame belong to one block.
 pub fn block_size(size: Size, depth: Depth, index: Size) -> Size {
   require index < depth
+  claim result == share_size(size, depth, index)
 
   (size + depth - 1 - index) / depth
 }
@@ -25,10 +28,55 @@ pub inline fn gather(
   index: Size,
 ) -> Size {
   require index < depth, bytes.size <= depth * field.period
+  claim result <= field.period and slots[..result] == block_of(bytes, depth, index)
+  claim result == share_size(bytes.size, depth, index)
 
+  proof layout.block_is_strided(bytes, depth, index)
+  proof layout.share_is_between(bytes.size, depth, index, 0, field.period)
   size = block_size(bytes.size, depth, index)
-  for at in 0..size { slots[at] = bytes[at * depth + index] }
+  for at in 0..size {
+    invariant every i in 0..at { slots[i] == block_of(bytes, depth, index)[i] }
+
+    proof layout.place_is_inside(bytes.size, depth, index, at)
+    slots[at] = bytes[at * depth + index]
+  }
+
   size
+}
+
+// Puts a block's check bytes in the frame, which has the rest of that block already.
+pub inline fn scatter_checks(
+  edit frame: [u8],
+  block: [u8],
+  message_size: Size,
+  depth: Depth,
+  index: Size,
+) {
+  require index < depth, message_size <= frame.size <= max_frame_size
+  require block.size == block_size(frame.size, depth, index)
+  spec start = share_size(message_size, depth, index)
+  claim frame[..message_size] == (old frame)[..message_size]
+  claim layout.differ_only_in(frame, old frame, depth, index)
+  claim if block_of(frame[..message_size], depth, index).is_prefix_of(block) {
+    block_of(frame, depth, index) == block
+  }
+
+  for at in block_size(message_size, depth, index)..block.size {
+    invariant frame[..message_size] == (old frame)[..message_size]
+    invariant layout.differ_only_in(frame, old frame, depth, index)
+    invariant every i in start..at { model.term(frame, place(depth, index, i)) == block[i] }
+
+    proof {
+      layout.place_is_inside(frame.size, depth, index, at)
+      layout.place_is_inside(message_size, depth, index, at)
+      layout.place_splits(depth, index, at)
+    }
+
+    frame[at * depth + index] = block[at]
+  }
+
+  proof layout.block_is_strided(frame, depth, index)
+  proof layout.block_is_strided(frame[..message_size], depth, index)
 }
 
 // A frame's blanks, sorted into their blocks in one pass, so that no block has to search them all.

@@ -172,3 +172,17 @@ pub spec fn Hinted.is_tied(self) -> Bool {
 pub spec fn Hinted.has_no_candidate(self) -> Bool {
   every block: List<u8> { not @is_candidate(block) }
 }
+
+// The bytes that belong to one block of a frame, in order.
+pub spec fn block_of(frame: [u8], depth: Int, index: Int) -> [u8] {
+  opaque
+
+  require depth > 0
+
+  range_list(0, frame.size).filter(at => at % depth == index).map(at => term(frame, at))
+}
+
+// Each of its blocks is valid.
+pub spec fn is_valid_frame(frame: [u8], depth: Int, check_size: Int) -> Bool {
+  every index in 0..depth { is_valid(block_of(frame, depth, index), check_size) }
+}

@@ -1,0 +1,102 @@
+// Where a block's bytes are in a frame.
+import ../model { block_of, term }
+
+// The position in the frame of a block's byte.
+pub spec fn place(depth: Int, index: Int, at: Int) -> Int { at * depth + index }
+
+// How many of a frame's first `size` positions belong to a block.
+pub spec fn share_size(size: Int, depth: Int, index: Int) -> Int {
+  require 0 <= index < depth, size >= 0
+  claim result >= 0
+  claim place(depth, index, result - 1) < size <= place(depth, index, result)
+
+  (size + depth - 1 - index) / depth
+}
+
+pub proof fn place_splits(depth: Int, index: Int, at: Int) {
+  require 0 <= index < depth, at >= 0
+  claim place(depth, index, at) % depth == index and place(depth, index, at) / depth == at
+}
+
+pub proof fn place_is_inside(size: Int, depth: Int, index: Int, at: Int) {
+  require 0 <= index < depth, size >= 0
+  claim (at < share_size(size, depth, index)) == (place(depth, index, at) < size)
+}
+
+proof fn share_grows(size: Int, depth: Int, index: Int) {
+  require 0 <= index < depth, size >= 0
+  claim share_size(size + 1, depth, index)
+    == share_size(size, depth, index) + Int(size % depth == index)
+  claim if size % depth == index { place(depth, index, share_size(size, depth, index)) == size }
+
+  place_splits(depth, index, share_size(size, depth, index))
+  place_is_inside(size, depth, index, size / depth)
+  place_is_inside(size + 1, depth, index, size / depth)
+  place_is_inside(size + 1, depth, index, share_size(size, depth, index))
+  place_is_inside(size + 1, depth, index, share_size(size, depth, index) + 1)
+}
+
+proof fn lists_places(size: Int, depth: Int, index: Int) {
+  require 0 <= index < depth, size >= 0
+  decreases size
+
+  spec places = range_list(0, size).filter(at => at % depth == index)
+  claim places.size == share_size(size, depth, index)
+  claim every at in 0..places.size { places[at] == place(depth, index, at) }
+
+  if size > 0 {
+    lists_places(size - 1, depth, index)
+    share_grows(size - 1, depth, index)
+    prove range_list(0, size) == range_list(0, size - 1) + [size - 1]
+  }
+}
+
+pub proof fn block_is_strided(frame: [u8], depth: Int, index: Int) {
+  require 0 <= index < depth
+
+  spec block = block_of(frame, depth, index)
+  claim block.size == share_size(frame.size, depth, index)
+  claim every at in 0..block.size {
+    0 <= place(depth, index, at) < frame.size and block[at] == frame[place(depth, index, at)]
+  }
+
+  lists_places(frame.size, depth, index)
+  prove every at in 0..block.size { place(depth, index, at) < frame.size } by {
+    place_is_inside(frame.size, depth, index, at)
+  }
+}
+
+// Each block has the same share of any run whose size is a multiple of the depth.
+pub proof fn whole_rounds(size: Int, depth: Int, index: Int, rounds: Int) {
+  require 0 <= index < depth, size >= 0, rounds >= 0
+  claim share_size(size + depth * rounds, depth, index) == share_size(size, depth, index) + rounds
+}
+
+pub proof fn share_is_between(size: Int, depth: Int, index: Int, low: Int, high: Int) {
+  require 0 <= index < depth, low >= 0, depth * low <= size <= depth * high
+  claim low <= share_size(size, depth, index) <= high
+}
+
+// The two frames differ in no block but this one.
+pub spec fn differ_only_in(a: [u8], b: [u8], depth: Int, index: Int) -> Bool {
+  require depth > 0
+
+  a.size == b.size and every at in 0..a.size { at % depth == index or a[at] == b[at] }
+}
+
+pub proof fn other_blocks_stay(a: [u8], b: [u8], depth: Int, index: Int) {
+  require 0 <= index < depth, differ_only_in(a, b, depth, index)
+  claim every other in 0..depth {
+    other == index or block_of(a, depth, other) == block_of(b, depth, other)
+  } by {
+    if other != index {
+      block_is_strided(a, depth, other)
+      block_is_strided(b, depth, other)
+      prove every at in 0..share_size(a.size, depth, other) {
+        block_of(a, depth, other)[at] == block_of(b, depth, other)[at]
+      } by {
+        place_splits(depth, other, at)
+      }
+    }
+  }
+}

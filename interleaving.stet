@@ -1,7 +1,8 @@
 // Where a frame's blocks are. The byte at position p belongs to block p % depth, and is at
 // p / depth in that block.
 import ./field
-import ./model { block_of }
+import ./model { block_of, is_declared }
+import ./proofs/bits { has_bit }
 import ./proofs/layout { place, share_size }
 
 must not panic
@@ -83,28 +84,67 @@ pub inline fn scatter_checks(
 // Each block has a bit for each of its positions.
 pub type Blanks { words: [[u64; 4]; max_depth] }
 
+pub spec fn Blanks.has(self, index: Int, at: Int) -> Bool {
+  0 <= index < max_depth and 0 <= at < 256 and has_bit(@words[index][at / 64], at % 64)
+}
+
 pub fn Blanks.new(positions: [u16], depth: Depth) -> Blanks {
   require every position in positions { position < depth * field.period }
-
-  var words = [[u64(0); 4]; max_depth]
-  for position in positions {
-    at = position / depth
-    words[position % depth][at / 64] |= u64(1) << (at % 64)
+  claim every index in 0..depth {
+    every at in 0..256 {
+      result.has(index, at) == is_declared(positions, depth, index, at)
+    }
   }
 
-  Blanks { words }
+  proof bits.zero_has_none()
+  var blanks = Blanks { words: [[0; 4]; max_depth] }
+  for done, position in positions {
+    invariant every index in 0..depth {
+      every at in 0..256 {
+        blanks.has(index, at) == is_declared(positions[..done], depth, index, at)
+      }
+    }
+
+    at = position / depth
+    proof bits.sets_bit(blanks.words[position % depth][at / 64], at % 64)
+    blanks.words[position % depth][at / 64] |= u64(1) << (at % 64)
+  }
+
+  blanks
 }
 
 // Lists the positions of one block's blanks in that block, and returns how many there are.
 pub fn Blanks.list(self, edit slots: [u8; 256], index: Size) -> Size {
   require index < max_depth
+  claim result <= 256 and every at: u8 { slots[..result].has(at) == @has(index, at) }
 
+  proof bits.zero_has_none()
   var count = 0
   for number, word in @words[index] {
+    invariant 0 <= count <= number * 64
+    invariant every at: u8 {
+      slots[..count].has(at) == (at < number * 64 and @has(index, at))
+    }
+
     var rest = word
     while rest != 0 {
+      decreases rest
+      invariant 0 <= count <= number * 64 + rest.trailing_zeros()
+      invariant every bit in 0..64 {
+        if has_bit(rest, bit) { has_bit(word, bit) }
+      }
+
+      invariant every at: u8 {
+        slots[..count].has(at)
+          == (@has(index, at)
+            and (at / 64 < number or (at / 64 == number and not has_bit(rest, at % 64))))
+      }
+
+      proof bits.clears_lowest(rest)
+      spec before = slots[..count]
       slots[count] = u8(number * 64 + rest.trailing_zeros())
       count += 1
+      prove slots[..count] == before + [slots[count - 1]]
       rest &= rest - 1
     }
   }

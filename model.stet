@@ -186,3 +186,10 @@ pub spec fn block_of(frame: [u8], depth: Int, index: Int) -> [u8] {
 pub spec fn is_valid_frame(frame: [u8], depth: Int, check_size: Int) -> Bool {
   every index in 0..depth { is_valid(block_of(frame, depth, index), check_size) }
 }
+
+// One of a frame's blanks is at this position of this block.
+pub spec fn is_declared(blanks: [u16], depth: Int, index: Int, at: Int) -> Bool {
+  require depth > 0
+
+  any blank in blanks { blank % depth == index and blank / depth == at }
+}

@@ -131,6 +131,16 @@ pub fn Codec.decode_frame_with_hints(
 
 data Trust { confidence: [u8], min_margin: Size }
 
+spec fn Codec.framed(self, bytes: [u8], depth: Depth, blanks: [u16], trust: Trust?) -> Framed {
+  hints: Hints? = if trust is some(given) {
+    Hints { confidence: given.confidence, min_margin: given.min_margin }
+  } else {
+    none
+  }
+
+  Framed { bytes, blanks, depth, check_size: @check_size, hints }
+}
+
 fn Codec.read_frame(
   self,
   edit frame: [u8],
@@ -152,7 +162,7 @@ fn Codec.read_frame(
   var decoded = DecodedFrame { message_size: frame.size - depth * @check_size, margin: @check_size }
   decoded.frame_slots[..frame.size].copy_from(frame)
   for index in 0..depth {
-    found = @read_block(frame, depth, index, by_block, trust) catch reason {
+    found = @read_block(frame, depth, index, by_block, trust, proof_only(blanks)) catch reason {
       fail UnreadableFrame { block: index, reason }
     }
 
@@ -173,15 +183,36 @@ fn Codec.read_block(
   index: Size,
   blanks: Blanks,
   trust: Trust?,
+  declared: ProofOnly<List<u16>>,
 ) -> Winner fails Unreadable {
+  spec framed = @framed(frame, depth, declared, trust)
   require index < depth, depth * @check_size <= frame.size <= depth * max_block_size
   require if trust is some(given) { given.confidence.size == frame.size }
+  proved require framed.is_well_formed()
+  proved require every at in 0..256 {
+    blanks.has(index, at) == model.is_declared(declared, depth, index, at)
+  }
 
+  claim if succeeds {
+    block = block_of(frame, depth, index)
+    result.repair.fits(block.size)
+      and framed.is_repaired(index, result.repair.applied_to(block), result.margin, result.guesses)
+      and result.guesses <= @check_size
+  } else if fails Unreadable.tie {
+    framed.is_tied(index)
+  } else {
+    framed.is_too_damaged(index)
+  }
+
+  spec received = framed.received(index)
   var block = [u8(0); max_block_size], own_blanks = [u8(0); 256]
   size = interleaving.gather(edit block, frame, depth, index)
   blank_count = blanks.list(edit own_blanks, index)
+  proof framing.has_own_blanks(framed, index, own_blanks[..blank_count])
+  proof if received.blank_count() > @check_size { framing.too_many_blanks(framed, index) }
   damage = @assess(block[..size], own_blanks[..blank_count]) catch BadInput(_) { never }
   if damage.solve(0) is some(repair) {
+    proof framing.is_plain_repair(framed, index, repair.applied_to(received.bytes))
     return Winner { repair, margin: damage.margin_of(repair), guesses: 0 }
   }
 

@@ -30,6 +30,7 @@ internal fn search(declared: Damage, confidence: [u8], min_margin: Size) -> Outc
         and hinted.is_won_by(block)
         and hinted.is_best_margin(block, winner.margin, winner.guesses)
         and winner.margin >= min_margin
+        and winner.guesses <= declared.check_size
     }
     :tied => hinted.is_tied()
     :no_candidate => hinted.has_no_candidate()

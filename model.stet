@@ -1,5 +1,6 @@
 // What the claims mean, in the words of the mathematics. It's written to be read and not to be run,
 // and it calls nothing of the codec's, so that the two can't share a mistake.
+import ./proofs/layout
 
 // Multiplies by x, modulo x^8 + x^4 + x^3 + x^2 + 1.
 pub spec fn doubled(a: u8) -> u8 {
@@ -192,4 +193,76 @@ pub spec fn is_declared(blanks: [u16], depth: Int, index: Int, at: Int) -> Bool 
   require depth > 0
 
   any blank in blanks { blank % depth == index and blank / depth == at }
+}
+
+// How far each byte of a frame is trusted, and the margin that a guess has to leave.
+pub spec data Hints { confidence: [u8], min_margin: Int } where min_margin >= 0
+
+// A frame as it arrived, with its blanks and any hints.
+pub spec data Framed { bytes: [u8], blanks: [u16], depth: Int, check_size: Int, hints: Hints? }
+  where depth > 0, check_size >= 0
+
+// The frame has a possible size, the blanks are inside it, and any hints match it.
+pub spec fn Framed.is_well_formed(self) -> Bool {
+  @depth * @check_size <= @bytes.size <= @depth * 255
+    and (every blank in @blanks { blank < @bytes.size })
+    and if @hints is some(given) { given.confidence.size == @bytes.size }
+}
+
+// One block as it arrived, with its own blanks.
+pub spec fn Framed.received(self, index: Int) -> Received {
+  require @is_well_formed(), 0 <= index < @depth
+
+  proof layout.block_is_strided(@bytes, @depth, index)
+  proof layout.share_is_between(@bytes.size, @depth, index, @check_size, 255)
+
+  bytes = block_of(@bytes, @depth, index)
+  is_blank = range_list(0, bytes.size).map(at => is_declared(@blanks, @depth, index, at))
+  Received { bytes, is_blank, check_size: @check_size }
+}
+
+// The same with its own hints, if the frame has any.
+pub spec fn Framed.hinted(self, index: Int) -> Hinted? {
+  require @is_well_formed(), 0 <= index < @depth
+
+  given = try @hints
+  proof layout.block_is_strided(@bytes, @depth, index)
+  proof layout.block_is_strided(given.confidence, @depth, index)
+  confidence = block_of(given.confidence, @depth, index)
+  Hinted { received: @received(index), confidence, min_margin: given.min_margin }
+}
+
+// This and the next two are the ways for one block to turn out, just as it would alone.
+pub spec fn Framed.is_repaired(self, index: Int, block: [u8], margin: Int, guesses: Int) -> Bool {
+  opaque
+
+  require @is_well_formed(), 0 <= index < @depth
+
+  received = @received(index)
+  if not received.is_out_of_reach() {
+    return received.reaches(block, 0) and margin == received.margin(block) and guesses == 0
+  }
+
+  hinted = @hinted(index) else return false
+  hinted.is_won_by(block)
+    and hinted.is_best_margin(block, margin, guesses)
+    and margin >= hinted.min_margin
+    and guesses > 0
+}
+
+pub spec fn Framed.is_tied(self, index: Int) -> Bool {
+  opaque
+
+  require @is_well_formed(), 0 <= index < @depth
+
+  @received(index).is_out_of_reach() and @hinted(index) is some(hinted) and hinted.is_tied()
+}
+
+pub spec fn Framed.is_too_damaged(self, index: Int) -> Bool {
+  opaque
+
+  require @is_well_formed(), 0 <= index < @depth
+
+  @received(index).is_out_of_reach()
+    and if @hinted(index) is some(hinted) { hinted.has_no_candidate() }
 }

@@ -12,11 +12,14 @@ import ./field
 import ./damage { Damage }
 import ./hints { Winner }
 import ./interleaving { Blanks }
-import ./model { Hinted, as_received, block_of, is_valid, is_well_formed, times, two_to }
+import ./model {
+  Framed, Hinted, Hints, as_received, block_of, is_valid, is_well_formed, times, two_to,
+}
 import ./proofs/blanks as declaring
 import ./proofs/columns
 import ./proofs/distance
 import ./proofs/encoding
+import ./proofs/framing
 import ./proofs/layout
 import ./proofs/standings
 import ./repair { Repair }

@@ -1,0 +1,35 @@
+// A block of a frame is decoded as the same block would be alone.
+import ../model { Framed, as_received, is_declared }
+import ./layout
+import ./standings
+
+pub proof fn has_own_blanks(framed: Framed, index: Int, own: [u8]) {
+  require framed.is_well_formed(), 0 <= index < framed.depth
+  require every at: u8 {
+    own.has(at) == is_declared(framed.blanks, framed.depth, index, at)
+  }
+
+  spec received = framed.received(index)
+  claim model.is_well_formed(received.bytes, own, framed.check_size)
+  claim as_received(received.bytes, own, framed.check_size) == received
+
+  layout.block_is_strided(framed.bytes, framed.depth, index)
+  prove every at in own { at < received.bytes.size } by {
+    prove is_declared(framed.blanks, framed.depth, index, at)
+    layout.place_is_inside(framed.bytes.size, framed.depth, index, at)
+  }
+}
+
+pub proof fn too_many_blanks(framed: Framed, index: Int) {
+  require framed.is_well_formed(), 0 <= index < framed.depth
+  require framed.received(index).blank_count() > framed.check_size
+  claim framed.is_too_damaged(index)
+
+  if framed.hinted(index) is some(hinted) { standings.starts_empty(hinted) }
+}
+
+pub proof fn is_plain_repair(framed: Framed, index: Int, block: [u8]) {
+  require framed.is_well_formed(), 0 <= index < framed.depth
+  require framed.received(index).reaches(block, 0)
+  claim framed.is_repaired(index, block, framed.received(index).margin(block), 0)
+}

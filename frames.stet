@@ -28,11 +28,35 @@ BadFrameInput is Shown {
   }
 }
 
+// It names something that really is wrong with a decoder's arguments.
+spec fn BadFrameInput.is_true_of(self, framed: Framed) -> Bool {
+  size = framed.bytes.size
+  match self {
+    :wrong_frame_size => not (framed.depth * framed.check_size <= size <= framed.depth * 255)
+    :blank_outside_frame(position) => framed.blanks.has(position) and position >= size
+    :wrong_confidence_size => framed.hints is some(given) and given.confidence.size != size
+    :message_too_long => false
+  }
+}
+
 // The lowest-numbered block of a frame that couldn't be repaired, counting from 0, and why.
 pub data UnreadableFrame { block: Size, reason: Unreadable }
 
 UnreadableFrame is Shown {
   fn text(self) -> Text { "block {@block} of the frame can't be read: {@reason}" }
+}
+
+// That block has that fault, and no earlier one has either.
+spec fn UnreadableFrame.is_true_of(self, framed: Framed) -> Bool {
+  framed.is_well_formed()
+    and @block < framed.depth
+    and (match @reason {
+      :tie => framed.is_tied(@block)
+      :too_damaged => framed.is_too_damaged(@block)
+    })
+    and every earlier in 0..@block {
+      not framed.is_tied(earlier) and not framed.is_too_damaged(earlier)
+    }
 }
 
 // It has its own copy of the message, so the frame's buffer can be used again at once.
@@ -46,12 +70,41 @@ pub type DecodedFrame {
   pub readonly margin: Int,
   // The total of the blocks' guesses.
   pub readonly guesses: Size = 0,
+  // Each block's own margin and guesses. Only proofs see them.
+  margins: ProofOnly<List<Int>> = proof_only([]),
+  guess_counts: ProofOnly<List<Int>> = proof_only([]),
 } where message_size <= max_frame_size, changed_count <= changed_room.slots().size
 
 pub fn DecodedFrame.message(self) -> [u8] { @frame_slots[..@message_size] }
 
 // The positions in the frame whose bytes were changed, in rising order. Check bytes count too.
 pub fn DecodedFrame.changed(self) -> [u16] { @changed_room.slots()[..@changed_count] }
+
+// The changed positions are just those before `end` where the two frames differ, each listed once.
+spec fn DecodedFrame.lists_changes(self, received: [u8], repaired: [u8], end: Int) -> Bool {
+  changed = @changed()
+  0 <= end <= received.size
+    and repaired.size == received.size
+    and (every position in changed { position < end and repaired[position] != received[position] })
+    and (every at in 0..end {
+      repaired[at] == received[at] or any position in changed { position == at }
+    })
+    and every i in 0..changed.size {
+      every j in 0..i { changed[j] < changed[i] }
+    }
+}
+
+// Each block of `repaired` is the answer that it would get alone, and this is the report of them.
+internal spec fn DecodedFrame.describes(self, framed: Framed, repaired: [u8]) -> Bool {
+  framed.is_well_formed()
+    and @lists_changes(framed.bytes, repaired, repaired.size)
+    and @message() == repaired[..repaired.size - framed.depth * framed.check_size]
+    and @margins.size == framed.depth
+    and framed.has_repairs(repaired, @margins, @guess_counts)
+    and @margins.has(@margin)
+    and (every margin in @margins { @margin <= margin })
+    and @guesses == @guess_counts.sum()
+}
 
 pub fn Codec.max_frame_message_size(self, depth: Depth) -> Size {
   claim result + depth * @check_size == depth * 255
@@ -108,7 +161,13 @@ pub fn Codec.encode_frame(self, message: [u8], edit frame: [u8], depth: Depth) f
 // the frame, in any order. If any block can't be read, the whole frame is left as it was.
 pub fn Codec.decode_frame(self, edit frame: [u8], depth: Depth, blanks: [u16] = []) -> DecodedFrame
     fails BadFrameInput | UnreadableFrame {
+  spec framed = @framed(old frame, depth, blanks, none)
+  claim (fails BadFrameInput) == not framed.is_well_formed()
+  claim if fails BadFrameInput(problem) { problem.is_true_of(framed) }
+  claim if fails UnreadableFrame(failure) { failure.is_true_of(framed) }
+  claim if succeeds { result.describes(framed, frame) } else { frame == old frame }
   claim never allocates
+  claim terminates
 
   @read_frame(edit frame, depth, blanks, none)
 }
@@ -123,7 +182,13 @@ pub fn Codec.decode_frame_with_hints(
   min_margin: Size,
   blanks: [u16] = [],
 ) -> DecodedFrame fails BadFrameInput | UnreadableFrame {
+  spec framed = @framed(old frame, depth, blanks, Trust { confidence, min_margin })
+  claim (fails BadFrameInput) == not framed.is_well_formed()
+  claim if fails BadFrameInput(problem) { problem.is_true_of(framed) }
+  claim if fails UnreadableFrame(failure) { failure.is_true_of(framed) }
+  claim if succeeds { result.describes(framed, frame) } else { frame == old frame }
   claim never allocates
+  claim terminates
 
   if confidence.size != frame.size { fail BadFrameInput.wrong_confidence_size }
   @read_frame(edit frame, depth, blanks, Trust { confidence, min_margin })
@@ -149,6 +214,11 @@ fn Codec.read_frame(
   trust: Trust?,
 ) -> DecodedFrame fails BadFrameInput | UnreadableFrame {
   require if trust is some(given) { given.confidence.size == frame.size }
+  spec framed = @framed(old frame, depth, blanks, trust)
+  claim (fails BadFrameInput) == not framed.is_well_formed()
+  claim if fails BadFrameInput(problem) { problem.is_true_of(framed) }
+  claim if fails UnreadableFrame(failure) { failure.is_true_of(framed) }
+  claim if succeeds { result.describes(framed, frame) } else { frame == old frame }
 
   if not (depth * @check_size <= frame.size <= depth * max_block_size) {
     fail BadFrameInput.wrong_frame_size
@@ -162,13 +232,50 @@ fn Codec.read_frame(
   var decoded = DecodedFrame { message_size: frame.size - depth * @check_size, margin: @check_size }
   decoded.frame_slots[..frame.size].copy_from(frame)
   for index in 0..depth {
+    invariant decoded.message_size == frame.size - depth * @check_size
+      and decoded.changed_count == 0
+    invariant decoded.margins.size == index
+    invariant framed.has_repairs(
+      decoded.frame_slots[..frame.size],
+      decoded.margins,
+      decoded.guess_counts,
+    )
+    invariant every later in index..depth {
+      block_of(decoded.frame_slots[..frame.size], depth, later) == block_of(frame, depth, later)
+    }
+
+    invariant every done in 0..index {
+      not framed.is_tied(done) and not framed.is_too_damaged(done)
+    }
+
+    invariant if index == 0 {
+      decoded.margin == @check_size
+    } else {
+      decoded.margins.has(decoded.margin)
+    }
+
+    invariant every margin in decoded.margins { decoded.margin <= margin }
+    invariant decoded.guesses == decoded.guess_counts.sum() and decoded.guesses <= index * 255
+
     found = @read_block(frame, depth, index, by_block, trust, proof_only(blanks)) catch reason {
       fail UnreadableFrame { block: index, reason }
     }
 
+    spec before = decoded.frame_slots[..frame.size]
+    proof layout.block_is_strided(frame, depth, index)
     found.repair.apply_in_frame(edit decoded.frame_slots[..frame.size], depth, index)
+    proof layout.other_blocks_stay(decoded.frame_slots[..frame.size], before, depth, index)
+    proof framing.repair_is_no_failure(
+      framed,
+      index,
+      block_of(decoded.frame_slots[..frame.size], depth, index),
+      found.margin,
+      found.guesses,
+    )
     decoded.margin = min(decoded.margin, found.margin)
     decoded.guesses += found.guesses
+    decoded.margins = proof_only(decoded.margins + [found.margin])
+    decoded.guess_counts = proof_only(decoded.guess_counts + [found.guesses])
   }
 
   decoded.write_back(edit frame)
@@ -230,9 +337,22 @@ fn Codec.read_block(
 // The only place where decoding writes to the frame. Nothing can fail after it.
 fn DecodedFrame.write_back(edit self, edit frame: [u8]) {
   require frame.size <= max_frame_size, @changed_count == 0
+  claim frame == @frame_slots[..frame.size] and @lists_changes(old frame, frame, frame.size)
+  claim identical(self, DecodedFrame {
+    ..old self,
+    changed_room: @changed_room,
+    changed_count: @changed_count,
+  })
 
   var at = 0
   loop {
+    decreases frame.size - at
+    invariant @changed_count <= at and @lists_changes(old frame, frame, at)
+    invariant every i in 0..frame.size {
+      frame[i] == if i < at { @frame_slots[i] } else { (old frame)[i] }
+    }
+
+    spec listed = @changed()
     at += frame[at..].common_prefix(@frame_slots[at..frame.size]).size
     if at == frame.size { return }
 
@@ -240,6 +360,7 @@ fn DecodedFrame.write_back(edit self, edit frame: [u8]) {
     if @changed_count == room.few_size { @changed_room.grow() }
     @changed_room.slots()[@changed_count] = u16(at)
     @changed_count += 1
+    prove @changed() == listed + [u16(at)]
     at += 1
   }
 }

@@ -266,3 +266,12 @@ pub spec fn Framed.is_too_damaged(self, index: Int) -> Bool {
   @received(index).is_out_of_reach()
     and if @hinted(index) is some(hinted) { hinted.has_no_candidate() }
 }
+
+// The first blocks of `frame` are their repairs, for as many as have a margin and guesses here.
+pub spec fn Framed.has_repairs(self, frame: [u8], margins: [Int], guess_counts: [Int]) -> Bool {
+  require @is_well_formed()
+
+  margins.size == guess_counts.size and margins.size <= @depth and every index in 0..margins.size {
+    @is_repaired(index, block_of(frame, @depth, index), margins[index], guess_counts[index])
+  }
+}

@@ -2,7 +2,9 @@
 // touching the block, and applies them last.
 import ./field
 import ./interleaving { Depth }
+import ./model { block_of }
 import ./proofs/distance
+import ./proofs/layout
 
 must not panic
 
@@ -96,8 +98,32 @@ pub fn Repair.apply(self, edit block: [u8]) {
 // Makes the same changes to a block that's interleaved with others.
 pub fn Repair.apply_in_frame(self, edit frame: [u8], depth: Depth, index: Size) {
   require index < depth, @fits(interleaving.block_size(frame.size, depth, index))
+  claim block_of(frame, depth, index) == @applied_to(block_of(old frame, depth, index))
+  claim layout.differ_only_in(frame, old frame, depth, index)
 
-  for at, position in @positions() { frame[Int(position) * depth + index] ^= @flip_slots[at] }
+  for at, position in @positions() {
+    invariant every i in 0..frame.size {
+      frame[i]
+        == (old frame)[i]
+          ^ if i % depth == index and at > 0 and i / depth <= @position_slots[at - 1] {
+            @flips_at(i / depth)
+          } else {
+            0
+          }
+    }
+
+    proof layout.place_is_inside(frame.size, depth, index, position)
+    proof layout.place_splits(depth, index, position)
+    frame[Int(position) * depth + index] ^= @flip_slots[at]
+  }
+
+  proof layout.block_is_strided(frame, depth, index)
+  proof layout.block_is_strided(old frame, depth, index)
+  prove every at in 0..block_of(frame, depth, index).size {
+    block_of(frame, depth, index)[at] == block_of(old frame, depth, index)[at] ^ @flips_at(at)
+  } by {
+    layout.place_splits(depth, index, at)
+  }
 }
 
 proof fn same_first_changes(a: Repair, b: Repair, count: Int) {

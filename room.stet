@@ -22,6 +22,8 @@ pub inline fn Room.slots(self) -> edit [u16] {
 
 // Keeps what the slots hold.
 pub fn Room.grow(edit self) {
+  claim @slots().size == max_frame_size and (old self).slots().is_prefix_of(@slots())
+
   hint.no_inline()
 
   var slots = [u16(0); max_frame_size]

@@ -1,5 +1,6 @@
 // A block of a frame is decoded as the same block would be alone.
 import ../model { Framed, as_received, is_declared }
+import ./channel
 import ./layout
 import ./standings
 
@@ -32,4 +33,21 @@ pub proof fn is_plain_repair(framed: Framed, index: Int, block: [u8]) {
   require framed.is_well_formed(), 0 <= index < framed.depth
   require framed.received(index).reaches(block, 0)
   claim framed.is_repaired(index, block, framed.received(index).margin(block), 0)
+}
+
+pub proof fn repair_is_no_failure(
+  framed: Framed,
+  index: Int,
+  block: [u8],
+  margin: Int,
+  guesses: Int,
+) {
+  require framed.is_well_formed(), 0 <= index < framed.depth
+  require framed.is_repaired(index, block, margin, guesses)
+  claim not framed.is_tied(index) and not framed.is_too_damaged(index)
+  claim 0 <= margin <= framed.check_size and framed.received(index).could_be(block)
+
+  if framed.received(index).is_out_of_reach() and framed.hinted(index) is some(hinted) {
+    channel.outcomes_differ(hinted, block)
+  }
 }

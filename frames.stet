@@ -162,6 +162,10 @@ pub fn Codec.encode_frame(self, message: [u8], edit frame: [u8], depth: Depth) f
 pub fn Codec.decode_frame(self, edit frame: [u8], depth: Depth, blanks: [u16] = []) -> DecodedFrame
     fails BadFrameInput | UnreadableFrame {
   spec framed = @framed(old frame, depth, blanks, none)
+  claim every sent: List<u8> {
+    if framed.reaches(sent) { succeeds and frame == sent }
+  }
+
   claim (fails BadFrameInput) == not framed.is_well_formed()
   claim if fails BadFrameInput(problem) { problem.is_true_of(framed) }
   claim if fails UnreadableFrame(failure) { failure.is_true_of(framed) }
@@ -183,6 +187,10 @@ pub fn Codec.decode_frame_with_hints(
   blanks: [u16] = [],
 ) -> DecodedFrame fails BadFrameInput | UnreadableFrame {
   spec framed = @framed(old frame, depth, blanks, Trust { confidence, min_margin })
+  claim every sent: List<u8> {
+    if framed.reaches(sent) { succeeds and frame == sent }
+  }
+
   claim (fails BadFrameInput) == not framed.is_well_formed()
   claim if fails BadFrameInput(problem) { problem.is_true_of(framed) }
   claim if fails UnreadableFrame(failure) { failure.is_true_of(framed) }
@@ -215,6 +223,10 @@ fn Codec.read_frame(
 ) -> DecodedFrame fails BadFrameInput | UnreadableFrame {
   require if trust is some(given) { given.confidence.size == frame.size }
   spec framed = @framed(old frame, depth, blanks, trust)
+  claim every sent: List<u8> {
+    if framed.reaches(sent) { succeeds and frame == sent }
+  }
+
   claim (fails BadFrameInput) == not framed.is_well_formed()
   claim if fails BadFrameInput(problem) { problem.is_true_of(framed) }
   claim if fails UnreadableFrame(failure) { failure.is_true_of(framed) }
@@ -258,6 +270,7 @@ fn Codec.read_frame(
     invariant decoded.guesses == decoded.guess_counts.sum() and decoded.guesses <= index * 255
 
     found = @read_block(frame, depth, index, by_block, trust, proof_only(blanks)) catch reason {
+      proof framing.failure_is_out_of_reach(framed, index)
       fail UnreadableFrame { block: index, reason }
     }
 
@@ -279,6 +292,7 @@ fn Codec.read_frame(
   }
 
   decoded.write_back(edit frame)
+  proof framing.is_the_only_frame(framed, frame, decoded.margins, decoded.guess_counts)
   decoded
 }
 

@@ -275,3 +275,10 @@ pub spec fn Framed.has_repairs(self, frame: [u8], margins: [Int], guess_counts: 
     @is_repaired(index, block_of(frame, @depth, index), margins[index], guess_counts[index])
   }
 }
+
+// Whether `frame` could have been sent, with each of its blocks within the limit.
+pub spec fn Framed.reaches(self, frame: [u8]) -> Bool {
+  @is_well_formed()
+    and frame.size == @bytes.size
+    and every index in 0..@depth { @received(index).reaches(block_of(frame, @depth, index), 0) }
+}

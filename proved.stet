@@ -1,9 +1,10 @@
 // Laws about several calls, in a sender's words. They count the damage for themselves, so they'd
 // fail if model.stet had the wrong idea of a valid block, a margin or the order of guesses. Nothing
 // imports this file, which is only here for its proofs.
-import ./model { Hinted, as_received }
+import ./model { Framed, Hinted, Hints, as_received }
 import ./proofs/channel
-import ./reedsolomon { Codec }
+import ./proofs/fades
+import ./reedsolomon { Codec, Depth }
 
 // A byte that arrived wrong, and that wasn't declared a blank.
 spec fn is_wrong(sent: [u8], arrived: [u8], blanks: [u8], at: Int) -> Bool {
@@ -83,4 +84,60 @@ pub fn right_hints_double_the_limit(
   }
 
   proof_only(not (needs_hints and are_hints_right and is_within_limit) or is_right)
+}
+
+// Whatever arrives in one run of an encoded frame, both decoders give the message back if the run
+// has up to depth * (check_size / 2) bytes with no blanks, or depth * check_size as just the
+// blanks.
+pub fn message_survives_a_fade(
+  codec: Codec,
+  depth: Depth,
+  message: [u8],
+  arrived: [u8],
+  start: Size,
+  length: Size,
+  blanks: [u16],
+  confidence: [u8],
+  min_margin: Size,
+) -> ProofOnly<Bool> {
+  require arrived.size == message.size + depth * codec.check_size, arrived.size <= depth * 255
+  require confidence.size == arrived.size, start + length <= arrived.size
+  claim succeeds and result
+
+  var sent = copy arrived, plain = copy arrived, hinted = copy arrived
+  codec.encode_frame(message, edit sent, depth)
+  is_plain_right = (codec.decode_frame(edit plain, depth, blanks).message() == message) catch _ {
+    false
+  }
+
+  is_hinted_right = (codec.decode_frame_with_hints(
+    edit hinted,
+    depth,
+    confidence,
+    min_margin,
+    blanks,
+  ).message() == message) catch _ {
+    false
+  }
+
+  spec end = start + length
+  spec is_one_run = every at in 0..sent.size { start <= at < end or arrived[at] == sent[at] }
+  spec is_declared = (every blank in blanks { start <= blank < end }) and every at in start..end {
+    any blank in blanks { blank == at }
+  }
+
+  spec is_within_limit = (blanks == [] and length <= depth * (codec.check_size / 2))
+    or (is_declared and length <= depth * codec.check_size)
+  spec framed = Framed { bytes: arrived, blanks, depth, check_size: codec.check_size, hints: none }
+  proof if is_one_run and is_within_limit {
+    fades.run_is_in_reach(framed, sent, start, end)
+    fades.run_is_in_reach(
+      Framed { ..framed, hints: Hints { confidence, min_margin } },
+      sent,
+      start,
+      end,
+    )
+  }
+
+  proof_only(not (is_one_run and is_within_limit) or (is_plain_right and is_hinted_right))
 }

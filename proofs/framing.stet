@@ -1,6 +1,7 @@
 // A block of a frame is decoded as the same block would be alone.
-import ../model { Framed, as_received, is_declared }
+import ../model { Framed, as_received, block_of, is_declared }
 import ./channel
+import ./distance
 import ./layout
 import ./standings
 
@@ -49,5 +50,34 @@ pub proof fn repair_is_no_failure(
 
   if framed.received(index).is_out_of_reach() and framed.hinted(index) is some(hinted) {
     channel.outcomes_differ(hinted, block)
+  }
+}
+
+pub proof fn failure_is_out_of_reach(framed: Framed, index: Int) {
+  require framed.is_well_formed(), 0 <= index < framed.depth
+  claim if framed.is_tied(index) or framed.is_too_damaged(index) {
+    every sent: List<u8> { not framed.reaches(sent) }
+  }
+}
+
+pub proof fn is_the_only_frame(framed: Framed, found: [u8], margins: [Int], guess_counts: [Int]) {
+  require framed.is_well_formed(), found.size == framed.bytes.size, margins.size == framed.depth
+  require framed.has_repairs(found, margins, guess_counts)
+  claim every sent: List<u8> {
+    if framed.reaches(sent) { found == sent }
+  } by {
+    prove every index in 0..framed.depth {
+      block_of(found, framed.depth, index) == block_of(sent, framed.depth, index)
+    } by {
+      prove framed.received(index).reaches(block_of(sent, framed.depth, index), 0)
+      prove not framed.received(index).is_out_of_reach()
+      distance.one_in_reach(
+        framed.received(index),
+        block_of(found, framed.depth, index),
+        block_of(sent, framed.depth, index),
+      )
+    }
+
+    layout.same_blocks_are_same_frame(found, sent, framed.depth)
   }
 }

@@ -100,3 +100,16 @@ pub proof fn other_blocks_stay(a: [u8], b: [u8], depth: Int, index: Int) {
     }
   }
 }
+
+pub proof fn same_blocks_are_same_frame(a: [u8], b: [u8], depth: Int) {
+  require depth > 0, a.size == b.size
+  require every index in 0..depth { block_of(a, depth, index) == block_of(b, depth, index) }
+  claim a == b
+
+  prove every at in 0..a.size { a[at] == b[at] } by {
+    block_is_strided(a, depth, at % depth)
+    block_is_strided(b, depth, at % depth)
+    place_is_inside(a.size, depth, at % depth, at / depth)
+    prove block_of(a, depth, at % depth)[at / depth] == a[at]
+  }
+}

@@ -13,7 +13,7 @@ cd receiver
 stet add "$package" local/reedsolomon
 
 cat > src/main.stet <<'PROGRAM'
-import local/reedsolomon { CheckSize, Codec }
+import local/reedsolomon { CheckSize, Codec, Depth }
 
 must not panic
 
@@ -36,6 +36,41 @@ fn margin_of(codec: Codec, edit block: [u8], confidence: [u8]) -> Int {
   codec.decode_with_hints(edit block, confidence, 2).margin
 }
 
+fn relay_frame(
+  codec: Codec,
+  depth: Depth,
+  message: [u8],
+  edit frame: [u8],
+  confidence: [u8],
+  blanks: [u16],
+) -> Size {
+  claim never allocates
+  claim terminates
+
+  codec.encode_frame(message, edit frame, depth)
+  if frame.size > 0 { frame[0] ^= 1 }
+  repaired = codec.decode_frame(edit frame, depth, blanks).changed().size
+  _ = codec.decode_frame_with_hints(edit frame, depth, confidence, 2, blanks)
+  repaired
+}
+
+fn frame_margin_of(codec: Codec, depth: Depth, edit frame: [u8], confidence: [u8]) -> Int {
+  claim if fails { frame == old frame }
+
+  codec.decode_frame_with_hints(edit frame, depth, confidence, 2).margin
+}
+
+fn send_frame(codec: Codec) {
+  depth = codec.least_depth(300) else return
+  var frame = [u8(0); 308]
+  confidence = [u8(200); 308]
+  changed = relay_frame(codec, depth, [7; 300], edit frame, confidence, [299])
+  Console.print("depth {depth}, {changed} changed")
+  Console.print("margin {frame_margin_of(codec, depth, edit frame, confidence)}")
+  Console.print("{codec.decode_frame(edit frame, depth).message().size} bytes")
+  Console.print("up to {codec.max_frame_message_size(depth)} bytes")
+}
+
 fn main() {
   codec = Codec(CheckSize.of(4) else return)
   var block = [u8(0); 9]
@@ -44,6 +79,7 @@ fn main() {
   Console.print("margin {margin_of(codec, edit block, confidence)}")
   Console.print(codec.decode(edit block).message().utf8_lossy())
   Console.print("up to {codec.max_message_size()} bytes")
+  send_frame(codec)
 }
 PROGRAM
 
@@ -54,4 +90,8 @@ diff - said.txt <<'EXPECTED'
 margin 4
 hello
 up to 251 bytes
+depth 2, 1 changed
+margin 4
+300 bytes
+up to 502 bytes
 EXPECTED

@@ -1,7 +1,7 @@
-// Sends full blocks through every size of code, damaged right up to each limit. test/full_blocks.sh
-// builds and runs it.
+// Sends full blocks and frames through every size of code, damaged right up to each limit.
+// test/full_blocks.sh builds and runs it.
 import random
-import reedsolomon { Codec, Decoded, max_block_size }
+import reedsolomon { Codec, Decoded, Depth, max_block_size }
 
 data Trial { sent: List<u8>, received: List<u8>, wrong: List<u8> }
 
@@ -33,6 +33,42 @@ fn repairs_doubted_errors(edit rng: random.Rng, codec: Codec) -> Bool {
   trial.is_repaired(decoded, 2)
 }
 
+// What the receiver knows of a fade.
+type Warning = nothing | blanks | doubts
+
+fn survives_longest_fade(
+  edit rng: random.Rng,
+  codec: Codec,
+  depth: Depth,
+  warning: Warning,
+) -> Bool {
+  message = rng.bytes(codec.max_frame_message_size(depth))
+  var sent = List.filled(depth * max_block_size, u8(0))
+  codec.encode_frame(message, edit sent, depth)
+
+  length = depth * match warning {
+    :nothing => codec.check_size / 2
+    :blanks => codec.check_size
+    :doubts => codec.check_size - 2
+  }
+
+  start = rng.below(sent.size - length + 1)
+  fade = List.filled_by(length, at => u16(start + at))
+  var frame = copy sent, confidence = List.filled_by(sent.size, _ => u8(1 + rng.below(255)))
+  for position in fade {
+    frame[position] ^= u8(1 + rng.below(255))
+    confidence[position] = 0
+  }
+
+  decoded = match warning {
+    :nothing => codec.decode_frame(edit frame, depth)
+    :blanks => codec.decode_frame(edit frame, depth, fade)
+    :doubts => codec.decode_frame_with_hints(edit frame, depth, confidence, 2)
+  }
+
+  frame == sent and decoded.message() == message and decoded.changed() == fade
+}
+
 // With fewer, plain decoding takes some of the hinted trials for another block.
 const min_hinted_check_size = 24
 
@@ -47,6 +83,15 @@ fn main() {
 
       if check_size >= min_hinted_check_size and not repairs_doubted_errors(edit rng, codec) {
         panic("a hinted repair with {check_size} check bytes is wrong")
+      }
+    }
+
+    for depth in [1 + check_size % 32, 32] {
+      for warning in Warning.all {
+        if warning == :doubts and check_size < min_hinted_check_size { continue }
+        if not survives_longest_fade(edit rng, codec, depth, warning) {
+          panic("a frame of depth {depth} with {check_size} check bytes is wrong")
+        }
       }
     }
   }

@@ -1,5 +1,5 @@
 # reedsolomon
-A Reed-Solomon codec for short messages. It adds check bytes to a message, and repairs errors at unknown positions. If you know which bytes are shaky, such as from a radio's signal strength, it uses that to repair more than the usual limit. Nothing is allocated for a block.
+A Reed-Solomon codec for messages of up to a few kilobytes. It adds check bytes to a message, and repairs errors at unknown positions. If you know which bytes are shaky, such as from a radio's signal strength, it uses that to repair more than the usual limit. A long message goes in an interleaved [frame](#frames), which also survives a long fade. Nothing is allocated for a block or a frame.
 
 Add it to a program with `stet add PATH/TO/THIS/FOLDER local/reedsolomon`, and then:
 
@@ -47,7 +47,7 @@ It fails with `Unreadable.too_damaged` or `Unreadable.tie`, or with a `BadInput`
 ## Hints
 `confidence` has a number from 0 to 255 for each byte of the block, and a higher one means more trust. The decoder treats the least trusted bytes as blanks, two more each time, and decodes again. Each repair that it finds is scored by the total confidence of the bytes that it would change, not counting declared blanks. The lowest wins. If two different repairs share the lowest, that's a tie.
 
-Each guess uses up a check byte that could have exposed a wrong answer. So `min_margin` says how many a guessed repair has to leave, and **2 is a good start**. It only lets hints help if there are at least 5 check bytes.
+Each guess uses up a check byte that could have exposed a wrong answer. So `min_margin` says how many a guessed repair has to leave, and **2 is a good start**. It only lets hints help if there are at least 5 check bytes. **0 suits a message with its own checksum,** where a wrong repair is caught afterwards.
 
 These rates were measured with 32 check bytes in a block of 255. For the third column, the errors had confidences from 0 to 127, and the other bytes from 128 to 255.
 
@@ -58,12 +58,65 @@ These rates were measured with 32 check bytes in a block of 255. For the third c
 | 2 | 30 | none in 100,000 | 1 in 25,000 |
 | 3 | 29 | none in 100,000 | none in a million |
 
+## Frames
+A *frame* is a message, unchanged, followed by the check bytes of 1 to 32 blocks. That number is its *depth*. The byte at position p belongs to block p mod depth, right through the check bytes, so a fade is shared among all the blocks. Nothing is padded, and a frame of depth 1 is a block.
+
+```stet
+import local/reedsolomon { Codec }
+
+const codec = Codec(4)
+const depth = 3
+
+fn main() {
+  var frame = [u8(0); 13 + depth * 4]
+  codec.encode_frame("hello, world!", edit frame, depth)
+
+  // One block can repair two errors, but these six are two for each.
+  frame[5..11].copy_from("??????")
+
+  decoded = codec.decode_frame(edit frame, depth)
+  Console.print(decoded.message().utf8_lossy())  // hello, world!
+  Console.print("changed {decoded.changed()}")  // changed [5, 6, 7, 8, 9, 10]
+}
+```
+```text
+frame     h  e  l  l  o  ,     w  o  r  l  d  ! 60 ed 87 6b 11 b7 d9 24 6f c3 93 28
+block     0  1  2  0  1  2  0  1  2  0  1  2  0  1  2  0  1  2  0  1  2  0  1  2  0
+```
+
+| Call | What it does |
+|-|-|
+| `max_frame_message_size(depth)` | The longest message that fits at that depth. |
+| `least_depth(message_size)` | The least depth that holds the message, or none if no depth does. |
+| `encode_frame(message, edit frame, depth)` | Writes the message and its check bytes to a frame of just that size. |
+| `decode_frame(edit frame, depth, blanks = [])` | Repairs the frame in place. Each block gets the answer that `decode` would give it. |
+| `decode_frame_with_hints(edit frame, depth, confidence, min_margin, blanks = [])` | Does the same, with the answers of `decode_with_hints`. |
+
+Blanks are `u16` positions in the frame, and `confidence` has a number for each byte of the frame. Check a depth from outside with `Depth.of(n)`. No frame is longer than `max_frame_size`, which is 8,160 bytes.
+
+A decode returns `message()`, `changed()` as positions in the frame, the lowest `margin` of any block, and the total of their `guesses`. That margin can be below `min_margin`, which doesn't apply to a block that needed no hints. The result has its own copy of the message and takes about 24 KB, so allow a decode about 50 KB of stack.
+
+It fails with an `UnreadableFrame`, whose `block` is the lowest-numbered one that can't be read and whose `reason` is `too_damaged` or `tie`. A wrong size or position is a `BadFrameInput`, whatever the damage. The whole frame is then as it was.
+
+### Choosing a depth
+With C check bytes in each block, a frame costs depth × C bytes. Take the larger of `least_depth` and the depth that your longest fade needs:
+
+| The receiver | Longest fade | With 16 check bytes, a fade of 64 bytes needs |
+|-|-|-|
+| Doesn't know where the fade is | depth × floor(C/2), always repaired | Depth 8 |
+| Declares just the fade as blanks | depth × C, always repaired | Depth 4 |
+| Trusts the fade's bytes least | depth × (C − `min_margin`), if the right repair wins | Depth 5, with `min_margin: 2` |
+
+Those limits leave nothing for errors outside the fade, so go deeper if you expect some. A frame doesn't record its depth, so both ends have to agree on it.
+
 ## Wrong messages
 `min_margin` doesn't apply to plain decoding, which comes first and can also mistake heavy damage for another message, most of all with few check bytes or many blanks. With 8 check bytes in 255, it does that to 1 in 25 of the blocks that are past its limit, even if the hints point at every error.
 
 Two faults of a link give a wrong message with a high margin, however many check bytes there are:
 - **A dead link.** A block of zeros is valid.
 - **A slip.** A block of 255 bytes that has moved along by one byte is at most one error from another valid block.
+
+A frame is no safer than its blocks, and both faults fool it too.
 
 If a wrong message would do harm, put a checksum inside the message, of a kind that a message of zeros fails, such as CRC-32.
 
@@ -76,8 +129,16 @@ bench/main.stet gave these times for one block, on one core of a Xeon server wit
 | 255, 32 | 210 ns | 260 ns | 930 ns | 5 µs |
 | 255, 254 | 33 ns | 2.1 µs | 8.2 µs | 240 µs |
 
+bench/frames.stet gave these for one frame with one fade, on a slower Xeon, where the times above are about 1.4 times as long. In brackets is the time there for the same blocks, already split out, through the calls for single blocks.
+
+| Message, check bytes, depth | Encode | Decode, clean | Fade at the plain limit | Hinted, at the limit of `min_margin: 2` |
+|-|-|-|-|-|
+| 48, 8, 2 | 100 ns (76) | 240 ns (150) | 580 ns (430) | 1.6 µs (1.4) |
+| 1,024, 16, 5 | 1.8 µs (1.5) | 2.2 µs (1.7) | 4.6 µs (3.9) | 15 µs (13) |
+| 7,136, 32, 32 | 13 µs (10) | 16 µs (12) | 48 µs (41) | 220 µs (200) |
+
 ## What's proved
-All of this holds for every size of code, and for every block, list of blanks and set of hints. It's proved of the code that runs, including its tables and its vector loops.
+All of this holds for every size of code and every depth, and for every block, frame, list of blanks and set of hints. It's proved of the code that runs, including its tables and its vector loops.
 
 **Encoding**
 - A codec has the number of check bytes that you asked for, and `max_message_size()` is what they leave of 255.
@@ -93,10 +154,17 @@ All of this holds for every size of code, and for every block, list of blanks an
 - The `margin` is the highest that any number of guesses gives that block, and is at least `min_margin`. `guesses` is the fewest that give it, and isn't 0.
 - If the errors have a confidence of 0, and no other byte but a blank does, each error takes one check byte and not two: the message comes back as long as the errors, the blanks and `min_margin` together don't exceed the check bytes.
 
-**Running**
-- Encoding and decoding always finish and can't panic. They never allocate, which the compiler checks without a proof.
+**Frames**
+- `max_frame_message_size` and `least_depth` are exact, and there's no least depth only if a depth of 32 is too small.
+- `encode_frame` succeeds exactly when the sizes fit. The frame then starts with the message, and each of its blocks is valid. Otherwise it's unchanged, and the failure says whether the message or the frame is at fault.
+- If all the damage is in one run of up to depth × floor(C/2) bytes with no blanks, or of up to depth × C with just that run as blanks, both decoders return the message, whatever the hints say. So they do for any damage that leaves each block within its limit.
+- A decode that succeeds gives each block the repair, margin and guesses that the rules above give it, with its own blanks and hints. `margin` is the lowest of those margins, and `guesses` is the total. `changed()` lists exactly the bytes that differ, once each and in order, and `message()` is the front of the frame.
+- A decode that fails leaves the whole frame unchanged. It's a `BadFrameInput` exactly when a size or a blank's position is wrong, and names one that is. Otherwise it names the first block that the rules above refuse, and their reason.
 
-The claims are on the public functions in reedsolomon.stet, and on two round trips in proved.stet. model.stet defines their words, such as *valid*, *margin* and *candidate*, and shares no code with the codec. You needn't read proofs/, which has the lemmas.
+**Running**
+- Encoding and decoding, of blocks and of frames, always finish and can't panic. They never allocate, which the compiler checks without a proof.
+
+The claims are on the public functions in reedsolomon.stet and frames.stet, and on three round trips in proved.stet. model.stet defines their words, such as *valid*, *margin* and *candidate*, and shares no code with the codec. You needn't read proofs/, which has the lemmas.
 
 ### Where the proofs stop
 - Past the limit, nothing can promise that a repair is the block that was sent. Heavy damage may land within the limit of another valid block, which is then returned, hints or no hints. And unless just the errors have a confidence of 0, the cheapest candidate may be a wrong one, even if every error is trusted less than any other byte.
@@ -107,8 +175,8 @@ No rule is left to a check at run time.
 ## What's only tested
 - **That this is the code in QR codes:** against three published blocks.
 - **How seldom noise passes for a message, or a wrong repair wins:** a test bounds each for `min_margin` 0, 1 and 2, with one size of code. The rates and times above were measured by hand.
-- **The built code, with its vector instructions:** test/full_blocks.sh repairs full blocks with every number of check bytes.
+- **The built code, with its vector instructions:** test/full_blocks.sh repairs full blocks and frames with every number of check bytes.
 - **That a program which says `must not panic` can use the package:** test/importer.sh releases one.
 - **The words that a failure prints:** by an example of each.
 
-The tests also compare the codec with a plain version (plain.tests), which shares nothing with the codec or with model.stet. It tries every valid block of a one-byte message, and for long ones it's given the blocks that `decode` finds with one more blank at a time.
+The tests also compare the codec with a plain version (plain.tests), which shares nothing with the codec or with model.stet. It tries every valid block of a one-byte message, and for long ones it's given the blocks that `decode` finds with one more blank at a time. It also splits frames by hand, to compare them with what the calls for single blocks return.

@@ -162,6 +162,8 @@ pub fn Codec.encode_frame(self, message: [u8], edit frame: [u8], depth: Depth) f
 pub fn Codec.decode_frame(self, edit frame: [u8], depth: Depth, blanks: [u16] = []) -> DecodedFrame
     fails BadFrameInput | UnreadableFrame {
   spec framed = @framed(old frame, depth, blanks, none)
+
+  // Whichever frame was sent, it comes back if each block's damage is within the limit.
   claim every sent: List<u8> {
     if framed.reaches(sent) { succeeds and frame == sent }
   }

@@ -348,3 +348,11 @@ test "every changed position is listed, however many there are" {
   var frame = flipped([0; 8160], fade)
   expect Codec(254).decode_frame(edit frame, 32, fade).changed() == fade
 }
+
+test "a frame of full blocks that has slipped by a byte is one error from another valid frame" {
+  var rng = random.new(8)
+  sent = framed(Codec(32), rng.bytes(3 * 223), 3)
+  var frame = concat([sent[1..], [sent[0] ^ 1]])
+  decoded = Codec(32).decode_frame(edit frame, 3)
+  expect decoded.message() == sent[1..3 * 223 + 1] and decoded.margin == 30
+}

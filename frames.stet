@@ -147,8 +147,6 @@ pub fn Codec.encode_frame(self, message: [u8], edit frame: [u8], depth: Depth) f
     invariant frame[..message.size] == message
     invariant every done in 0..index { is_valid(block_of(frame, depth, done), @check_size) }
 
-    proof layout.share_is_between(message.size, depth, index, 0, 255 - @check_size)
-    proof layout.whole_rounds(message.size, depth, index, @check_size)
     spec before = frame
     size = interleaving.gather(edit share, message, depth, index)
     @encode(share[..size], edit block[..size + @check_size]) catch _ { never }
@@ -246,9 +244,10 @@ fn Codec.read_frame(
   var decoded = DecodedFrame { message_size: frame.size - depth * @check_size, margin: @check_size }
   decoded.frame_slots[..frame.size].copy_from(frame)
   for index in 0..depth {
-    invariant decoded.message_size == frame.size - depth * @check_size
-      and decoded.changed_count == 0
+    // The copy has the repairs of the blocks so far, and the later blocks are as they arrived.
     invariant decoded.margins.size == index
+      and decoded.message_size == frame.size - depth * @check_size
+      and decoded.changed_count == 0
     invariant framed.has_repairs(
       decoded.frame_slots[..frame.size],
       decoded.margins,
@@ -258,6 +257,7 @@ fn Codec.read_frame(
       block_of(decoded.frame_slots[..frame.size], depth, later) == block_of(frame, depth, later)
     }
 
+    // Blocks are read in order, so the one that fails is the lowest.
     invariant every done in 0..index {
       not framed.is_tied(done) and not framed.is_too_damaged(done)
     }
@@ -272,11 +272,14 @@ fn Codec.read_frame(
     invariant decoded.guesses == decoded.guess_counts.sum() and decoded.guesses <= index * 255
 
     found = @read_block(frame, depth, index, by_block, trust, proof_only(blanks)) catch reason {
+      // One block that's past the limit rules out every frame that could have been sent.
       proof framing.failure_is_out_of_reach(framed, index)
       fail UnreadableFrame { block: index, reason }
     }
 
     spec before = decoded.frame_slots[..frame.size]
+
+    // The repair fits the block, so its changes are inside the frame.
     proof layout.block_is_strided(frame, depth, index)
     found.repair.apply_in_frame(edit decoded.frame_slots[..frame.size], depth, index)
     proof layout.other_blocks_stay(decoded.frame_slots[..frame.size], before, depth, index)
@@ -363,12 +366,13 @@ fn DecodedFrame.write_back(edit self, edit frame: [u8]) {
   var at = 0
   loop {
     decreases frame.size - at
+
+    // Each change is listed as it's made, so the list is in order and can't outgrow the frame.
     invariant @changed_count <= at and @lists_changes(old frame, frame, at)
     invariant every i in 0..frame.size {
       frame[i] == if i < at { @frame_slots[i] } else { (old frame)[i] }
     }
 
-    spec listed = @changed()
     at += frame[at..].common_prefix(@frame_slots[at..frame.size]).size
     if at == frame.size { return }
 
@@ -376,7 +380,6 @@ fn DecodedFrame.write_back(edit self, edit frame: [u8]) {
     if @changed_count == room.few_size { @changed_room.grow() }
     @changed_room.slots()[@changed_count] = u16(at)
     @changed_count += 1
-    prove @changed() == listed + [u16(at)]
     at += 1
   }
 }

@@ -33,14 +33,8 @@ pub inline fn gather(
   claim result == share_size(bytes.size, depth, index)
 
   proof layout.block_is_strided(bytes, depth, index)
-  proof layout.share_is_between(bytes.size, depth, index, 0, field.period)
   size = block_size(bytes.size, depth, index)
-  for at in 0..size {
-    invariant every i in 0..at { slots[i] == block_of(bytes, depth, index)[i] }
-
-    proof layout.place_is_inside(bytes.size, depth, index, at)
-    slots[at] = bytes[at * depth + index]
-  }
+  for at in 0..size { slots[at] = bytes[at * depth + index] }
 
   size
 }
@@ -63,15 +57,7 @@ pub inline fn scatter_checks(
   }
 
   for at in block_size(message_size, depth, index)..block.size {
-    invariant frame[..message_size] == (old frame)[..message_size]
-    invariant layout.differ_only_in(frame, old frame, depth, index)
     invariant every i in start..at { model.term(frame, place(depth, index, i)) == block[i] }
-
-    proof {
-      layout.place_is_inside(frame.size, depth, index, at)
-      layout.place_is_inside(message_size, depth, index, at)
-      layout.place_splits(depth, index, at)
-    }
 
     frame[at * depth + index] = block[at]
   }
@@ -118,13 +104,9 @@ pub fn Blanks.list(self, edit slots: [u8; 256], index: Size) -> Size {
   require index < max_depth
   claim result <= 256 and every at: u8 { slots[..result].has(at) == @has(index, at) }
 
-  proof bits.zero_has_none()
   var count = 0
   for number, word in @words[index] {
     invariant 0 <= count <= number * 64
-    invariant every at: u8 {
-      slots[..count].has(at) == (at < number * 64 and @has(index, at))
-    }
 
     var rest = word
     while rest != 0 {
@@ -141,10 +123,8 @@ pub fn Blanks.list(self, edit slots: [u8; 256], index: Size) -> Size {
       }
 
       proof bits.clears_lowest(rest)
-      spec before = slots[..count]
       slots[count] = u8(number * 64 + rest.trailing_zeros())
       count += 1
-      prove slots[..count] == before + [slots[count - 1]]
       rest &= rest - 1
     }
   }

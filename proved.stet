@@ -1,7 +1,7 @@
 // Laws about several calls, in a sender's words. They count the damage for themselves, so they'd
 // fail if model.stet had the wrong idea of a valid block, a margin or the order of guesses. Nothing
 // imports this file, which is only here for its proofs.
-import ./model { Framed, Hinted, Hints, as_received }
+import ./model { Framed, Hinted, as_received }
 import ./proofs/channel
 import ./proofs/fades
 import ./reedsolomon { Codec, Depth }
@@ -129,15 +129,7 @@ pub fn message_survives_a_fade(
   spec is_within_limit = (blanks == [] and length <= depth * (codec.check_size / 2))
     or (is_declared and length <= depth * codec.check_size)
   spec framed = Framed { bytes: arrived, blanks, depth, check_size: codec.check_size, hints: none }
-  proof if is_one_run and is_within_limit {
-    fades.run_is_in_reach(framed, sent, start, end)
-    fades.run_is_in_reach(
-      Framed { ..framed, hints: Hints { confidence, min_margin } },
-      sent,
-      start,
-      end,
-    )
-  }
+  proof if is_one_run and is_within_limit { fades.run_is_in_reach(framed, sent, start, end) }
 
   proof_only(not (is_one_run and is_within_limit) or (is_plain_right and is_hinted_right))
 }

@@ -112,8 +112,6 @@ pub fn Repair.apply_in_frame(self, edit frame: [u8], depth: Depth, index: Size) 
           }
     }
 
-    proof layout.place_is_inside(frame.size, depth, index, position)
-    proof layout.place_splits(depth, index, position)
     frame[Int(position) * depth + index] ^= @flip_slots[at]
   }
 
@@ -121,8 +119,6 @@ pub fn Repair.apply_in_frame(self, edit frame: [u8], depth: Depth, index: Size) 
   proof layout.block_is_strided(old frame, depth, index)
   prove every at in 0..block_of(frame, depth, index).size {
     block_of(frame, depth, index)[at] == block_of(old frame, depth, index)[at] ^ @flips_at(at)
-  } by {
-    layout.place_splits(depth, index, at)
   }
 }
 

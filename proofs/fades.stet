@@ -59,7 +59,6 @@ proof fn block_is_in_reach(
   } by {
     layout.place_is_inside(start, depth, index, at)
     layout.place_is_inside(start + depth * rounds, depth, index, at)
-    layout.place_splits(depth, index, at)
     prove is_declared(framed.blanks, depth, index, at)
       == any blank in framed.blanks { blank == place(depth, index, at) }
   }

@@ -18,7 +18,6 @@ pub proof fn has_own_blanks(framed: Framed, index: Int, own: [u8]) {
   layout.block_is_strided(framed.bytes, framed.depth, index)
   prove every at in own { at < received.bytes.size } by {
     prove is_declared(framed.blanks, framed.depth, index, at)
-    layout.place_is_inside(framed.bytes.size, framed.depth, index, at)
   }
 }
 
@@ -69,7 +68,6 @@ pub proof fn is_the_only_frame(framed: Framed, found: [u8], margins: [Int], gues
     prove every index in 0..framed.depth {
       block_of(found, framed.depth, index) == block_of(sent, framed.depth, index)
     } by {
-      prove framed.received(index).reaches(block_of(sent, framed.depth, index), 0)
       prove not framed.received(index).is_out_of_reach()
       distance.one_in_reach(
         framed.received(index),

@@ -23,19 +23,6 @@ pub proof fn place_is_inside(size: Int, depth: Int, index: Int, at: Int) {
   claim (at < share_size(size, depth, index)) == (place(depth, index, at) < size)
 }
 
-proof fn share_grows(size: Int, depth: Int, index: Int) {
-  require 0 <= index < depth, size >= 0
-  claim share_size(size + 1, depth, index)
-    == share_size(size, depth, index) + Int(size % depth == index)
-  claim if size % depth == index { place(depth, index, share_size(size, depth, index)) == size }
-
-  place_splits(depth, index, share_size(size, depth, index))
-  place_is_inside(size, depth, index, size / depth)
-  place_is_inside(size + 1, depth, index, size / depth)
-  place_is_inside(size + 1, depth, index, share_size(size, depth, index))
-  place_is_inside(size + 1, depth, index, share_size(size, depth, index) + 1)
-}
-
 proof fn lists_places(size: Int, depth: Int, index: Int) {
   require 0 <= index < depth, size >= 0
   decreases size
@@ -44,11 +31,7 @@ proof fn lists_places(size: Int, depth: Int, index: Int) {
   claim places.size == share_size(size, depth, index)
   claim every at in 0..places.size { places[at] == place(depth, index, at) }
 
-  if size > 0 {
-    lists_places(size - 1, depth, index)
-    share_grows(size - 1, depth, index)
-    prove range_list(0, size) == range_list(0, size - 1) + [size - 1]
-  }
+  if size > 0 { lists_places(size - 1, depth, index) }
 }
 
 pub proof fn block_is_strided(frame: [u8], depth: Int, index: Int) {
@@ -61,9 +44,6 @@ pub proof fn block_is_strided(frame: [u8], depth: Int, index: Int) {
   }
 
   lists_places(frame.size, depth, index)
-  prove every at in 0..block.size { place(depth, index, at) < frame.size } by {
-    place_is_inside(frame.size, depth, index, at)
-  }
 }
 
 // Each block has the same share of any run whose size is a multiple of the depth.
@@ -92,11 +72,6 @@ pub proof fn other_blocks_stay(a: [u8], b: [u8], depth: Int, index: Int) {
     if other != index {
       block_is_strided(a, depth, other)
       block_is_strided(b, depth, other)
-      prove every at in 0..share_size(a.size, depth, other) {
-        block_of(a, depth, other)[at] == block_of(b, depth, other)[at]
-      } by {
-        place_splits(depth, other, at)
-      }
     }
   }
 }
@@ -110,6 +85,5 @@ pub proof fn same_blocks_are_same_frame(a: [u8], b: [u8], depth: Int) {
     block_is_strided(a, depth, at % depth)
     block_is_strided(b, depth, at % depth)
     place_is_inside(a.size, depth, at % depth, at / depth)
-    prove block_of(a, depth, at % depth)[at / depth] == a[at]
   }
 }

@@ -2,7 +2,6 @@
 //
 // Clearing room for every position takes as long as decoding a block or two, so it's put off until
 // there are more changes than one block can have.
-import hint
 import ./interleaving { max_frame_size }
 
 must not panic
@@ -23,8 +22,6 @@ pub inline fn Room.slots(self) -> edit [u16] {
 // Keeps what the slots hold.
 pub fn Room.grow(edit self) {
   claim @slots().size == max_frame_size and (old self).slots().is_prefix_of(@slots())
-
-  hint.no_inline()
 
   var slots = [u16(0); max_frame_size]
   slots[..@slots().size].copy_from(@slots())

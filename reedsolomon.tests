@@ -206,21 +206,21 @@ test "a tie is reported, and one point of confidence settles it" {
   // eight, b is in reach. Repairing to a changes bytes 0, 1 and 6 to 8, and to b, bytes 0 to 5.
   received = concat([[a[0] ^ b[0], a[1] ^ b[1]], a[2..6], b[6..]])
   var block = copy received
-  expect codec.decode_with_hints(edit block, [0, 0, 3, 3, 3, 3, 4, 4, 4], 0) fails Unreadable.tie
+  expect codec.decode_with_hints(edit block, [1, 1, 3, 3, 3, 3, 4, 4, 4], 0) fails Unreadable.tie
   expect block == received
 
-  expect codec.decode_with_hints(edit block, [0, 0, 3, 3, 3, 4, 4, 4, 4], 0).message() == "a"
+  expect codec.decode_with_hints(edit block, [1, 1, 3, 3, 3, 4, 4, 4, 4], 0).message() == "a"
   block = copy received
-  expect codec.decode_with_hints(edit block, [0, 0, 3, 3, 3, 3, 4, 4, 5], 0).message() == "b"
+  expect codec.decode_with_hints(edit block, [1, 1, 3, 3, 3, 3, 4, 4, 5], 0).message() == "b"
 }
 
 test "a tie is reported at the top of the scale, where 255 outweighs 254" {
   codec = Codec(8)
   (a, b) = (encoded(codec, "a"), encoded(codec, "b"))
 
-  // As above, but both repairs overrule 762: three times 254, or 190 + 190 + 191 + 191.
+  // As above, but both repairs overrule 2 and then 762: three times 254, or 190 + 190 + 191 + 191.
   received = concat([[a[0] ^ b[0], a[1] ^ b[1]], a[2..6], b[6..]])
-  var block = copy received, confidence: List<u8> = [0, 0, 190, 190, 191, 191, 254, 254, 254]
+  var block = copy received, confidence: List<u8> = [1, 1, 190, 190, 191, 191, 254, 254, 254]
   expect codec.decode_with_hints(edit block, confidence, 0) fails Unreadable.tie
 
   confidence[8] = 255
@@ -229,7 +229,7 @@ test "a tie is reported at the top of the scale, where 255 outweighs 254" {
 
 test "a tie is reported when a margin is asked for" {
   var block: List<u8> = [97, 68, 140, 169, 185, 42, 0, 197, 113]
-  confidence: List<u8> = [2, 1, 1, 0, 1, 2, 0, 2, 1]
+  confidence: List<u8> = [3, 2, 2, 1, 2, 3, 1, 3, 2]
   expect Codec(8).decode_with_hints(edit block, confidence, 1) fails Unreadable.tie
 }
 
@@ -314,7 +314,7 @@ fn answer_to(case: plain.Case) -> plain.Answer {
 // Has few levels of confidence at times, at either end of the scale, so that ties are common.
 fn case_of(edit rng: random.Rng, check_size: Int, received: [u8]) -> plain.Case {
   levels = [2, 4, 256][rng.below(3)]
-  lowest = [0, 256 - levels][rng.below(2)]
+  lowest = [0, min(1, 256 - levels), 256 - levels][rng.below(3)]
   max_blanks = [min(check_size - 1, 2), check_size][rng.below(2)]
   plain.Case {
     check_size,

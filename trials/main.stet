@@ -27,8 +27,8 @@ fn repairs_errors_and_blanks(edit rng: random.Rng, codec: Codec) -> Bool {
 
 fn repairs_doubted_errors(edit rng: random.Rng, codec: Codec) -> Bool {
   var trial = Trial(edit rng, codec, codec.check_size - 2)
-  var confidence = List.filled_by(max_block_size, _ => u8(1 + rng.below(255)))
-  for position in trial.wrong { confidence[position] = 0 }
+  var confidence = List.filled_by(max_block_size, _ => u8(2 + rng.below(254)))
+  for position in trial.wrong { confidence[position] = 1 }
   decoded = codec.decode_with_hints(edit trial.received, confidence, 2)
   trial.is_repaired(decoded, 2)
 }
@@ -54,10 +54,10 @@ fn survives_longest_fade(
 
   start = rng.below(sent.size - length + 1)
   fade = List.filled_by(length, at => u16(start + at))
-  var frame = copy sent, confidence = List.filled_by(sent.size, _ => u8(1 + rng.below(255)))
+  var frame = copy sent, confidence = List.filled_by(sent.size, _ => u8(2 + rng.below(254)))
   for position in fade {
     frame[position] ^= u8(1 + rng.below(255))
-    confidence[position] = 0
+    confidence[position] = 1
   }
 
   decoded = match warning {

@@ -94,6 +94,27 @@ pub simd fn Damage.add_blank(edit self, position: u8) {
   @received = proof_only(@received.with_blank(position))
 }
 
+// How many blanks there would be if each byte whose confidence is 0 were one too.
+pub simd fn Damage.blank_count_with_lost(self, confidence: [u8]) -> Size {
+  require confidence.size == @block_size
+
+  var count: u8 = 0
+  for position, level in confidence { count += u8(level == 0 or @is_blank[position]) }
+  count
+}
+
+// Makes a blank of each byte whose confidence is 0.
+pub fn Damage.add_lost(edit self, confidence: [u8]) {
+  require confidence.size == @block_size, @blank_count_with_lost(confidence) <= @check_size
+
+  var at = 0
+  while confidence[at..].find(0) is some(gap) {
+    position = u8(at + gap)
+    if not @has_blank(position) { @add_blank(position) }
+    at += gap + 1
+  }
+}
+
 // Multiplies the first `size` terms of a polynomial by 1 + `factor` x.
 inline fn add_factor(edit polynomial: Buffer, factor: u8, size: Size) {
   require size <= 256
@@ -130,6 +151,15 @@ pub fn Damage.margin_of(self, repair: Repair) -> Int {
 
   proof repairs.counts_errors(repair, @received, repair.positions().size, @block_size)
   @check_size - @blank_count() - 2 * repair.positions().count(position => not @has_blank(position))
+}
+
+// What `margin_of` would say after `add_lost`, for much less work.
+pub fn Damage.margin_with_lost(self, repair: Repair, confidence: [u8]) -> Int {
+  require repair.fits(@block_size), confidence.size == @block_size
+
+  errors =
+    repair.positions().count(position => not @has_blank(position) and confidence[position] != 0)
+  @check_size - @blank_count_with_lost(confidence) - 2 * errors
 }
 
 // Returns the repair that leaves a margin of at least `min_margin`, if there is one. There can't be

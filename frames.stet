@@ -241,6 +241,7 @@ fn Codec.read_frame(
   }
 
   by_block = Blanks(blanks, depth)
+  has_lost = trust is some(given) and hints.has_lost(given.confidence)
   var decoded = DecodedFrame { message_size: frame.size - depth * @check_size, margin: @check_size }
   decoded.frame_slots[..frame.size].copy_from(frame)
   for index in 0..depth {
@@ -271,7 +272,15 @@ fn Codec.read_frame(
     invariant every margin in decoded.margins { decoded.margin <= margin }
     invariant decoded.guesses == decoded.guess_counts.sum() and decoded.guesses <= index * 255
 
-    found = @read_block(frame, depth, index, by_block, trust, proof_only(blanks)) catch reason {
+    found = @read_block(
+      frame,
+      depth,
+      index,
+      by_block,
+      trust,
+      has_lost,
+      proof_only(blanks),
+    ) catch reason {
       // One block that's past the limit rules out every frame that could have been sent.
       proof framing.failure_is_out_of_reach(framed, index)
       fail UnreadableFrame { block: index, reason }
@@ -301,7 +310,7 @@ fn Codec.read_frame(
   decoded
 }
 
-// Finds the repair that one block would get alone.
+// Finds the repair that one block would get alone. `has_lost` is true of the frame as a whole.
 fn Codec.read_block(
   self,
   frame: [u8],
@@ -309,6 +318,7 @@ fn Codec.read_block(
   index: Size,
   blanks: Blanks,
   trust: Trust?,
+  has_lost: Bool,
   declared: ProofOnly<List<u16>>,
 ) -> Winner fails Unreadable {
   spec framed = @framed(frame, depth, declared, trust)
@@ -337,7 +347,8 @@ fn Codec.read_block(
   proof framing.has_own_blanks(framed, index, own_blanks[..blank_count])
   proof if received.blank_count() > @check_size { framing.too_many_blanks(framed, index) }
   damage = @assess(block[..size], own_blanks[..blank_count]) catch BadInput(_) { never }
-  if damage.solve(0) is some(repair) {
+  plain = damage.solve(0)
+  if plain is some(repair) and not has_lost {
     proof framing.is_plain_repair(framed, index, repair.applied_to(received.bytes))
     return Winner { repair, margin: damage.margin_of(repair), guesses: 0 }
   }
@@ -346,7 +357,7 @@ fn Codec.read_block(
   given = trust else fail Unreadable.too_damaged
   var confidence = [u8(0); max_block_size]
   _ = interleaving.gather(edit confidence, given.confidence, depth, index)
-  match hints.search(damage, confidence[..size], given.min_margin) {
+  match hints.decide(damage, plain, confidence[..size], given.min_margin) {
     :won(winner) => winner
     :tied => fail Unreadable.tie
     :no_candidate => fail Unreadable.too_damaged

@@ -161,6 +161,25 @@ test "hints repair a longer fade, if every block can leave the margin" {
   expect decoded.margin == 3 and decoded.guesses == 62
 }
 
+test "a dropout at confidence 0 takes one check byte for each of its bytes" {
+  codec = Codec(16)
+  sent = framed(codec, counting(1024), 5)
+  var frame = flipped(sent, run(300, 379))
+  var confidence = confidence_with(1104, run(300, 379), 0, 200)
+  decoded = codec.decode_frame_with_hints(edit frame, 5, confidence, 2)
+  expect decoded.message() == counting(1024) and decoded.changed() == run(300, 379)
+  expect decoded.margin == 0 and decoded.guesses == 0
+
+  frame = flipped(sent, run(302, 382))
+  confidence = confidence_with(1104, run(302, 382), 0, 200)
+  expect codec.decode_frame_with_hints(edit frame, 5, confidence, 2) fails UnreadableFrame {
+    block: 2,
+    reason: :too_damaged,
+  }
+
+  expect frame == flipped(sent, run(302, 382))
+}
+
 test "a tie in one block fails the frame, and one point of confidence settles it" {
   received: List<u8> = [0x00, 0x01, 0x00, 0x07, 0x55, 0x00, 0x00, 0x00]
   var frame = copy received, confidence: List<u8> = [50, 1, 50, 5, 50, 2, 50, 4]
@@ -281,9 +300,14 @@ fn faded_case(edit rng: random.Rng, check_size: CheckSize, depth: Depth) -> plai
 }
 
 // Returns the answer with hints. No guess can leave a margin of all the check bytes, so asking for
-// that is the same as having none.
+// that, with no byte lost, is the same as having none.
 fn expect_answers_of_blocks(case: plain.FrameCase) -> plain.FrameAnswer {
-  unhinted = plain.FrameCase { ..case, min_margin: case.check_size }
+  unhinted = plain.FrameCase {
+    ..case,
+    confidence: List.filled(case.received.size, u8(1)),
+    min_margin: case.check_size,
+  }
+
   expect frame_answer_to(case, false) == unhinted.answer(answer_to)
 
   answer = frame_answer_to(case, true)

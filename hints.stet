@@ -1,5 +1,6 @@
-// Looks for repairs past the usual limit, by guessing that the least trusted bytes are blanks. This
-// is Forney's generalized minimum distance decoding.
+// Looks for repairs past the usual limit. A byte whose confidence is 0 is *lost*, and is a blank.
+// If that isn't enough, this guesses that the least trusted of the others are blanks too, which is
+// Forney's generalized minimum distance decoding.
 import ./contest { Contest }
 import ./damage { Damage }
 import ./model { Hinted, Received }
@@ -16,10 +17,54 @@ pub data Winner { repair: Repair, margin: Int, guesses: Size }
 
 pub type Outcome = won(Winner) | tied | no_candidate
 
-// `declared` has the caller's own blanks, and plain decoding has already failed on it.
+// Whether any byte is lost. If none is, a plain repair needs nothing from the hints.
+pub fn has_lost(confidence: [u8]) -> Bool { confidence.find(0) is not none }
+
+// `declared` has the caller's own blanks, and `plain` is what plain decoding made of it.
 // If it were `pub`, every program that imports the package would have to prove its
 // `proved require`.
-internal fn search(declared: Damage, confidence: [u8], min_margin: Size) -> Outcome {
+internal fn decide(
+  declared: Damage,
+  plain: Repair?,
+  confidence: [u8],
+  min_margin: Size,
+) -> Outcome {
+  require confidence.size == declared.block_size
+  require if plain is some(repair) { repair.fits(declared.block_size) }
+
+  repair = plain else return solve_with_lost(declared, confidence, min_margin)
+
+  // If it's still in reach with the lost bytes as blanks, no other repair can be.
+  margin = declared.margin_with_lost(repair, confidence)
+  if margin >= 0 { return :won(Winner { repair, margin, guesses: 0 }) }
+
+  if solve_with_lost(declared, confidence, min_margin) is :won(winner) and winner.repair == repair {
+    return :won(winner)
+  }
+
+  // The 0s would lose a block that's within the limit, and that has to come back whatever the hints
+  // say. So here they don't count.
+  :won(Winner { repair, margin: declared.margin_of(repair), guesses: 0 })
+}
+
+// What the block would get if its lost bytes had been declared as blanks.
+fn solve_with_lost(declared: Damage, confidence: [u8], min_margin: Size) -> Outcome {
+  require confidence.size == declared.block_size
+
+  blank_count = declared.blank_count_with_lost(confidence)
+  if blank_count > declared.check_size { return :no_candidate }
+
+  // With no new blanks, solving would only fail again.
+  if blank_count == declared.blank_count() { return search(declared, confidence, min_margin) }
+
+  var damage = copy declared
+  damage.add_lost(confidence)
+  repair = damage.solve(0) else return search(damage, confidence, min_margin)
+  :won(Winner { repair, margin: damage.margin_of(repair), guesses: 0 })
+}
+
+// `declared` has every blank that isn't a guess, and no repair is in reach with just those.
+fn search(declared: Damage, confidence: [u8], min_margin: Size) -> Outcome {
   require confidence.size == declared.block_size
   spec hinted = Hinted { received: declared.received, confidence, min_margin }
   proved require declared.received.is_out_of_reach()
@@ -41,7 +86,7 @@ internal fn search(declared: Damage, confidence: [u8], min_margin: Size) -> Outc
   max_guesses = declared.check_size - declared.blank_count() - min_margin
   if max_guesses <= 0 { return :no_candidate }
 
-  // Nobody vouched for a declared blank, so changing one overrules nothing.
+  // Nobody vouched for a blank, so changing one overrules nothing.
   var stakes = [u8(0); 256]
   for position, level in confidence {
     stakes[position] = if declared.has_blank(u8(position)) { 0 } else { level }

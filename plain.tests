@@ -73,8 +73,25 @@ pub fn Case.blanking_order(self) -> List<u8> {
   @blanks + others.sorted_by(at => @confidence[at])
 }
 
-// Decodes as SPEC.md words it, by trying each of the valid blocks. It guesses one blank at a time.
+// A byte at confidence 0 joins the blanks, unless that loses a block that's within the limit.
 pub fn Case.answer(self, valid_blocks: [List<u8>]) -> Answer {
+  lost = List
+    .filled_by(@received.size, at => u8(at))
+    .filter(at => @confidence[at] == 0 and not @blanks.has(at))
+  answer = Case { ..self, blanks: @blanks + lost }.answer_by_guessing(valid_blocks)
+  for block in valid_blocks {
+    changed = differences(@received, block)
+    left = margin(@check_size, changed, @blanks)
+    if left >= 0 and not (answer is :repaired(repaired) and repaired.block == block) {
+      return :repaired(Repaired { block, changed, margin: left, guesses: 0 })
+    }
+  }
+
+  answer
+}
+
+// Decodes as SPEC.md words it, by trying each of the valid blocks. It guesses one blank at a time.
+fn Case.answer_by_guessing(self, valid_blocks: [List<u8>]) -> Answer {
   order = @blanking_order()
   var candidates = List<Repaired>()
   for block in valid_blocks {

@@ -79,7 +79,7 @@ pub type Decoded {
   message_size: Size,
   // The check bytes that the repair didn't need. Each error takes two, and each blank one.
   pub readonly margin: Int,
-  // How many of the least trusted bytes were treated as blanks. It's 0 if the hints weren't needed.
+  // How many doubtful bytes were treated as blanks. A byte whose confidence is 0 isn't a guess.
   pub readonly guesses: Size,
   repair: Repair,
 } where message_size <= max_block_size
@@ -263,6 +263,9 @@ pub fn Codec.decode(self, edit block: [u8], blanks: [u8] = []) -> Decoded
 // blanks. `confidence` has a number for each byte of the block, which is higher for one that's more
 // trusted. Of the repairs that this finds, the one whose changed bytes have the lowest total wins.
 //
+// A confidence of 0 means that the byte was lost, so it's a blank and not a guess. But 0s never
+// cost a repair that `decode` would make: where they would, the answer is `decode`'s.
+//
 // A guessed repair only counts if it leaves `min_margin` check bytes unspent, to confirm it. With
 // 0, even pure noise gets "repaired". Each one more makes that about 256 times rarer, and 2 is a
 // good start.
@@ -321,12 +324,13 @@ pub fn Codec.decode_with_hints(
   proof if is_good_input and received.blank_count() > @check_size { standings.starts_empty(hinted) }
 
   damage = @assess(block, blanks)
-  if damage.solve(0) is some(repair) {
+  plain = damage.solve(0)
+  if plain is some(repair) and not hints.has_lost(confidence) {
     proof distance.is_the_only_one(received, repair.applied_to(block))
     return @finish(edit block, repair, damage.margin_of(repair), 0)
   }
 
-  match hints.search(damage, confidence, min_margin) {
+  match hints.decide(damage, plain, confidence, min_margin) {
     :won(winner) => @finish(edit block, winner.repair, winner.margin, winner.guesses)
     :tied => fail Unreadable.tie
     :no_candidate => fail Unreadable.too_damaged

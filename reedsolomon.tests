@@ -256,9 +256,14 @@ test "hints can't spoil a block that plain decoding repairs" (
   blank_count = rng.below(check_size + 1)
   positions = positions_in(edit rng, sent.size, blank_count + (check_size - blank_count) / 2)
   var block = damaged(edit rng, sent, positions)
-  decoded =
-    codec.decode_with_hints(edit block, rng.bytes(sent.size), min_margin, positions[..blank_count])
-  expect block == sent and decoded.guesses == 0
+  confidence = rng.bytes(sent.size)
+  decoded = codec.decode_with_hints(edit block, confidence, min_margin, positions[..blank_count])
+  expect block == sent
+
+  // Only a 0 on a good byte can make a guess necessary.
+  has_wasted_blank =
+    span(0, u8(sent.size - 1)).any(at => confidence[at] == 0 and not positions.has(at))
+  expect decoded.guesses == 0 or has_wasted_blank
 }
 
 test "good hints repair a full block of any code, with all but four check bytes" {
@@ -272,6 +277,93 @@ test "good hints repair a full block of any code, with all but four check bytes"
     decoded = codec.decode_with_hints(edit block, doubting(sent, wrong), 4, wrong[..2])
     expect block == sent and decoded.margin == 4 and decoded.guesses == check_size - 6
   }
+}
+
+fn span(first: u8, last: u8) -> List<u8> { List.filled_by(last + 1 - first, at => first + u8(at)) }
+
+fn hello_block() -> List<u8> {
+  concat(["hello, world", [0x79, 0x6a, 0x00, 0x6d, 0x3e, 0xeb, 0xfa, 0x5d]])
+}
+
+// That block, with some bytes flipped, and with the others at a confidence of 200.
+fn hello_case(wrong: [u8], lost: [u8], doubted: [u8] = []) -> plain.Case {
+  var received = hello_block(), confidence = doubting(hello_block(), doubted)
+  for position in wrong { received[position] ^= 0xff }
+  for position in lost { confidence[position] = 0 }
+  plain.Case { check_size: 8, received, blanks: [], confidence, min_margin: 2 }
+}
+
+fn hello_answer(changed: [u8], margin: Int, guesses: Int) -> plain.Answer {
+  :repaired(plain.Repaired { block: hello_block(), changed, margin, guesses })
+}
+
+test "a byte at confidence 0 is a blank, and one at confidence 1 is only guessed at" {
+  var case = hello_case(span(2, 9), lost: span(2, 9))
+  expect answer_to(case) == hello_answer(span(2, 9), margin: 0, guesses: 0)
+
+  case.confidence[2..10].fill(1)
+  expect answer_to(case) == :too_damaged
+}
+
+test "lost bytes join the declared blanks, and one that's both counts once" {
+  case = plain.Case { ..hello_case(span(2, 9), lost: span(2, 7)), blanks: span(6, 9) }
+  expect answer_to(case) == hello_answer(span(2, 9), margin: 0, guesses: 0)
+}
+
+test "a lost byte takes one check byte, even if it was right" {
+  expect answer_to(hello_case(span(0, 2), lost: span(0, 3)))
+    == hello_answer(span(0, 2), margin: 4, guesses: 0)
+  expect answer_to(hello_case([], lost: span(0, 2))) == hello_answer([], margin: 5, guesses: 0)
+}
+
+test "a repair of lost bytes and errors needn't leave the minimum margin" {
+  wrong = span(0, 3) + [10, 15]
+  expect answer_to(hello_case(wrong, lost: span(0, 3)))
+    == hello_answer(wrong, margin: 0, guesses: 0)
+}
+
+test "if the lost bytes aren't enough, guessing goes on among the others" {
+  case = hello_case(span(0, 5), lost: span(0, 2), doubted: span(3, 5))
+  expect answer_to(case) == hello_answer(span(0, 5), margin: 2, guesses: 3)
+  expect answer_to(plain.Case { ..case, min_margin: 3 }) == :too_damaged
+}
+
+test "more lost bytes than check bytes are refused, and not guessed into a wrong message" {
+  case = plain.Case { ..hello_case(span(2, 10), lost: span(2, 10)), min_margin: 0 }
+  expect answer_to(case) == :too_damaged
+}
+
+test "0s on good bytes don't count where they would lose a block that's within the limit" {
+  expect answer_to(hello_case([], lost: span(0, 7))) == hello_answer([], margin: 0, guesses: 0)
+  expect answer_to(hello_case([], lost: span(0, 8))) == hello_answer([], margin: 8, guesses: 0)
+
+  // As blanks, one of these would leave no repair, and eight would leave a wrong one.
+  expect answer_to(hello_case(span(6, 9), lost: span(10, each(10, 17))))
+    == hello_answer(span(6, 9), margin: 0, guesses: 0)
+}
+
+test "a 0 on a good byte does count if guessing still finds that block" {
+  expect answer_to(hello_case(span(0, 3), lost: [10], doubted: span(0, 3)))
+    == hello_answer(span(0, 3), margin: 3, guesses: 4)
+}
+
+// The price of the main promise. This could just as well be b, with one error and bad hints.
+test "a dropout that plain decoding mistakes for another block has to be declared" {
+  (a, b) = (encoded(Codec(2), "a"), encoded(Codec(2), "b"))
+  received = concat([b[..2], a[2..]])
+  var block = copy received
+  expect Codec(2).decode_with_hints(edit block, [0, 0, 200], 2).message() == "b"
+
+  block = copy received
+  expect Codec(2).decode_with_hints(edit block, [0, 0, 200], 2, [0, 1]).message() == "a"
+}
+
+test "bad input is refused as such, however many bytes are lost" {
+  var block = hello_block()
+  expect Codec(8).decode_with_hints(edit block, [0; 19], 2) fails BadInput.wrong_confidence_size
+  expect Codec(8).decode_with_hints(edit block[..7], [0; 7], 2) fails BadInput.wrong_block_size
+  expect Codec(8)
+    .decode_with_hints(edit block, [0; 20], 2, [20]) fails BadInput.blank_outside_block(20)
 }
 
 test "hints of the wrong size are refused" {
@@ -370,6 +462,32 @@ test "long blocks get the answer that guessing one blank at a time gives" (seed:
   }
 
   expect answer_to(case) == case.answer(reachable_blocks(case))
+}
+
+// The damage is near the limit, on either side, and the 0s are on good bytes as well as bad ones.
+test "blocks with lost bytes agree with the plain version, whether or not the 0s count" {
+  set_time_limit(120s)
+  var rng = random.new(9), blanked = 0, guessed = 0, overruled = 0
+  for _ in 0..600 {
+    codec = Codec(2 + rng.below(11))
+    sent = encoded(codec, rng.bytes(rng.below(40)))
+    wrong = positions_in(edit rng, sent.size, codec.check_size / 2 + rng.below(3) - 1)
+    var case = case_of(edit rng, codec.check_size, damaged(edit rng, sent, wrong))
+    case.blanks.truncate(rng.below(2))
+    case.confidence = doubting(sent, wrong[rng.below(wrong.size + 1)..])
+    lost = wrong[..rng.below(wrong.size + 1)] + positions_in(edit rng, sent.size, rng.below(4))
+    for position in lost { case.confidence[position] = 0 }
+
+    answer = answer_to(case)
+    expect answer == case.answer(reachable_blocks(case))
+    if answer != answer_to(plain.Case { ..case, blanks: case.blanks + lost }) {
+      overruled += 1
+    } else if answer is :repaired(repaired) {
+      if repaired.guesses > 0 { guessed += 1 } else { blanked += 1 }
+    }
+  }
+
+  expect blanked > 0 and guessed > 0 and overruled > 0
 }
 
 // Generated runs are too few to be sure of meeting a tie.

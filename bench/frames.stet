@@ -16,8 +16,11 @@ data Sample {
 
 data Shape { codec: Codec, message_size: Size, depth: Depth }
 
-// A fade spoils so many bytes of each block. They get the lowest confidences, and may be declared.
-fn Shape.samples(self, per_block: Size, is_declared: Bool = false) -> timing.Inputs<Sample> {
+// What the receiver says of a fade's bytes, which always get the lowest confidences.
+type Warning = doubted | declared | lost
+
+// A fade spoils so many bytes of each block.
+fn Shape.samples(self, per_block: Size, warning: Warning = :doubted) -> timing.Inputs<Sample> {
   var rng = random.new(1)
   timing.inputs(List.filled_by(32, _ => {
     message = rng.bytes(@message_size)
@@ -29,8 +32,8 @@ fn Shape.samples(self, per_block: Size, is_declared: Bool = false) -> timing.Inp
     start = rng.below(received.size - @depth * per_block + 1)
     for position in start..start + @depth * per_block {
       received[position] ^= u8(1 + rng.below(255))
-      confidence[position] -= 128
-      if is_declared {
+      confidence[position] = if warning == :lost { 0 } else { max(1, confidence[position] - 128) }
+      if warning == :declared {
         blanks.push(u16(position))
         blocks[position % @depth].blanks.push(u8(position / @depth))
       }
@@ -53,7 +56,9 @@ fn time_frames(message_size: Size, check_size: CheckSize, depth: Depth) {
     ("clean", clean),
     ("1 error each", shape.samples(1)),
     ("{check_size / 2} errors each", shape.samples(check_size / 2)),
-    ("{check_size} blanks each", shape.samples(check_size, is_declared: true)),
+    ("{check_size} blanks each", shape.samples(check_size, :declared)),
+    ("{check_size / 2} lost each", shape.samples(check_size / 2, :lost)),
+    ("{check_size} lost each", shape.samples(check_size, :lost)),
     ("{check_size - 2} hinted errors each", shape.samples(check_size - 2)),
   ]
 

@@ -5,7 +5,7 @@ import extra/timing
 
 data Sample { message: List<u8>, received: List<u8>, confidence: List<u8> }
 
-// The wrong bytes get the lowest confidences.
+// The wrong bytes get the lowest confidences, but aren't lost.
 fn samples(codec: Codec, block_size: Size, errors: Size) -> timing.Inputs<Sample> {
   var rng = random.new(1)
   timing.inputs(List.filled_by(256, _ => {
@@ -15,7 +15,7 @@ fn samples(codec: Codec, block_size: Size, errors: Size) -> timing.Inputs<Sample
     var confidence = List.filled_by(block_size, _ => u8(128 + rng.below(128)))
     for position in rng.sample(List.filled_by(block_size, at => at), errors) {
       received[position] ^= u8(1 + rng.below(255))
-      confidence[position] -= 128
+      confidence[position] = max(1, confidence[position] - 128)
     }
 
     Sample { message, received, confidence }

@@ -95,7 +95,7 @@ pub simd fn Damage.add_blank(edit self, position: u8) {
 }
 
 // How many blanks there would be if each byte whose confidence is 0 were one too.
-pub simd fn Damage.blank_count_with_lost(self, confidence: [u8]) -> Size {
+simd fn Damage.blank_count_with_lost(self, confidence: [u8]) -> Size {
   require confidence.size == @block_size
 
   var count: u8 = 0
@@ -103,16 +103,20 @@ pub simd fn Damage.blank_count_with_lost(self, confidence: [u8]) -> Size {
   count
 }
 
-// Makes a blank of each byte whose confidence is 0.
-pub fn Damage.add_lost(edit self, confidence: [u8]) {
-  require confidence.size == @block_size, @blank_count_with_lost(confidence) <= @check_size
+// Makes a blank of each byte whose confidence is 0. Returns none if there'd be too many blanks.
+pub fn Damage.with_lost(self, confidence: [u8]) -> Damage? {
+  require confidence.size == @block_size
 
-  var at = 0
+  if @blank_count_with_lost(confidence) > @check_size { return none }
+
+  var damage = copy self, at = 0
   while confidence[at..].find(0) is some(gap) {
     position = u8(at + gap)
-    if not @has_blank(position) { @add_blank(position) }
+    if not damage.has_blank(position) { damage.add_blank(position) }
     at += gap + 1
   }
+
+  damage
 }
 
 // Multiplies the first `size` terms of a polynomial by 1 + `factor` x.
@@ -153,7 +157,7 @@ pub fn Damage.margin_of(self, repair: Repair) -> Int {
   @check_size - @blank_count() - 2 * repair.positions().count(position => not @has_blank(position))
 }
 
-// What `margin_of` would say after `add_lost`, for much less work.
+// What `margin_of` would say after `with_lost`, for much less work.
 pub fn Damage.margin_with_lost(self, repair: Repair, confidence: [u8]) -> Int {
   require repair.fits(@block_size), confidence.size == @block_size
 

@@ -32,33 +32,49 @@ internal fn decide(
   require confidence.size == declared.block_size
   require if plain is some(repair) { repair.fits(declared.block_size) }
 
-  repair = plain else return solve_with_lost(declared, confidence, min_margin)
+  if plain is some(repair) {
+    return :won(account_for(repair, declared, confidence, min_margin))
+  }
+
+  if not has_lost(confidence) { return search(declared, confidence, min_margin) }
+
+  damage = declared.with_lost(confidence) else return :no_candidate
+  solve_or_search(damage, confidence, min_margin)
+}
+
+// A plain repair stands whatever the hints say. The lost bytes only change its margin and guesses.
+fn account_for(repair: Repair, declared: Damage, confidence: [u8], min_margin: Size) -> Winner {
+  require confidence.size == declared.block_size, repair.fits(declared.block_size)
 
   // If it's still in reach with the lost bytes as blanks, no other repair can be.
   margin = declared.margin_with_lost(repair, confidence)
-  if margin >= 0 { return :won(Winner { repair, margin, guesses: 0 }) }
+  if margin >= 0 { return Winner { repair, margin, guesses: 0 } }
 
-  if solve_with_lost(declared, confidence, min_margin) is :won(winner) and winner.repair == repair {
-    return :won(winner)
+  if declared.with_lost(confidence) is some(damage)
+      and is_candidate(repair, damage, confidence, min_margin)
+      and solve_or_search(damage, confidence, min_margin) is :won(winner)
+      and winner.repair == repair {
+    return winner
   }
 
-  // The 0s would lose a block that's within the limit, and that has to come back whatever the hints
-  // say. So here they don't count.
-  :won(Winner { repair, margin: declared.margin_of(repair), guesses: 0 })
+  // As blanks they would lose the repair, so here they don't count.
+  Winner { repair, margin: declared.margin_of(repair), guesses: 0 }
 }
 
-// What the block would get if its lost bytes had been declared as blanks.
-fn solve_with_lost(declared: Damage, confidence: [u8], min_margin: Size) -> Outcome {
-  require confidence.size == declared.block_size
+// Whether guessing would find this repair. Asking is much quicker than a search that doesn't.
+fn is_candidate(repair: Repair, damage: Damage, confidence: [u8], min_margin: Size) -> Bool {
+  require confidence.size == damage.block_size, repair.fits(damage.block_size)
 
-  blank_count = declared.blank_count_with_lost(confidence)
-  if blank_count > declared.check_size { return :no_candidate }
+  spec hinted = Hinted { received: damage.received, confidence, min_margin }
 
-  // With no new blanks, solving would only fail again.
-  if blank_count == declared.blank_count() { return search(declared, confidence, min_margin) }
+  max_guesses = max(0, damage.check_size - damage.blank_count() - min_margin)
+  doubtful = least_trusted(damage, confidence, max_guesses, proof_only(hinted))
+  with_best_margin(repair, damage, doubtful[..max_guesses], proof_only(hinted)).margin >= min_margin
+}
 
-  var damage = copy declared
-  damage.add_lost(confidence)
+fn solve_or_search(damage: Damage, confidence: [u8], min_margin: Size) -> Outcome {
+  require confidence.size == damage.block_size
+
   repair = damage.solve(0) else return search(damage, confidence, min_margin)
   :won(Winner { repair, margin: damage.margin_of(repair), guesses: 0 })
 }

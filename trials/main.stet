@@ -33,8 +33,17 @@ fn repairs_doubted_errors(edit rng: random.Rng, codec: Codec) -> Bool {
   trial.is_repaired(decoded, 2)
 }
 
-// What the receiver knows of a fade.
-type Warning = nothing | blanks | doubts
+fn repairs_lost_bytes(edit rng: random.Rng, codec: Codec) -> Bool {
+  errors = rng.below(codec.check_size / 2 + 1)
+  var trial = Trial(edit rng, codec, codec.check_size - errors)
+  var confidence = List.filled_by(max_block_size, _ => u8(1 + rng.below(255)))
+  for position in trial.wrong[errors..] { confidence[position] = 0 }
+  decoded = codec.decode_with_hints(edit trial.received, confidence, 2)
+  trial.is_repaired(decoded, 0)
+}
+
+// What the receiver knows of a fade. With `false_alarm`, it takes every byte of the frame for lost.
+type Warning = nothing | blanks | doubts | lost | false_alarm
 
 fn survives_longest_fade(
   edit rng: random.Rng,
@@ -47,8 +56,8 @@ fn survives_longest_fade(
   codec.encode_frame(message, edit sent, depth)
 
   length = depth * match warning {
-    :nothing => codec.check_size / 2
-    :blanks => codec.check_size
+    :nothing | :false_alarm => codec.check_size / 2
+    :blanks | :lost => codec.check_size
     :doubts => codec.check_size - 2
   }
 
@@ -57,13 +66,16 @@ fn survives_longest_fade(
   var frame = copy sent, confidence = List.filled_by(sent.size, _ => u8(2 + rng.below(254)))
   for position in fade {
     frame[position] ^= u8(1 + rng.below(255))
-    confidence[position] = 1
+    confidence[position] = if warning == :lost { 0 } else { 1 }
   }
+
+  if warning == :false_alarm { confidence.fill(0) }
 
   decoded = match warning {
     :nothing => codec.decode_frame(edit frame, depth)
     :blanks => codec.decode_frame(edit frame, depth, fade)
-    :doubts => codec.decode_frame_with_hints(edit frame, depth, confidence, 2)
+    :doubts | :lost | :false_alarm =>
+      codec.decode_frame_with_hints(edit frame, depth, confidence, 2)
   }
 
   frame == sent and decoded.message() == message and decoded.changed() == fade
@@ -84,11 +96,15 @@ fn main() {
       if check_size >= min_hinted_check_size and not repairs_doubted_errors(edit rng, codec) {
         panic("a hinted repair with {check_size} check bytes is wrong")
       }
+
+      if check_size >= min_hinted_check_size and not repairs_lost_bytes(edit rng, codec) {
+        panic("a repair of lost bytes with {check_size} check bytes is wrong")
+      }
     }
 
     for depth in [1 + check_size % 32, 32] {
       for warning in Warning.all {
-        if warning == :doubts and check_size < min_hinted_check_size { continue }
+        if warning is :doubts | :lost and check_size < min_hinted_check_size { continue }
         if not survives_longest_fade(edit rng, codec, depth, warning) {
           panic("a frame of depth {depth} with {check_size} check bytes is wrong")
         }

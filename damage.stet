@@ -8,6 +8,7 @@ import ./model { Received, times }
 import ./proofs/distance { point }
 import ./proofs/forney
 import ./proofs/locators { Parts }
+import ./proofs/lost
 import ./proofs/massey
 import ./proofs/polynomials { is_sum }
 import ./proofs/repairs
@@ -97,21 +98,41 @@ pub simd fn Damage.add_blank(edit self, position: u8) {
 // How many blanks there would be if each byte whose confidence is 0 were one too.
 simd fn Damage.blank_count_with_lost(self, confidence: [u8]) -> Size {
   require confidence.size == @block_size
+  claim result == @received.with_lost(confidence).blank_count()
 
   var count: u8 = 0
-  for position, level in confidence { count += u8(level == 0 or @is_blank[position]) }
+  for position, level in confidence {
+    invariant count <= position
+    invariant count == distance.blanks_before(@received.with_lost(confidence), position)
+
+    count += u8(level == 0 or @is_blank[position])
+  }
+
   count
 }
 
 // Makes a blank of each byte whose confidence is 0. Returns none if there'd be too many blanks.
 pub fn Damage.with_lost(self, confidence: [u8]) -> Damage? {
   require confidence.size == @block_size
+  spec wanted = @received.with_lost(confidence)
+  claim if result is some(damage) {
+    damage.received == wanted
+  } else {
+    wanted.blank_count() > @check_size
+  }
 
   if @blank_count_with_lost(confidence) > @check_size { return none }
 
   var damage = copy self, at = 0
   while confidence[at..].find(0) is some(gap) {
+    decreases confidence.size - at
+    invariant 0 <= at <= confidence.size
+    invariant lost.has_lost_before(damage.received, @received, confidence, at)
+
     position = u8(at + gap)
+
+    // The count above leaves room for this one.
+    proof lost.more_blanks(damage.received.with_blank(position), wanted, @block_size)
     if not damage.has_blank(position) { damage.add_blank(position) }
     at += gap + 1
   }
@@ -160,7 +181,10 @@ pub fn Damage.margin_of(self, repair: Repair) -> Int {
 // What `margin_of` would say after `with_lost`, for much less work.
 pub fn Damage.margin_with_lost(self, repair: Repair, confidence: [u8]) -> Int {
   require repair.fits(@block_size), confidence.size == @block_size
+  spec received = @received.with_lost(confidence)
+  claim result == received.margin(repair.applied_to(@received.bytes))
 
+  proof repairs.counts_errors(repair, received, repair.positions().size, @block_size)
   errors =
     repair.positions().count(position => not @has_blank(position) and confidence[position] != 0)
   @check_size - @blank_count_with_lost(confidence) - 2 * errors

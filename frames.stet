@@ -325,6 +325,7 @@ fn Codec.read_block(
   require index < depth, depth * @check_size <= frame.size <= depth * max_block_size
   require if trust is some(given) { given.confidence.size == frame.size }
   proved require framed.is_well_formed()
+  proved require has_lost == (trust is some(given) and given.confidence.has(0))
   proved require every at in 0..256 {
     blanks.has(index, at) == model.is_declared(declared, depth, index, at)
   }

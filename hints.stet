@@ -4,21 +4,35 @@
 import ./contest { Contest }
 import ./damage { Damage }
 import ./model { Hinted, Received }
+import ./proofs/channel
+import ./proofs/distance
+import ./proofs/lost
 import ./proofs/margins
 import ./proofs/order { guessed, is_order }
 import ./proofs/repairs
 import ./proofs/standings
-import ./repair { Repair }
+import ./repair { Repair, same_block_is_same_repair }
 
 must not panic
 
 // A repair, with its best margin and the fewest guesses that give it that.
 pub data Winner { repair: Repair, margin: Int, guesses: Size }
 
+// It's what a decode with these hints has to give.
+pub spec fn Winner.is_right(self, hinted: Hinted) -> Bool {
+  @repair.fits(hinted.confidence.size)
+    and hinted.ends_in_repair(@repair.applied_to(hinted.received.bytes), @margin, @guesses)
+    and @guesses <= hinted.received.check_size
+}
+
 pub type Outcome = won(Winner) | tied | no_candidate
 
 // Whether any byte is lost. If none is, a plain repair needs nothing from the hints.
-pub fn has_lost(confidence: [u8]) -> Bool { confidence.find(0) is not none }
+pub fn has_lost(confidence: [u8]) -> Bool {
+  claim result == confidence.has(0)
+
+  confidence.find(0) is not none
+}
 
 // `declared` has the caller's own blanks, and `plain` is what plain decoding made of it.
 // If it were `pub`, every program that imports the package would have to prove its
@@ -31,6 +45,23 @@ internal fn decide(
 ) -> Outcome {
   require confidence.size == declared.block_size
   require if plain is some(repair) { repair.fits(declared.block_size) }
+  spec hinted = Hinted { received: declared.received, confidence, min_margin }
+  proved require if plain is some(repair) {
+    declared.received.reaches(repair.applied_to(declared.received.bytes), 0)
+  } else {
+    declared.received.is_out_of_reach()
+  }
+
+  claim match result {
+    :won(winner) => winner.is_right(hinted)
+    :tied => hinted.ends_in_tie()
+    :no_candidate => hinted.ends_too_damaged()
+  }
+
+  proof if not confidence.has(0) { lost.none_is_lost(hinted) }
+  proof if hinted.with_lost().received.blank_count() > declared.check_size {
+    lost.too_many_blanks(hinted)
+  }
 
   if plain is some(repair) {
     return :won(account_for(repair, declared, confidence, min_margin))
@@ -45,10 +76,30 @@ internal fn decide(
 // A plain repair stands whatever the hints say. The lost bytes only change its margin and guesses.
 fn account_for(repair: Repair, declared: Damage, confidence: [u8], min_margin: Size) -> Winner {
   require confidence.size == declared.block_size, repair.fits(declared.block_size)
+  spec hinted = Hinted { received: declared.received, confidence, min_margin }
+  spec block = repair.applied_to(declared.received.bytes)
+  proved require declared.received.reaches(block, 0)
+  claim result.is_right(hinted)
 
   // If it's still in reach with the lost bytes as blanks, no other repair can be.
   margin = declared.margin_with_lost(repair, confidence)
   if margin >= 0 { return Winner { repair, margin, guesses: 0 } }
+
+  proof if hinted.with_lost().received.blank_count() > declared.check_size {
+    lost.too_many_blanks(hinted)
+  }
+
+  proof if hinted.with_lost().is_won_by(block) {
+    channel.outcomes_differ(hinted.with_lost(), block)
+  }
+
+  prove every other: Repair {
+    if other.fits(declared.block_size) and other.applied_to(declared.received.bytes) == block {
+      other == repair
+    }
+  } by {
+    same_block_is_same_repair(other, repair, declared.received.bytes)
+  }
 
   if declared.with_lost(confidence) is some(damage)
       and is_candidate(repair, damage, confidence, min_margin)
@@ -66,14 +117,29 @@ fn is_candidate(repair: Repair, damage: Damage, confidence: [u8], min_margin: Si
   require confidence.size == damage.block_size, repair.fits(damage.block_size)
 
   spec hinted = Hinted { received: damage.received, confidence, min_margin }
+  spec block = repair.applied_to(damage.received.bytes)
+  claim if hinted.is_candidate(block) { result }
 
   max_guesses = max(0, damage.check_size - damage.blank_count() - min_margin)
   doubtful = least_trusted(damage, confidence, max_guesses, proof_only(hinted))
+  proof margins.reaches_every_candidate(hinted, block, max_guesses)
   with_best_margin(repair, damage, doubtful[..max_guesses], proof_only(hinted)).margin >= min_margin
 }
 
 fn solve_or_search(damage: Damage, confidence: [u8], min_margin: Size) -> Outcome {
   require confidence.size == damage.block_size
+  spec hinted = Hinted { received: damage.received, confidence, min_margin }
+  claim match result {
+    :won(winner) => {
+      block = winner.repair.applied_to(damage.received.bytes)
+      winner.repair.fits(damage.block_size)
+        and hinted.leads_to(block)
+        and hinted.reports(block, winner.margin, winner.guesses)
+        and winner.guesses <= damage.check_size
+    }
+    :tied => damage.received.is_out_of_reach() and hinted.is_tied()
+    :no_candidate => damage.received.is_out_of_reach() and hinted.has_no_candidate()
+  }
 
   repair = damage.solve(0) else return search(damage, confidence, min_margin)
   :won(Winner { repair, margin: damage.margin_of(repair), guesses: 0 })
@@ -91,7 +157,7 @@ fn search(declared: Damage, confidence: [u8], min_margin: Size) -> Outcome {
         and hinted.is_won_by(block)
         and hinted.is_best_margin(block, winner.margin, winner.guesses)
         and winner.margin >= min_margin
-        and winner.guesses <= declared.check_size
+        and 0 < winner.guesses <= declared.check_size
     }
     :tied => hinted.is_tied()
     :no_candidate => hinted.has_no_candidate()
@@ -169,6 +235,7 @@ simd fn least_trusted(
   require count <= declared.block_size - declared.blank_count()
   proved require hinted.received == declared.received, hinted.confidence == confidence
   claim is_order(hinted, result, count)
+  claim guessed(hinted, count).blank_count() == declared.blank_count() + count
   claim every i in 0..count {
     result[i] < declared.block_size and not declared.has_blank(result[i])
   }

@@ -137,7 +137,7 @@ pub spec fn Hinted.is_candidate(self, block: [u8]) -> Bool {
   any guesses in 0..=@confidence.size { @after(guesses).reaches(block, @min_margin) }
 }
 
-// The total confidence of the bytes that it contradicts. Nobody vouched for a declared blank.
+// The total confidence of the bytes that it contradicts. Nobody vouched for a blank.
 pub spec fn Hinted.overruled_by(self, block: [u8]) -> Int {
   range_list(0, @confidence.size)
     .sum(at => if @received.is_error(block, at) { Int(term(@confidence, at)) } else { 0 })
@@ -172,6 +172,53 @@ pub spec fn Hinted.is_tied(self) -> Bool {
 
 pub spec fn Hinted.has_no_candidate(self) -> Bool {
   every block: List<u8> { not @is_candidate(block) }
+}
+
+// The same, with each byte whose confidence is 0 as a blank too.
+pub spec fn Received.with_lost(self, confidence: [u8]) -> Received {
+  require confidence.size == @bytes.size
+
+  is_blank = range_list(0, @bytes.size).map(at => @is_blank[at] or confidence[at] == 0)
+  Received { ..self, is_blank }
+}
+
+pub spec fn Hinted.with_lost(self) -> Hinted {
+  Hinted { ..self, received: @received.with_lost(@confidence) }
+}
+
+// The blanks alone reach this block. Or else they reach none, and it wins among the guesses.
+pub spec fn Hinted.leads_to(self, block: [u8]) -> Bool {
+  if @received.is_out_of_reach() { @is_won_by(block) } else { @received.reaches(block, 0) }
+}
+
+// The margin and guesses of the block that it leads to. Only a guess has to leave `min_margin`.
+pub spec fn Hinted.reports(self, block: [u8], margin: Int, guesses: Int) -> Bool {
+  if @received.is_out_of_reach() {
+    @is_best_margin(block, margin, guesses) and margin >= @min_margin and guesses > 0
+  } else {
+    margin == @received.margin(block) and guesses == 0
+  }
+}
+
+// This and the next two are the ways for a decode with hints to end. The lost bytes are blanks,
+// unless that would lose a block that's in reach without them.
+pub spec fn Hinted.ends_in_repair(self, block: [u8], margin: Int, guesses: Int) -> Bool {
+  if @with_lost().leads_to(block) {
+    (@received.is_out_of_reach() or @received.reaches(block, 0))
+      and @with_lost().reports(block, margin, guesses)
+  } else {
+    @received.reaches(block, 0) and margin == @received.margin(block) and guesses == 0
+  }
+}
+
+pub spec fn Hinted.ends_in_tie(self) -> Bool {
+  @received.is_out_of_reach() and @with_lost().received.is_out_of_reach() and @with_lost().is_tied()
+}
+
+pub spec fn Hinted.ends_too_damaged(self) -> Bool {
+  @received.is_out_of_reach()
+    and @with_lost().received.is_out_of_reach()
+    and @with_lost().has_no_candidate()
 }
 
 // The bytes that belong to one block of a frame, in order.
@@ -238,16 +285,10 @@ pub spec fn Framed.is_repaired(self, index: Int, block: [u8], margin: Int, guess
 
   require @is_well_formed(), 0 <= index < @depth
 
-  received = @received(index)
-  if not received.is_out_of_reach() {
-    return received.reaches(block, 0) and margin == received.margin(block) and guesses == 0
-  }
+  if @hinted(index) is some(hinted) { return hinted.ends_in_repair(block, margin, guesses) }
 
-  hinted = @hinted(index) else return false
-  hinted.is_won_by(block)
-    and hinted.is_best_margin(block, margin, guesses)
-    and margin >= hinted.min_margin
-    and guesses > 0
+  received = @received(index)
+  received.reaches(block, 0) and margin == received.margin(block) and guesses == 0
 }
 
 pub spec fn Framed.is_tied(self, index: Int) -> Bool {
@@ -255,7 +296,7 @@ pub spec fn Framed.is_tied(self, index: Int) -> Bool {
 
   require @is_well_formed(), 0 <= index < @depth
 
-  @received(index).is_out_of_reach() and @hinted(index) is some(hinted) and hinted.is_tied()
+  @hinted(index) is some(hinted) and hinted.ends_in_tie()
 }
 
 pub spec fn Framed.is_too_damaged(self, index: Int) -> Bool {
@@ -263,8 +304,9 @@ pub spec fn Framed.is_too_damaged(self, index: Int) -> Bool {
 
   require @is_well_formed(), 0 <= index < @depth
 
+  if @hinted(index) is some(hinted) { return hinted.ends_too_damaged() }
+
   @received(index).is_out_of_reach()
-    and if @hinted(index) is some(hinted) { hinted.has_no_candidate() }
 }
 
 // The first blocks of `frame` are their repairs, for as many as have a margin and guesses here.

@@ -3,6 +3,7 @@
 // imports this file, which is only here for its proofs.
 import ./model { Framed, Hinted, as_received }
 import ./proofs/channel
+import ./proofs/distance
 import ./proofs/fades
 import ./reedsolomon { Codec, Depth }
 
@@ -79,8 +80,13 @@ pub fn right_hints_double_the_limit(
   proof channel.no_more_than_declared(arrived, blanks, codec.check_size, blanks.size)
   prove received.error_count(sent) == wrong_count(sent, arrived, blanks)
   proof if are_hints_right and is_within_limit {
-    channel.right_hints_win(Hinted { received, confidence, min_margin }, sent)
-    channel.outcomes_differ(Hinted { received, confidence, min_margin }, sent)
+    channel.guesses_are_errors(
+      Hinted { received, confidence, min_margin },
+      sent,
+      received.with_lost(confidence),
+      sent.size,
+    )
+    distance.is_the_only_one(received.with_lost(confidence), sent)
   }
 
   proof_only(not (needs_hints and are_hints_right and is_within_limit) or is_right)

@@ -21,7 +21,7 @@ import ./proofs/distance
 import ./proofs/encoding
 import ./proofs/framing
 import ./proofs/layout
-import ./proofs/standings
+import ./proofs/lost
 import ./repair { Repair }
 import ./room { Room }
 import ./rows { Row }
@@ -284,17 +284,27 @@ pub fn Codec.decode_with_hints(
   // The main promise holds whatever the hints say.
   claim if is_good_input {
     every sent: List<u8> {
-      if received.reaches(sent, 0) {
-        succeeds
-          and block == sent
-          and result.margin == received.margin(sent)
-          and result.guesses == 0
-      }
+      if received.reaches(sent, 0) { succeeds and block == sent }
     }
   }
 
-  // Past the limit, the hints decide.
-  claim if is_good_input and received.is_out_of_reach() {
+  // The whole answer, in which a byte whose confidence is 0 is a blank.
+  claim if is_good_input {
+    if succeeds {
+      hinted.ends_in_repair(block, result.margin, result.guesses)
+    } else if fails Unreadable.tie {
+      hinted.ends_in_tie()
+    } else {
+      fails Unreadable.too_damaged and hinted.ends_too_damaged()
+    }
+  }
+
+  // Hints with no 0 add no blanks. Within the limit they change nothing, and past it they decide.
+  claim if is_good_input and not confidence.has(0) and not received.is_out_of_reach() {
+    succeeds and result.margin == received.margin(block) and result.guesses == 0
+  }
+
+  claim if is_good_input and not confidence.has(0) and received.is_out_of_reach() {
     if succeeds {
       hinted.is_won_by(block)
         and hinted.is_best_margin(block, result.margin, result.guesses)
@@ -321,7 +331,8 @@ pub fn Codec.decode_with_hints(
   if confidence.size != block.size { fail BadInput.wrong_confidence_size }
 
   // If `assess` finds more blanks than check bytes, no guess could have helped.
-  proof if is_good_input and received.blank_count() > @check_size { standings.starts_empty(hinted) }
+  proof if is_good_input and received.blank_count() > @check_size { lost.too_many_blanks(hinted) }
+  proof if is_good_input and not confidence.has(0) { lost.none_is_lost(hinted) }
 
   damage = @assess(block, blanks)
   plain = damage.solve(0)
@@ -331,7 +342,15 @@ pub fn Codec.decode_with_hints(
   }
 
   match hints.decide(damage, plain, confidence, min_margin) {
-    :won(winner) => @finish(edit block, winner.repair, winner.margin, winner.guesses)
+    :won(winner) => {
+      proof lost.repair_is_final(
+        hinted,
+        winner.repair.applied_to(block),
+        winner.margin,
+        winner.guesses,
+      )
+      @finish(edit block, winner.repair, winner.margin, winner.guesses)
+    }
     :tied => fail Unreadable.tie
     :no_candidate => fail Unreadable.too_damaged
   }

@@ -43,7 +43,7 @@ proof fn errors_rank_first(hinted: Hinted, sent: [u8], at: Int, end: Int) {
   if end > 0 { errors_rank_first(hinted, sent, at, end - 1) }
 }
 
-proof fn guesses_are_errors(hinted: Hinted, sent: [u8], after: model.Received, end: Int) {
+pub proof fn guesses_are_errors(hinted: Hinted, sent: [u8], after: model.Received, end: Int) {
   require after.bytes == hinted.received.bytes, 0 <= end <= after.bytes.size
   require every at in 0..end {
     after.is_blank[at] == (hinted.received.is_blank[at] or hinted.received.is_error(sent, at))

@@ -1,9 +1,8 @@
 // A block of a frame is decoded as the same block would be alone.
 import ../model { Framed, as_received, block_of, is_declared }
-import ./channel
 import ./distance
 import ./layout
-import ./standings
+import ./lost
 
 pub proof fn has_own_blanks(framed: Framed, index: Int, own: [u8]) {
   require framed.is_well_formed(), 0 <= index < framed.depth
@@ -26,13 +25,20 @@ pub proof fn too_many_blanks(framed: Framed, index: Int) {
   require framed.received(index).blank_count() > framed.check_size
   claim framed.is_too_damaged(index)
 
-  if framed.hinted(index) is some(hinted) { standings.starts_empty(hinted) }
+  if framed.hinted(index) is some(hinted) { lost.too_many_blanks(hinted) }
 }
 
 pub proof fn is_plain_repair(framed: Framed, index: Int, block: [u8]) {
   require framed.is_well_formed(), 0 <= index < framed.depth
   require framed.received(index).reaches(block, 0)
+  require if framed.hints is some(given) { not given.confidence.has(0) }
   claim framed.is_repaired(index, block, framed.received(index).margin(block), 0)
+
+  if framed.hints is some(given) {
+    layout.block_is_strided(given.confidence, framed.depth, index)
+  }
+
+  if framed.hinted(index) is some(hinted) { lost.plain_repair_stands(hinted, block) }
 }
 
 pub proof fn repair_is_no_failure(
@@ -47,9 +53,7 @@ pub proof fn repair_is_no_failure(
   claim not framed.is_tied(index) and not framed.is_too_damaged(index)
   claim 0 <= margin <= framed.check_size and framed.received(index).could_be(block)
 
-  if framed.received(index).is_out_of_reach() and framed.hinted(index) is some(hinted) {
-    channel.outcomes_differ(hinted, block)
-  }
+  if framed.hinted(index) is some(hinted) { lost.repair_is_final(hinted, block, margin, guesses) }
 }
 
 pub proof fn failure_is_out_of_reach(framed: Framed, index: Int) {

@@ -1,7 +1,7 @@
 // Laws about several calls, in a sender's words. They count the damage for themselves, so they'd
-// fail if model.stet had the wrong idea of a valid block, a margin or the order of guesses. Nothing
+// fail if model.stet had the wrong idea of a valid block, a margin or a lost byte. Nothing
 // imports this file, which is only here for its proofs.
-import ./model { Framed, Hinted, as_received }
+import ./model { Framed, as_received }
 import ./proofs/channel
 import ./proofs/distance
 import ./proofs/fades
@@ -46,10 +46,15 @@ pub fn message_comes_back(
   proof_only(not is_within_limit or (is_plain_right and is_hinted_right))
 }
 
-// If just the wrong bytes have no confidence at all, each of them takes one check byte and not two.
-// A blank's confidence doesn't matter. Only a block that plain decoding took for another message
-// can go wrong then.
-pub fn right_hints_double_the_limit(
+// A byte that's declared a blank, or has a confidence of 0, or both.
+spec fn is_missing(blanks: [u8], confidence: [u8], at: Int) -> Bool {
+  confidence.get(at) == some(0) or any blank in blanks { blank == at }
+}
+
+// Each missing byte takes one check byte, whether or not it's wrong, and each other error two. If
+// there are enough, the message comes back with no guess, whatever `min_margin` is. Only a block
+// that plain decoding took for another can go wrong then.
+pub fn lost_bytes_are_blanks(
   codec: Codec,
   message: [u8],
   arrived: [u8],
@@ -63,33 +68,25 @@ pub fn right_hints_double_the_limit(
 
   var sent = copy arrived, plain = copy arrived, hinted = copy arrived
   codec.encode(message, edit sent)
-  needs_hints = (codec.decode(edit plain, blanks).margin < 0) catch _ { true }
-  is_right = (codec.decode_with_hints(edit hinted, confidence, min_margin, blanks).message()
-      == message) catch _ {
-    false
+  is_mistaken = (codec.decode(edit plain, blanks).margin >= 0 and plain != sent) catch _ { false }
+
+  spec positions = range_list(0, sent.size)
+  spec missing = positions.count(at => is_missing(blanks, confidence, at))
+  spec errors = positions.count(
+    at => sent.get(at) != arrived.get(at) and not is_missing(blanks, confidence, at)
+  )
+  spec margin = codec.check_size - missing - 2 * errors
+  spec received = as_received(arrived, blanks, codec.check_size).with_lost(confidence)
+  prove received.error_count(sent) == errors
+  prove received.blank_count() == missing
+  proof if margin >= 0 { distance.is_the_only_one(received, sent) }
+
+  decoded = codec.decode_with_hints(edit hinted, confidence, min_margin, blanks) catch _ {
+    return proof_only(is_mistaken or margin < 0)
   }
 
-  spec are_hints_right = every at in 0..sent.size {
-    (any blank in blanks { blank == at })
-      or (confidence[at] == 0) == is_wrong(sent, arrived, blanks, at)
-  }
-
-  spec is_within_limit =
-    wrong_count(sent, arrived, blanks) + blanks.size + min_margin <= codec.check_size
-  spec received = as_received(arrived, blanks, codec.check_size)
-  proof channel.no_more_than_declared(arrived, blanks, codec.check_size, blanks.size)
-  prove received.error_count(sent) == wrong_count(sent, arrived, blanks)
-  proof if are_hints_right and is_within_limit {
-    channel.guesses_are_errors(
-      Hinted { received, confidence, min_margin },
-      sent,
-      received.with_lost(confidence),
-      sent.size,
-    )
-    distance.is_the_only_one(received.with_lost(confidence), sent)
-  }
-
-  proof_only(not (needs_hints and are_hints_right and is_within_limit) or is_right)
+  spec is_right = decoded.message() == message and decoded.margin == margin and decoded.guesses == 0
+  proof_only(is_mistaken or margin < 0 or is_right)
 }
 
 // Whatever arrives in one run of an encoded frame, both decoders give the message back if the run

@@ -102,7 +102,6 @@ simd fn Damage.blank_count_with_lost(self, confidence: [u8]) -> Size {
 
   var count: u8 = 0
   for position, level in confidence {
-    invariant count <= position
     invariant count == distance.blanks_before(@received.with_lost(confidence), position)
 
     count += u8(level == 0 or @is_blank[position])
@@ -126,7 +125,6 @@ pub fn Damage.with_lost(self, confidence: [u8]) -> Damage? {
   var damage = copy self, at = 0
   while confidence[at..].find(0) is some(gap) {
     decreases confidence.size - at
-    invariant 0 <= at <= confidence.size
     invariant lost.has_lost_before(damage.received, @received, confidence, at)
 
     position = u8(at + gap)

@@ -59,9 +59,6 @@ internal fn decide(
   }
 
   proof if not confidence.has(0) { lost.none_is_lost(hinted) }
-  proof if hinted.with_lost().received.blank_count() > declared.check_size {
-    lost.too_many_blanks(hinted)
-  }
 
   if plain is some(repair) {
     return :won(account_for(repair, declared, confidence, min_margin))

@@ -39,6 +39,7 @@ pub proof fn too_many_blanks(hinted: Hinted) {
 
   claim lost.received.is_out_of_reach() and lost.has_no_candidate()
 
+  // Lost bytes and guesses only add blanks, so no margin can get back up to 0.
   more_blanks(hinted.received, lost.received, hinted.confidence.size)
   standings.starts_empty(lost)
 }
@@ -59,6 +60,5 @@ pub proof fn repair_is_final(hinted: Hinted, block: [u8], margin: Int, guesses: 
     if hinted.received.reaches(sent, 0) { sent == block }
   }
 
-  if hinted.with_lost().is_won_by(block) { channel.outcomes_differ(hinted.with_lost(), block) }
   if hinted.received.reaches(block, 0) { distance.is_the_only_one(hinted.received, block) }
 }

@@ -34,22 +34,28 @@ A *block* is a message followed by its check bytes, and has at most 255 bytes. T
 | `max_message_size()` | The longest message that fits beside the check bytes. |
 | `encode(message, edit block)` | Writes the message and its check bytes to a block of just that size. |
 | `decode(edit block, blanks = [])` | Repairs the block in place, whenever twice the errors plus the blanks don't exceed the check bytes. |
-| `decode_with_hints(edit block, confidence, min_margin, blanks = [])` | Does the same, and turns to the hints only if that fails. |
+| `decode_with_hints(edit block, confidence, min_margin, blanks = [])` | Does the same, with each byte at confidence 0 as a blank too, and guesses at others if that isn't enough. |
 
 A decode returns:
 - `message()`, the repaired message.
 - `changed()`, the positions in the block that it changed, in rising order.
-- `margin`, the check bytes that were left over, after two for each error and one for each blank, declared or guessed.
-- `guesses`, how many doubtful bytes it treated as blanks to get that margin. It's 0 if the hints weren't needed.
+- `margin`, the check bytes that were left over, after two for each error and one for each blank, whether declared, lost or guessed.
+- `guesses`, how many doubtful bytes it treated as blanks to get that margin. A byte at confidence 0 isn't a guess.
 
 It fails with `Unreadable.too_damaged` or `Unreadable.tie`, or with a `BadInput` if a size or a position is wrong. The block is then as it was.
 
 ## Hints
-`confidence` has a number from 0 to 255 for each byte of the block, and a higher one means more trust. The decoder treats the least trusted bytes as blanks, two more each time, and decodes again. Each repair that it finds is scored by the total confidence of the bytes that it would change, not counting declared blanks. The lowest wins. If two different repairs share the lowest, that's a tie.
+`confidence` has a number from 0 to 255 for each byte of the block, and a higher one means more trust.
+
+**0 means that the byte was lost. Give a byte that did arrive at least 1, however doubtful it is.** A lost byte joins any blanks that you declare, and counts once if it's both. Like any blank, it takes one check byte even if it happened to be right, and is only listed as changed if it changed. It isn't a guess, so a repair that needs only blanks doesn't have to leave `min_margin`.
+
+There's one exception, since no hint may cost you a block that's within the limit. If `decode` would repair the block with just your declared blanks, and counting the 0s would fail or give another repair, they're ignored. You then get `decode`'s answer, with its margin.
+
+If the blanks aren't enough, the decoder treats the least trusted of the other bytes as blanks, two more each time, and decodes again. Each repair that it finds is scored by the total confidence of the bytes that it would change, not counting declared blanks. The lowest wins. If two different repairs share the lowest, that's a tie.
 
 Each guess uses up a check byte that could have exposed a wrong answer. So `min_margin` says how many a guessed repair has to leave, and **2 is a good start**. It only lets hints help if there are at least 5 check bytes. **0 suits a message with its own checksum,** where a wrong repair is caught afterwards.
 
-These rates were measured with 32 check bytes in a block of 255. For the third column, the errors had confidences from 0 to 127, and the other bytes from 128 to 255.
+These rates were measured with 32 check bytes in a block of 255. For the third column, the errors had confidences from 1 to 127, and the other bytes from 128 to 255.
 
 | `min_margin` | Doubted errors that are within reach | Blocks with that many that come back as a wrong message | Blocks of pure noise that hints take for a message |
 |-|-|-|-|
@@ -94,7 +100,7 @@ block     0  1  2  0  1  2  0  1  2  0  1  2  0  1  2  0  1  2  0  1  2  0  1  2
 
 Blanks are `u16` positions in the frame, and `confidence` has a number for each byte of the frame. Check a depth from outside with `Depth.of(n)`. No frame is longer than `max_frame_size`, which is 8,160 bytes.
 
-A decode returns `message()`, `changed()` as positions in the frame, the lowest `margin` of any block, and the total of their `guesses`. That margin can be below `min_margin`, which doesn't apply to a block that needed no hints. The result has its own copy of the message and takes about 24 KB, so allow a decode about 50 KB of stack.
+A decode returns `message()`, `changed()` as positions in the frame, the lowest `margin` of any block, and the total of their `guesses`. That margin can be below `min_margin`, which doesn't apply to a block that needed no guesses. The result has its own copy of the message and takes about 24 KB, so allow a decode about 50 KB of stack.
 
 It fails with an `UnreadableFrame`, whose `block` is the lowest-numbered one that can't be read and whose `reason` is `too_damaged` or `tie`. A wrong size or position is a `BadFrameInput`, whatever the damage. The whole frame is then as it was.
 
@@ -105,15 +111,18 @@ With C check bytes in each block, a frame costs depth × C bytes. Take the large
 |-|-|-|
 | Doesn't know where the fade is | depth × floor(C/2), always repaired | Depth 8 |
 | Declares just the fade as blanks | depth × C, always repaired | Depth 4 |
-| Trusts the fade's bytes least | depth × (C − `min_margin`), if the right repair wins | Depth 5, with `min_margin: 2` |
+| Gives just the fade a confidence of 0 | depth × C, unless plain decoding [mistakes a block](#wrong-messages) | Depth 4 |
+| Trusts the fade's bytes least, but above 0 | depth × (C − `min_margin`), if the right repair wins | Depth 5, with `min_margin: 2` |
 
 Those limits leave nothing for errors outside the fade, so go deeper if you expect some. A frame doesn't record its depth, so both ends have to agree on it.
 
 ## Wrong messages
 `min_margin` doesn't apply to plain decoding, which comes first and can also mistake heavy damage for another message, most of all with few check bytes or many blanks. With 8 check bytes in 255, it does that to 1 in 25 of the blocks that are past its limit, even if the hints point at every error.
 
+That goes for bytes at confidence 0 too. In a block of 255, a dropout of as many bytes as there are check bytes gave a wrong message 1 time in 2 with 4 check bytes, 1 in 25 with 8, and 1 in 45,000 with 16. **Declaring the dropout as blanks avoids that,** since plain decoding then knows of it. Either way, blanks that take every check byte leave none to expose an error elsewhere, so treat a `margin` of 0 as unconfirmed.
+
 Two faults of a link give a wrong message with a high margin, however many check bytes there are:
-- **A dead link.** A block of zeros is valid.
+- **A dead link.** A block of zeros is valid, even if they all have a confidence of 0.
 - **A slip.** A block of 255 bytes that has moved along by one byte is at most one error from another valid block.
 
 A frame is no safer than its blocks, and both faults fool it too.
@@ -137,6 +146,8 @@ bench/frames.stet gave these for one frame with one fade, on a slower Xeon, wher
 | 1,024, 16, 5 | 1.8 µs (1.5) | 2.2 µs (1.7) | 4.6 µs (3.9) | 15 µs (13) |
 | 7,136, 32, 32 | 13 µs (10) | 16 µs (12) | 48 µs (41) | 220 µs (200) |
 
+A fade at confidence 0 takes up to 1.15 times as long as the same errors with no hints, or past the plain limit, about 1.3 times as long as declaring it. A 0 on a good byte can push a block that's near the limit into guessing, which takes up to about as long as the last column.
+
 ## What's proved
 All of this holds for every size of code and every depth, and for every block, frame, list of blanks and set of hints. It's proved of the code that runs, including its tables and its vector loops.
 
@@ -145,20 +156,24 @@ All of this holds for every size of code and every depth, and for every block, f
 - `encode` succeeds exactly when the sizes fit. The block then starts with the message, and is valid. Otherwise it's unchanged, and the failure says whether the message or the block is at fault.
 
 **Decoding**
-- If twice the errors plus the blanks don't exceed the check bytes, both decoders return the block that was sent, whatever the hints say. A blank that's declared twice counts once.
+- If twice the errors plus the blanks don't exceed the check bytes, both decoders return the block that was sent, whatever the hints say. That counts only the blanks that you declare, and one that's declared twice counts once.
 - A decode that succeeds leaves a valid block. Its `margin` is right, and is never below 0. `changed()` lists exactly the bytes that differ, once each and in order, and `message()` is the front of the block.
 - A decode that fails leaves the block unchanged. It's a `BadInput` exactly when a size or a blank's position is wrong, and names one that is. Otherwise `decode` only fails with `too_damaged`, and only if no valid block is within the limit.
 
-**Hints,** when no valid block is within the limit. A *candidate* is any valid block that leaves `min_margin` once some number of the least trusted bytes are blanks too. That covers every number of guesses, including those that the search skips.
+**A confidence of 0**
+- `decode_with_hints` gives the repair, margin and guesses, or the failure, that it would if those bytes were declared blanks. The one exception is where `decode` has a repair and that answer isn't it. Then it gives `decode`'s repair and margin, with no guesses.
+- So the message comes back with no guess, whatever `min_margin` is, if the bytes that are lost or declared, plus twice the other errors, don't exceed the check bytes, unless `decode` mistakes the block for another. The `margin` is what they leave.
+- Hints with no 0 add no blanks. Within the limit they leave `decode`'s answer as it is, and past it the next rules decide.
+
+**Guessing,** when no valid block is within the limit, counting lost bytes as blanks. Unless the exception above applies, these rules decide. A *candidate* is any valid block that leaves `min_margin` once some number of the least trusted bytes are blanks too. That covers every number of guesses, including those that the search skips.
 - If one candidate overrules less confidence than all the others, it's returned. If two share the least, the decode fails with `tie`, and if there's none, with `too_damaged`.
 - The `margin` is the highest that any number of guesses gives that block, and is at least `min_margin`. `guesses` is the fewest that give it, and isn't 0.
-- If the errors have a confidence of 0, and no other byte but a blank does, each error takes one check byte and not two: the message comes back as long as the errors, the blanks and `min_margin` together don't exceed the check bytes.
 
 **Frames**
 - `max_frame_message_size` and `least_depth` are exact, and there's no least depth only if a depth of 32 is too small.
 - `encode_frame` succeeds exactly when the sizes fit. The frame then starts with the message, and each of its blocks is valid. Otherwise it's unchanged, and the failure says whether the message or the frame is at fault.
 - If all the damage is in one run of up to depth × floor(C/2) bytes with no blanks, or of up to depth × C with just that run as blanks, both decoders return the message, whatever the hints say. So they do for any damage that leaves each block within its limit.
-- A decode that succeeds gives each block the repair, margin and guesses that the rules above give it, with its own blanks and hints. `margin` is the lowest of those margins, and `guesses` is the total. `changed()` lists exactly the bytes that differ, once each and in order, and `message()` is the front of the frame.
+- A decode that succeeds gives each block the repair, margin and guesses that the rules above give it, with its own blanks and hints, including its 0s. `margin` is the lowest of those margins, and `guesses` is the total. `changed()` lists exactly the bytes that differ, once each and in order, and `message()` is the front of the frame.
 - A decode that fails leaves the whole frame unchanged. It's a `BadFrameInput` exactly when a size or a blank's position is wrong, and names one that is. Otherwise it names the first block that the rules above refuse, and their reason.
 
 **Running**
@@ -167,7 +182,7 @@ All of this holds for every size of code and every depth, and for every block, f
 The claims are on the public functions in reedsolomon.stet and frames.stet, and on three round trips in proved.stet. model.stet defines their words, such as *valid*, *margin* and *candidate*, and shares no code with the codec. You needn't read proofs/, which has the lemmas.
 
 ### Where the proofs stop
-- Past the limit, nothing can promise that a repair is the block that was sent. Heavy damage may land within the limit of another valid block, which is then returned, hints or no hints. And unless just the errors have a confidence of 0, the cheapest candidate may be a wrong one, even if every error is trusted less than any other byte.
+- Past the limit, nothing can promise that a repair is the block that was sent. Heavy damage may land within the limit of another valid block, which is then returned, hints or no hints. And the cheapest candidate may be a wrong one, even if every error is trusted less than any other byte.
 - They're about the source, and trust the compiler to turn it into vector instructions.
 
 No rule is left to a check at run time.
@@ -175,7 +190,7 @@ No rule is left to a check at run time.
 ## What's only tested
 - **That this is the code in QR codes:** against three published blocks.
 - **How seldom noise passes for a message, or a wrong repair wins:** a test bounds each for `min_margin` 0, 1 and 2, with one size of code. The rates and times above were measured by hand.
-- **The built code, with its vector instructions:** test/full_blocks.sh repairs full blocks and frames with every number of check bytes.
+- **The built code, with its vector instructions:** test/full_blocks.sh repairs full blocks and frames with every number of check bytes, and with guesses or a lost fade from 24 up.
 - **That a program which says `must not panic` can use the package:** test/importer.sh releases one.
 - **The words that a failure prints:** by an example of each.
 

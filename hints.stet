@@ -46,16 +46,19 @@ internal fn decide(
   require confidence.size == declared.block_size
   require if plain is some(repair) { repair.fits(declared.block_size) }
   spec hinted = Hinted { received: declared.received, confidence, min_margin }
-  proved require if plain is some(repair) {
+  proved require if plain is none { declared.received.is_out_of_reach() }
+
+  // As a `proved require`, this would break an importer's `must not panic`.
+  spec is_plain_right = if plain is some(repair) {
     declared.received.reaches(repair.applied_to(declared.received.bytes), 0)
-  } else {
-    declared.received.is_out_of_reach()
   }
 
-  claim match result {
-    :won(winner) => winner.is_right(hinted)
-    :tied => hinted.ends_in_tie()
-    :no_candidate => hinted.ends_too_damaged()
+  claim if is_plain_right {
+    match result {
+      :won(winner) => winner.is_right(hinted)
+      :tied => hinted.ends_in_tie()
+      :no_candidate => hinted.ends_too_damaged()
+    }
   }
 
   proof if not confidence.has(0) { lost.none_is_lost(hinted) }
@@ -75,8 +78,7 @@ fn account_for(repair: Repair, declared: Damage, confidence: [u8], min_margin: S
   require confidence.size == declared.block_size, repair.fits(declared.block_size)
   spec hinted = Hinted { received: declared.received, confidence, min_margin }
   spec block = repair.applied_to(declared.received.bytes)
-  proved require declared.received.reaches(block, 0)
-  claim result.is_right(hinted)
+  claim if declared.received.reaches(block, 0) { result.is_right(hinted) }
 
   // If it's still in reach with the lost bytes as blanks, no other repair can be.
   margin = declared.margin_with_lost(repair, confidence)

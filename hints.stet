@@ -5,7 +5,6 @@ import ./contest { Contest }
 import ./damage { Damage }
 import ./model { Hinted, Received }
 import ./proofs/channel
-import ./proofs/distance
 import ./proofs/lost
 import ./proofs/margins
 import ./proofs/order { guessed, is_order }

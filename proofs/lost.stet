@@ -1,6 +1,5 @@
 // What counting the lost bytes as blanks does to a block.
 import ../model { Hinted, Received }
-import ./channel
 import ./distance { blanks_before }
 import ./standings
 

@@ -146,7 +146,7 @@ bench/frames.stet gave these for one frame with one fade, on a slower Xeon, wher
 | 1,024, 16, 5 | 1.8 µs (1.5) | 2.2 µs (1.7) | 4.6 µs (3.9) | 15 µs (13) |
 | 7,136, 32, 32 | 13 µs (10) | 16 µs (12) | 48 µs (41) | 220 µs (200) |
 
-A fade at confidence 0 takes up to 1.15 times as long as the same errors with no hints, or past the plain limit, about 1.3 times as long as declaring it. A 0 on a good byte can push a block that's near the limit into guessing, which takes up to about as long as the last column.
+A fade at confidence 0 takes about 1.15 times as long as the same errors with no 0s, or past the plain limit, about 1.3 times as long as declaring it. A 0 on a good byte can push a block that's near the limit into guessing, and its time is then like the last column's.
 
 ## What's proved
 All of this holds for every size of code and every depth, and for every block, frame, list of blanks and set of hints. It's proved of the code that runs, including its tables and its vector loops.
@@ -165,7 +165,7 @@ All of this holds for every size of code and every depth, and for every block, f
 - So the message comes back with no guess, whatever `min_margin` is, if the bytes that are lost or declared, plus twice the other errors, don't exceed the check bytes, unless `decode` mistakes the block for another. The `margin` is what they leave.
 - Hints with no 0 add no blanks. Within the limit they leave `decode`'s answer as it is, and past it the next rules decide.
 
-**Guessing,** when no valid block is within the limit, counting lost bytes as blanks. Unless the exception above applies, these rules decide. A *candidate* is any valid block that leaves `min_margin` once some number of the least trusted bytes are blanks too. That covers every number of guesses, including those that the search skips.
+**Guessing,** when no valid block is within the limit with the lost bytes as blanks, and the exception above doesn't apply. A *candidate* is any valid block that leaves `min_margin` once some number of the least trusted bytes are blanks too. That covers every number of guesses, including those that the search skips.
 - If one candidate overrules less confidence than all the others, it's returned. If two share the least, the decode fails with `tie`, and if there's none, with `too_damaged`.
 - The `margin` is the highest that any number of guesses gives that block, and is at least `min_margin`. `guesses` is the fewest that give it, and isn't 0.
 

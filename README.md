@@ -119,11 +119,15 @@ Those limits leave nothing for errors outside the fade, so go deeper if you expe
 ## Wrong messages
 `min_margin` doesn't apply to plain decoding, which comes first and can also mistake heavy damage for another message, most of all with few check bytes or many blanks. With 8 check bytes in 255, it does that to 1 in 25 of the blocks that are past its limit, even if the hints point at every error.
 
-That goes for bytes at confidence 0 too. In a block of 255, a dropout of as many bytes as there are check bytes gave a wrong message 1 time in 2 with 4 check bytes, 1 in 25 with 8, and 1 in 45,000 with 16. **Declaring the dropout as blanks avoids that,** since plain decoding then knows of it. Either way, blanks that take every check byte leave none to expose an error elsewhere, so treat a `margin` of 0 as unconfirmed.
+That goes for bytes at confidence 0 too. In a block of 255 random bytes, a dropout of as many bytes as there are check bytes gave a wrong message 1 time in 2 with 4 check bytes, 1 in 25 with 8, and 1 in 45,000 with 16.
+
+**It's far worse if a dropout is filled with zeros, and the message is short or mostly zeros.** If at most half as many nonzero bytes are left as there are check bytes, you get a message of zeros every time. "OPEN", padded with zeros to 223 bytes, does that with a margin of 24 when its 32 check bytes drop out.
+
+**Declaring the dropout as blanks avoids both,** since plain decoding then knows of it. Declared or not, blanks that take every check byte leave none to expose an error elsewhere, so treat a `margin` of 0 as unconfirmed.
 
 Two faults of a link give a wrong message with a high margin, however many check bytes there are:
 - **A dead link.** A block of zeros is valid, even if they all have a confidence of 0.
-- **A slip.** A block of 255 bytes that has moved along by one byte is at most one error from another valid block.
+- **A slip.** A block of 255 bytes that has moved along by one byte is at most one error from another valid block. So is a shorter block with a stray byte after it, so check the size yourself.
 
 A frame is no safer than its blocks, and both faults fool it too.
 
@@ -149,23 +153,26 @@ bench/frames.stet gave these for one frame with one fade, on a slower Xeon, wher
 A fade at confidence 0 takes about 1.15 times as long as the same errors with no 0s, or past the plain limit, about 1.3 times as long as declaring it. A 0 on a good byte can push a block that's near the limit into guessing, and its time is then like the last column's.
 
 ## What's proved
-All of this holds for every size of code and every depth, and for every block, frame, list of blanks and set of hints. It's proved of the code that runs, including its tables and its vector loops.
+All of this holds for 1 to 254 check bytes and depths of 1 to 32, and for every block, frame, list of blanks and set of hints. It's proved of the code that runs, including its tables and its vector loops.
+
+A block is *valid* if its check bytes match its message. It's *within the limit* of what arrived if twice the errors plus the declared blanks don't exceed the check bytes.
 
 **Encoding**
 - A codec has the number of check bytes that you asked for, and `max_message_size()` is what they leave of 255.
 - `encode` succeeds exactly when the sizes fit. The block then starts with the message, and is valid. Otherwise it's unchanged, and the failure says whether the message or the block is at fault.
 
 **Decoding**
-- If twice the errors plus the blanks don't exceed the check bytes, both decoders return the block that was sent, whatever the hints say. That counts only the blanks that you declare, and one that's declared twice counts once.
+- If the block that was sent is within the limit, both decoders return it, whatever the hints say. A blank that's declared twice counts once.
 - A decode that succeeds leaves a valid block. Its `margin` is right, and is never below 0. `changed()` lists exactly the bytes that differ, once each and in order, and `message()` is the front of the block.
 - A decode that fails leaves the block unchanged. It's a `BadInput` exactly when a size or a blank's position is wrong, and names one that is. Otherwise `decode` only fails with `too_damaged`, and only if no valid block is within the limit.
 
 **A confidence of 0**
-- `decode_with_hints` gives the repair, margin and guesses, or the failure, that it would if those bytes were declared blanks. The one exception is where `decode` has a repair and that answer isn't it. Then it gives `decode`'s repair and margin, with no guesses.
-- So the message comes back with no guess, whatever `min_margin` is, if the bytes that are lost or declared, plus twice the other errors, don't exceed the check bytes, unless `decode` mistakes the block for another. The `margin` is what they leave.
+- If `decode` would fail, `decode_with_hints` answers just as if the lost bytes were declared blanks.
+- If `decode` would succeed, you get its repair, **even if the 0s point to another**. If counting them as blanks leads to the same repair, the `margin` and `guesses` count them. Otherwise they're ignored, with no guesses, so the margin can be high though many bytes were lost.
+- Suppose that the lost or declared bytes, plus twice the other errors, don't exceed the check bytes. Then the message comes back with the margin that they leave and no guess, whatever `min_margin` is, **unless `decode` mistakes the block for another**.
 - Hints with no 0 add no blanks. Within the limit they leave `decode`'s answer as it is, and past it the next rules decide.
 
-**Guessing,** when no valid block is within the limit with the lost bytes as blanks, and the exception above doesn't apply. A *candidate* is any valid block that leaves `min_margin` once some number of the least trusted bytes are blanks too. That covers every number of guesses, including those that the search skips.
+**Guessing,** when `decode` would fail, and counting the lost bytes as blanks isn't enough. Bytes are guessed in one order: the least trusted first, and the earlier of two that are trusted equally. A *candidate* is any valid block that leaves `min_margin` after some number of those guesses. A repair that needs other guesses isn't found, even if it would overrule less.
 - If one candidate overrules less confidence than all the others, it's returned. If two share the least, the decode fails with `tie`, and if there's none, with `too_damaged`.
 - The `margin` is the highest that any number of guesses gives that block, and is at least `min_margin`. `guesses` is the fewest that give it, and isn't 0.
 
@@ -182,10 +189,9 @@ All of this holds for every size of code and every depth, and for every block, f
 The claims are on the public functions in reedsolomon.stet and frames.stet, and on three round trips in proved.stet. model.stet defines their words, such as *valid*, *margin* and *candidate*, and shares no code with the codec. You needn't read proofs/, which has the lemmas.
 
 ### Where the proofs stop
-- Past the limit, nothing can promise that a repair is the block that was sent. Heavy damage may land within the limit of another valid block, which is then returned, hints or no hints. And the cheapest candidate may be a wrong one, even if every error is trusted less than any other byte.
-- They're about the source, and trust the compiler to turn it into vector instructions.
-
-No rule is left to a check at run time.
+- Past the limit, nothing can promise that a repair is the block that was sent. Heavy damage may land within the limit of another valid block, which is then returned, hints or no hints. That includes a dropout at confidence 0, and for some messages it [happens every time](#wrong-messages). And the cheapest candidate may be a wrong one, even if every error is trusted less than any other byte.
+- A number of check bytes or a depth that's out of range panics in your own code, so check one from outside with `CheckSize.of` or `Depth.of`. No other rule is left to a check at run time.
+- The proofs assume that there's [enough stack](#frames). They're about the source, and trust the compiler to turn it into vector instructions.
 
 ## What's only tested
 - **That this is the code in QR codes:** against three published blocks.

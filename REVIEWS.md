@@ -33,3 +33,49 @@ The last row has the ticket's own sizes. README.md gave 1 in 45,000 for 16 check
 **4. One stray byte after a block gives a wrong message with a good margin.** README.md only warned of a slip in a block of 255. The "hello, world" block with 8 check bytes and then a newline, given to `decode`, returns "hello, worldy" with margin 6. With 00 in place of the newline it has margin 8 and nothing changed. A frame does the same. Nothing records the size, so the caller has to know it. I've added that to README.md.
 
 **5. Lost bytes can use up the check bytes that `min_margin` was meant to keep.** The ticket asks for this. With 32 check bytes in 255, 32 lost bytes and one other error gave a wrong message 5,000 times in 5,000, and 30 lost bytes with two errors 4,347 times. Declared blanks do the same. Only the margin of 0 warns of it.
+
+## 2027-01-07, a second look at the same code
+**No bug found.** But two ordinary situations give a wrong message far more often than README.md would lead you to expect: see cases 6 and 7.
+
+### What I tried
+I kept to what the review above left out.
+- **Other builds.** 51,040 decodes of blocks and frames, with 1 to 254 check bytes and 262 ties, gave the same answers in a plain build, with `--min`, with `--dev`, in Wasm, and on the code for x86 without AVX2, which I selected by hiding AVX in a debugger.
+- **The code from before the ticket.** On the 25,520 of those calls whose hints had no 0, it gave the same answers. Hinted decoding took about as long as it did then, or less, except for the two cases that README.md gives: a third longer for a lost fade, and 3 to 4 times as long for a 0 on a good byte at the limit.
+- **Other callers.** One codec shared by 1,000 tasks and by several threads, results kept after their buffer was overwritten, a decode in a `const`, a million repeated blanks, and 255 to 300 changed positions in a frame. All were right, in a plain build and in a release. `stet publish` passes.
+- **Firmware.** A wrapper released as a freestanding C library, with no heap. Called from C, a hinted decode of a full frame used 49,560 bytes of stack.
+- **README.md's rates** for `min_margin` 0 to 3 agreed with mine, in runs of 10,000 to 100,000.
+- Dropouts filled with ff, 55, aa or old data, fades with doubtful edges, blocks cut short or joined, and the wrong depth or number of check bytes.
+
+ARM is still untried. A program for it builds, but there was nothing to run it on.
+
+### For the owner to decide, worst first
+The numbers carry on from above, with the same defaults. README.md doesn't give these cases yet.
+
+**6. A dropout with doubtful edges now often gives a wrong message, where before the ticket it gave the right one.** Take the ticket's frame: 16 check bytes, depth 5, and 1,024 bytes whose byte i is i mod 251. Set 300 to 369 to ff. Give 310 to 359 a confidence of 0, and the ten bytes on each side 10. It succeeds with margin 0 and a wrong message, having changed the good, trusted bytes 32, 477 and 727. With a confidence of 1 in place of 0, it gives the right message with margin 2, and so did the code before the ticket.
+
+These are the wrong messages in 5,000 random frames of that size. Each has one fade, and the hints point at every error and nothing else.
+
+| Lost bytes | Doubtful bytes on each side | Lost at confidence 0 | At confidence 1, or before the ticket |
+|-|-|-|-|
+| 20 | 25 | 14 | 0 |
+| 40 | 15 | 425 | 0 |
+| 50 | 8 | 452 | 0 |
+| 50 | 10 | **1,792** | 0 |
+| 60 | 5 | 0 | 0 |
+
+It isn't a bug, since the ticket asks for it: a repair that needs no guess is taken, whatever `min_margin` is and however much confidence it overrules. Declaring the dropout gives the same counts, so this isn't the open question in NOTES.md. Unlike case 5, the right message is within reach and leaves the margin that was asked for. Only the margin of 0 warns of it, and the ticket's good cases 1 and 7 have that margin too. Should a repair that leaves less than `min_margin` have to compete with the guessed ones?
+
+**7. If a dropout leaves the last message's bytes in the buffer, the last message can come back, with a good CRC.** Receive "valve 7: open to 40%" and then "valve 7: open to 90%" into one buffer. The second one's check bytes drop out, so they keep their old values and get a confidence of 0. The whole new message arrived intact, but each of these returns **"valve 7: open to 40%"**:
+
+| Message | Check bytes | What was reported |
+|-|-|-|
+| As it is | 8 | Margin 6, changed 17 |
+| With its CRC-32 after it | 16 | Margin 6, changed 17 and 20 to 23, so the CRC matches |
+| Padded with spaces to 1,020 bytes, and then its CRC-32 | 16, depth 5 | Margin 0, changed 17 and 1,020 to 1,023, so the CRC matches |
+
+This is the open question in NOTES.md again, and declaring the dropout gives "90%" in each row. But it needs no zeros, only two messages that are alike, and the checksum that README.md recommends doesn't catch it. It's another reason to let the 0s outrank rules 1 and 7.
+
+**8. Three more mistakes of size pass with a high margin.** These use no hints, and are like case 4.
+- Two blocks that arrive joined are one valid block, if they fit in 255 bytes. "hello, world" and "goodbye", with 8 check bytes each, give one message of 27 bytes that has the first one's check bytes inside it, with margin 8.
+- A stray byte *before* the "hello, world" block gives 00 and then the message, with margin 6.
+- A receiver that's set to fewer check bytes than the sender never notices. With 16 sent and 8 expected, the message has 8 extra bytes for each block, with margin 8. README.md says only that both ends have to agree on the depth.

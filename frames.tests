@@ -180,6 +180,39 @@ test "a dropout at confidence 0 takes one check byte for each of its bytes" {
   expect frame == flipped(sent, run(302, 382))
 }
 
+// A fade from 300 to 369, whose middle is lost. Each block has ten lost bytes and four other
+// errors.
+fn edged_fade(edge_confidence: u8) -> plain.FrameCase {
+  var received = framed(Codec(16), counting(1024), 5)
+  received[300..370].fill(0xff)
+  var confidence = confidence_with(1104, run(300, 369), edge_confidence, 200)
+  confidence[310..360].fill(0)
+  plain.FrameCase { check_size: 16, depth: 5, received, blanks: [], confidence, min_margin: 2 }
+}
+
+// With just its lost bytes as blanks, block 2 is three errors from a wrong block.
+fn expect_three_good_bytes_changed(case: plain.FrameCase) {
+  :repaired(repaired) = frame_answer_to(case, true) else panic("the frame was refused")
+  expect repaired.changed.filter(position => not (300 <= position <= 369)) == [32, 477, 727]
+  expect repaired.margin == 0 and repaired.guesses == 16
+}
+
+test "a dropout with doubtful edges gives the repair that overrules the least" {
+  frame = framed(Codec(16), counting(1024), 5)
+  expect frame_answer_to(edged_fade(each(10, 149)), true)
+    == :repaired(plain.RepairedFrame { frame, changed: run(300, 369), margin: 2, guesses: 20 })
+}
+
+test "a repair of lost bytes can tie with a guessed one, and wins if it overrules less" {
+  expect frame_answer_to(edged_fade(150), true) == :tie_in(2)
+  expect_three_good_bytes_changed(edged_fade(151))
+}
+
+test "a repair has no contest if plain decoding finds it, or it leaves the minimum margin" {
+  expect_three_good_bytes_changed(plain.FrameCase { ..edged_fade(10), blanks: run(310, 359) })
+  expect_three_good_bytes_changed(plain.FrameCase { ..edged_fade(10), min_margin: 0 })
+}
+
 test "a tie in one block fails the frame, and one point of confidence settles it" {
   received: List<u8> = [0x00, 0x01, 0x00, 0x07, 0x55, 0x00, 0x00, 0x00]
   var frame = copy received, confidence: List<u8> = [50, 1, 50, 5, 50, 2, 50, 4]

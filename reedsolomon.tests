@@ -322,6 +322,14 @@ test "a repair of lost bytes and errors needn't leave the minimum margin" {
     == hello_answer(wrong, margin: 0, guesses: 0)
 }
 
+test "a repair of lost bytes that has no rival keeps its margin, even if guessing finds it too" {
+  wrong = span(0, 3) + [10, 15]
+  expect answer_to(hello_case(wrong, lost: span(0, 3), doubted: [10, 15]))
+    == hello_answer(wrong, margin: 0, guesses: 0)
+  expect answer_to(plain.Case { ..hello_case(span(2, 9), lost: span(2, 9)), min_margin: 8 })
+    == hello_answer(span(2, 9), margin: 0, guesses: 0)
+}
+
 test "if the lost bytes aren't enough, guessing goes on among the others" {
   case = hello_case(span(0, 5), lost: span(0, 2), doubted: span(3, 5))
   expect answer_to(case) == hello_answer(span(0, 5), margin: 2, guesses: 3)

@@ -299,6 +299,19 @@ pub fn Codec.decode_with_hints(
     }
   }
 
+  // Past the limit, a repair with too little margin to confirm it has beaten every guessed one.
+  spec with_lost = hinted.with_lost()
+  claim if is_good_input
+      and received.is_out_of_reach()
+      and succeeds
+      and result.margin < min_margin {
+    every other: List<u8> {
+      if with_lost.is_candidate(other) and other != block {
+        with_lost.overruled_by(other) > with_lost.overruled_by(block)
+      }
+    }
+  }
+
   // Hints with no 0 add no blanks. Within the limit they change nothing, and past it they decide.
   claim if is_good_input and not confidence.has(0) and not received.is_out_of_reach() {
     succeeds and result.margin == received.margin(block) and result.guesses == 0

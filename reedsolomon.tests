@@ -498,6 +498,42 @@ test "blocks with lost bytes agree with the plain version, whether or not the 0s
   expect blanked > 0 and guessed > 0 and overruled > 0
 }
 
+fn margin_with_blanks(codec: Codec, received: [u8], blanks: [u8]) -> Int? {
+  var block = copy received
+  decoded = codec.decode(edit block, blanks) catch Unreadable.too_damaged { return none }
+  decoded.margin
+}
+
+// The hints point at every error and nothing else, so any wrong repair overrules a trusted byte.
+test "a fade with doubtful edges never loses to a repair that leaves too little margin" {
+  set_time_limit(120s)
+  var rng = random.new(10), contests = 0
+  for _ in 0..400 {
+    codec = Codec(6 + rng.below(15))
+    sent = encoded(codec, rng.bytes(codec.max_message_size() - rng.below(100)))
+    min_margin = 1 + rng.below(3)
+    start = u8(rng.below(sent.size - codec.check_size))
+    fade = span(start, start + u8(codec.check_size - min_margin - 1))
+    lost = fade[rng.below(fade.size / 2)..fade.size - rng.below(fade.size / 2)]
+    received = damaged(edit rng, sent, fade)
+    var confidence = doubting(sent, fade)
+    for position in lost { confidence[position] = 0 }
+
+    // Plain decoding's repair stands, and so does one of the lost bytes that leaves the margin.
+    if margin_with_blanks(codec, received, []) is not none { continue }
+    if margin_with_blanks(codec, received, lost) is some(margin) {
+      if margin >= min_margin { continue }
+      contests += 1
+    }
+
+    var block = copy received
+    _ = codec.decode_with_hints(edit block, confidence, min_margin)
+    expect block == sent
+  }
+
+  expect contests >= 50
+}
+
 // Generated runs are too few to be sure of meeting a tie.
 test "many long contests agree with the plain version, and end in every way" {
   set_time_limit(120s)

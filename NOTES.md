@@ -15,6 +15,7 @@
 7. With C check bytes in each block, I get a frame's message back when all the damage is in one run, anywhere in the frame, of up to depth × floor(C/2) bytes with no blanks, or depth × C if I declare just that run as blanks, whatever my hints say.
 8. Each block of a frame gets exactly the answer that it would get alone, with its own blanks and hints, and my `min_margin`. That includes its bytes at confidence 0.
 9. Hints with no 0 in them add no blanks, so they give exactly the answers that they gave before 0 had a meaning.
+10. A repair that plain decoding doesn't find, and that leaves less than my `min_margin`, is only returned if it overrules less confidence than every other guessed repair.
 
 ## Other rules
 These hold for blocks and for frames. The owner has settled the first five.
@@ -24,6 +25,7 @@ These hold for blocks and for frames. The owner has settled the first five.
 - Hints never overrule plain decoding's repair, though a 0 among them can change its margin and guesses.
 - Of equally trusted bytes, the earlier is guessed first.
 - With hints, a byte at confidence 0 is a blank and not a guess, unless that would break rule 1. Any guessing is among the other bytes.
+- A repair that needs only the lost bytes is scored like a guessed one if it leaves less than `min_margin`. If it wins, it has the margin that the lost bytes leave and no guesses, even if guessing would give it more.
 - A blank that's declared twice, or is both declared and at confidence 0, counts once.
 - A blank that happened to hold the right byte costs a check byte, but isn't listed as changed.
 - A message may be empty.

@@ -47,11 +47,13 @@ It fails with `Unreadable.too_damaged` or `Unreadable.tie`, or with a `BadInput`
 ## Hints
 `confidence` has a number from 0 to 255 for each byte of the block, and a higher one means more trust.
 
-**0 means that the byte was lost. Give a byte that did arrive at least 1, however doubtful it is.** A lost byte joins any blanks that you declare, and counts once if it's both. Like any blank, it takes one check byte even if it happened to be right, and is only listed as changed if it changed. It isn't a guess, so a repair that needs only blanks doesn't have to leave `min_margin`.
+**0 means that the byte was lost. Give a byte that did arrive at least 1, however doubtful it is.** A lost byte joins any blanks that you declare, and counts once if it's both. Like any blank, it takes one check byte even if it happened to be right, and is only listed as changed if it changed. It isn't a guess.
 
 There's one exception, since no hint may cost you a block that's within the limit. If `decode` would repair the block with just your declared blanks, and counting the 0s would fail or give another repair, they're ignored. You then get `decode`'s answer, with its margin.
 
-If the blanks aren't enough, the decoder treats the least trusted of the other bytes as blanks, two more each time, and decodes again. Each repair that it finds is scored by the total confidence of the bytes that it would change, not counting declared blanks. The lowest wins. If two different repairs share the lowest, that's a tie.
+If `decode` would fail, and the lost bytes give a repair that leaves `min_margin`, it's taken. Otherwise the decoder treats the least trusted of the other bytes as blanks, two more each time, and decodes again. Each repair that it finds is scored by the total confidence of the bytes that it would change, not counting declared blanks. The lowest wins. If two different repairs share the lowest, that's a tie.
+
+A repair that needs only the lost bytes, but leaves less than `min_margin`, is in that contest too. If it wins, or has no rival, you get it with its own margin and no guesses. So lost bytes with other errors beside them are only certain to come back where they leave `min_margin`.
 
 Each guess uses up a check byte that could have exposed a wrong answer. So `min_margin` says how many a guessed repair has to leave, and **2 is a good start**. It only lets hints help if there are at least 5 check bytes. **0 suits a message with its own checksum,** where a wrong repair is caught afterwards.
 
@@ -167,14 +169,15 @@ A block is *valid* if its check bytes match its message. It's *within the limit*
 - A decode that fails leaves the block unchanged. It's a `BadInput` exactly when a size or a blank's position is wrong, and names one that is. Otherwise `decode` only fails with `too_damaged`, and only if no valid block is within the limit.
 
 **A confidence of 0**
-- If `decode` would fail, `decode_with_hints` answers just as if the lost bytes were declared blanks.
-- If `decode` would succeed, you get its repair, **even if the 0s point to another**. If counting them as blanks leads to the same repair, the `margin` and `guesses` count them. Otherwise they're ignored, with no guesses, so the margin can be high though many bytes were lost.
-- Suppose that the lost or declared bytes, plus twice the other errors, don't exceed the check bytes. Then the message comes back with the margin that they leave and no guess, whatever `min_margin` is, **unless `decode` mistakes the block for another**.
+- If `decode` would fail, the lost bytes count as blanks. A repair that needs no more, and leaves `min_margin`, is returned with no guesses. Otherwise the rules for guessing decide.
+- A repair that `decode` doesn't find, and that leaves less than `min_margin`, is only returned if it overrules less confidence than every other guessed repair.
+- If `decode` would succeed, you get its repair, **even if the 0s point to another**. If counting them as blanks gives the same repair, or gives none and that repair then wins among the guesses, the `margin` and `guesses` count them. Otherwise they're ignored, with no guesses, so the margin can be high though many bytes were lost.
+- Suppose that the lost or declared bytes, plus twice the other errors, leave `min_margin` check bytes, or that there's no other error and they don't exceed the check bytes. Then the message comes back with the margin that they leave and no guess, **unless `decode` mistakes the block for another**.
 - Hints with no 0 add no blanks. Within the limit they leave `decode`'s answer as it is, and past it the next rules decide.
 
-**Guessing,** when `decode` would fail, and counting the lost bytes as blanks isn't enough. Bytes are guessed in one order: the least trusted first, and the earlier of two that are trusted equally. A *candidate* is any valid block that leaves `min_margin` after some number of those guesses. A repair that needs other guesses isn't found, even if it would overrule less.
+**Guessing,** when `decode` would fail, and counting the lost bytes as blanks gives no repair that leaves `min_margin`. Bytes are guessed in one order: the least trusted first, and the earlier of two that are trusted equally. A *candidate* is any valid block that leaves `min_margin` after some number of those guesses, or that needs no guess at all. A repair that needs other guesses isn't found, even if it would overrule less.
 - If one candidate overrules less confidence than all the others, it's returned. If two share the least, the decode fails with `tie`, and if there's none, with `too_damaged`.
-- The `margin` is the highest that any number of guesses gives that block, and is at least `min_margin`. `guesses` is the fewest that give it, and isn't 0.
+- A winner that needs no guess has the `margin` that its blanks leave, and `guesses` is 0. For any other, the `margin` is the highest that any number of guesses gives that block, and is at least `min_margin`. `guesses` is the fewest that give it, and isn't 0.
 
 **Frames**
 - `max_frame_message_size` and `least_depth` are exact, and there's no least depth only if a depth of 32 is too small.

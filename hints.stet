@@ -1,10 +1,11 @@
 // Looks for repairs past the usual limit. A byte whose confidence is 0 is *lost*, and is a blank.
-// If that isn't enough, this guesses that the least trusted of the others are blanks too, which is
-// Forney's generalized minimum distance decoding.
+// If that gives no repair with enough margin, this guesses that the least trusted of the others are
+// blanks too, which is Forney's generalized minimum distance decoding.
 import ./contest { Contest }
 import ./damage { Damage }
 import ./model { Hinted, Received }
 import ./proofs/channel
+import ./proofs/distance
 import ./proofs/lost
 import ./proofs/margins
 import ./proofs/order { guessed, is_order }
@@ -14,7 +15,7 @@ import ./repair { Repair, same_block_is_same_repair }
 
 must not panic
 
-// A repair, with its best margin and the fewest guesses that give it that.
+// A repair, with its margin and the guesses that give it that.
 pub data Winner { repair: Repair, margin: Int, guesses: Size }
 
 // It's what a decode with these hints has to give.
@@ -66,10 +67,23 @@ internal fn decide(
     return :won(account_for(repair, declared, confidence, min_margin))
   }
 
-  if not has_lost(confidence) { return search(declared, confidence, min_margin) }
+  if not has_lost(confidence) { return search(declared, none, confidence, min_margin) }
+
+  proof if hinted.with_lost().received.blank_count() > declared.check_size {
+    lost.too_many_blanks(hinted)
+  }
 
   damage = declared.with_lost(confidence) else return :no_candidate
-  solve_or_search(damage, confidence, min_margin)
+  unguessed = damage.solve(0)
+  proof if unguessed is some(repair) {
+    distance.is_the_only_one(damage.received, repair.applied_to(damage.received.bytes))
+  }
+
+  if unguessed is some(repair) and damage.margin_of(repair) >= min_margin {
+    return :won(Winner { repair, margin: damage.margin_of(repair), guesses: 0 })
+  }
+
+  search(damage, unguessed, confidence, min_margin)
 }
 
 // A plain repair stands whatever the hints say. The lost bytes only change its margin and guesses.
@@ -101,7 +115,8 @@ fn account_for(repair: Repair, declared: Damage, confidence: [u8], min_margin: S
 
   if declared.with_lost(confidence) is some(damage)
       and is_candidate(repair, damage, confidence, min_margin)
-      and solve_or_search(damage, confidence, min_margin) is :won(winner)
+      and damage.solve(0) is none
+      and search(damage, none, confidence, min_margin) is :won(winner)
       and winner.repair == repair {
     return winner
   }
@@ -116,7 +131,7 @@ fn is_candidate(repair: Repair, damage: Damage, confidence: [u8], min_margin: Si
 
   spec hinted = Hinted { received: damage.received, confidence, min_margin }
   spec block = repair.applied_to(damage.received.bytes)
-  claim if hinted.is_candidate(block) { result }
+  claim if hinted.is_candidate(block) and damage.received.is_out_of_reach() { result }
 
   max_guesses = max(0, damage.check_size - damage.blank_count() - min_margin)
   doubtful = least_trusted(damage, confidence, max_guesses, proof_only(hinted))
@@ -124,47 +139,46 @@ fn is_candidate(repair: Repair, damage: Damage, confidence: [u8], min_margin: Si
   with_best_margin(repair, damage, doubtful[..max_guesses], proof_only(hinted)).margin >= min_margin
 }
 
-fn solve_or_search(damage: Damage, confidence: [u8], min_margin: Size) -> Outcome {
-  require confidence.size == damage.block_size
-  spec hinted = Hinted { received: damage.received, confidence, min_margin }
-  claim match result {
-    :won(winner) => {
-      block = winner.repair.applied_to(damage.received.bytes)
-      winner.repair.fits(damage.block_size)
-        and hinted.leads_to(block)
-        and hinted.reports(block, winner.margin, winner.guesses)
-        and winner.guesses <= damage.check_size
-    }
-    :tied => damage.received.is_out_of_reach() and hinted.is_tied()
-    :no_candidate => damage.received.is_out_of_reach() and hinted.has_no_candidate()
-  }
-
-  repair = damage.solve(0) else return search(damage, confidence, min_margin)
-  :won(Winner { repair, margin: damage.margin_of(repair), guesses: 0 })
-}
-
-// `declared` has every blank that isn't a guess, and no repair is in reach with just those.
-fn search(declared: Damage, confidence: [u8], min_margin: Size) -> Outcome {
+// `declared` has every blank that isn't a guess, and `unguessed` is the repair that's in reach with
+// just those, if there is one. It leaves less than `min_margin`, so it competes with the guesses.
+fn search(declared: Damage, unguessed: Repair?, confidence: [u8], min_margin: Size) -> Outcome {
   require confidence.size == declared.block_size
+  require if unguessed is some(repair) { repair.fits(declared.block_size) }
   spec hinted = Hinted { received: declared.received, confidence, min_margin }
-  proved require declared.received.is_out_of_reach()
-  claim match result {
-    :won(winner) => {
-      block = winner.repair.applied_to(declared.received.bytes)
-      winner.repair.fits(declared.block_size)
-        and hinted.is_won_by(block)
-        and hinted.is_best_margin(block, winner.margin, winner.guesses)
-        and winner.margin >= min_margin
-        and 0 < winner.guesses <= declared.check_size
-    }
-    :tied => hinted.is_tied()
-    :no_candidate => hinted.has_no_candidate()
+  proved require hinted.needs_contest()
+
+  // As a `proved require`, this would break an importer's `must not panic`.
+  spec is_unguessed_right = if unguessed is some(repair) {
+    declared.received.reaches(repair.applied_to(declared.received.bytes), 0)
+  } else {
+    declared.received.is_out_of_reach()
   }
 
-  proof standings.starts_empty(hinted)
+  claim if is_unguessed_right {
+    match result {
+      :won(winner) => {
+        block = winner.repair.applied_to(declared.received.bytes)
+        winner.repair.fits(declared.block_size)
+          and hinted.is_won_by(block)
+          and hinted.reports(block, winner.margin, winner.guesses)
+          and winner.guesses <= declared.check_size
+      }
+      :tied => hinted.is_tied()
+      :no_candidate => hinted.has_no_candidate()
+    }
+  }
+
+  proof standings.starts_unguessed(hinted)
 
   max_guesses = declared.check_size - declared.blank_count() - min_margin
-  if max_guesses <= 0 { return :no_candidate }
+  if max_guesses <= 0 {
+    repair = unguessed else return :no_candidate
+    proof if is_unguessed_right {
+      distance.is_the_only_one(declared.received, standings.block_of(hinted, repair))
+    }
+
+    return :won(Winner { repair, margin: declared.margin_of(repair), guesses: 0 })
+  }
 
   // Nobody vouched for a blank, so changing one overrules nothing.
   var stakes = [u8(0); 256]
@@ -174,12 +188,22 @@ fn search(declared: Damage, confidence: [u8], min_margin: Size) -> Outcome {
 
   doubtful = least_trusted(declared, confidence, max_guesses, proof_only(hinted))
   var damage = copy declared, contest = Contest()
+  if unguessed is some(repair) {
+    spec empty = contest
+    contest.enter(repair, stakes)
+    proof repairs.score_is_right(repair, hinted, stakes)
+    proof if is_unguessed_right { standings.starts_with_one(contest, empty, hinted, repair) }
+  }
+
   for at, position in doubtful[..max_guesses] {
     // No byte is guessed twice.
     invariant every later in at..max_guesses { not damage.has_blank(doubtful[later]) }
     invariant damage.received == guessed(hinted, at)
       and damage.blank_count() == declared.blank_count() + at
-    invariant standings.is_fair(contest, hinted, at - (max_guesses - at) % 2)
+    invariant if contest.leader is some(leader) { leader.fits(declared.block_size) }
+    invariant if is_unguessed_right {
+      standings.is_fair(contest, hinted, at - (max_guesses - at) % 2)
+    }
 
     prove order.is_next(hinted, at, position)
     damage.add_blank(position)
@@ -192,7 +216,10 @@ fn search(declared: Damage, confidence: [u8], min_margin: Size) -> Outcome {
 
     // While the leader is in reach, no other repair can be.
     if contest.leader is some(leader) and damage.margin_of(leader) >= 0 {
-      proof standings.leader_blocks_others(contest, hinted, at + 1, leader)
+      proof if is_unguessed_right {
+        standings.leader_blocks_others(contest, hinted, at + 1, leader)
+      }
+
       continue
     }
 
@@ -200,25 +227,34 @@ fn search(declared: Damage, confidence: [u8], min_margin: Size) -> Outcome {
     if damage.solve(min_margin) is some(repair) {
       contest.enter(repair, stakes)
       proof repairs.score_is_right(repair, hinted, stakes)
-      proof standings.entry_is_fair(contest, before, hinted, at + 1, repair)
+      proof if is_unguessed_right {
+        standings.entry_is_fair(contest, before, hinted, at + 1, repair)
+      }
     } else {
       // A try that finds nothing leaves the standings right.
-      proof standings.finds_nothing_new(contest, hinted, at + 1)
+      proof if is_unguessed_right { standings.finds_nothing_new(contest, hinted, at + 1) }
     }
   }
 
-  proof standings.is_final(contest, hinted, max_guesses)
+  proof if is_unguessed_right { standings.is_final(contest, hinted, max_guesses) }
   repair = contest.leader else return :no_candidate
   if contest.is_tied { return :tied }
 
+  // A repair that needs no guess is reported with none, even if guesses would raise its margin.
+  margin = declared.margin_of(repair)
+  if margin >= 0 { return :won(Winner { repair, margin, guesses: 0 }) }
+
   winner = with_best_margin(repair, declared, doubtful[..max_guesses], proof_only(hinted))
-  proof margins.best_of_all(
-    hinted,
-    standings.block_of(hinted, repair),
-    winner.margin,
-    winner.guesses,
-    max_guesses,
-  )
+  proof if is_unguessed_right {
+    margins.best_of_all(
+      hinted,
+      standings.block_of(hinted, repair),
+      winner.margin,
+      winner.guesses,
+      max_guesses,
+    )
+  }
+
   :won(winner)
 }
 

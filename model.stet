@@ -132,9 +132,11 @@ pub spec fn Hinted.after(self, guesses: Int) -> Received {
   Received { ..@received, is_blank }
 }
 
-// Some number of guesses brings this block within reach, with the margin that was asked for.
+// The blanks alone reach this block, or some number of guesses does with the margin that was asked
+// for.
 pub spec fn Hinted.is_candidate(self, block: [u8]) -> Bool {
-  any guesses in 0..=@confidence.size { @after(guesses).reaches(block, @min_margin) }
+  @received.reaches(block, 0)
+    or any guesses in 0..=@confidence.size { @after(guesses).reaches(block, @min_margin) }
 }
 
 // The total confidence of the bytes that it contradicts. Nobody vouched for a blank.
@@ -186,39 +188,45 @@ pub spec fn Hinted.with_lost(self) -> Hinted {
   Hinted { ..self, received: @received.with_lost(@confidence) }
 }
 
-// The blanks alone reach this block. Or else they reach none, and it wins among the guesses.
+// The blanks alone reach no block with the margin that was asked for.
+pub spec fn Hinted.needs_contest(self) -> Bool {
+  every block: List<u8> { not @received.reaches(block, @min_margin) }
+}
+
+// The blanks alone reach this block with that margin. Or else they reach none, and it wins.
 pub spec fn Hinted.leads_to(self, block: [u8]) -> Bool {
-  if @received.is_out_of_reach() { @is_won_by(block) } else { @received.reaches(block, 0) }
+  if @needs_contest() { @is_won_by(block) } else { @received.reaches(block, @min_margin) }
 }
 
 // The margin and guesses of the block that it leads to. Only a guess has to leave `min_margin`.
 pub spec fn Hinted.reports(self, block: [u8], margin: Int, guesses: Int) -> Bool {
-  if @received.is_out_of_reach() {
-    @is_best_margin(block, margin, guesses) and margin >= @min_margin and guesses > 0
-  } else {
+  if @received.reaches(block, 0) {
     margin == @received.margin(block) and guesses == 0
+  } else {
+    @is_best_margin(block, margin, guesses) and margin >= @min_margin and guesses > 0
   }
 }
 
-// This and the next two are the ways for a decode with hints to end. The lost bytes are blanks,
-// unless that would lose a block that's in reach without them.
+// This and the next two are the ways for a decode with hints to end. The lost bytes are blanks, but
+// a block that's in reach without them stands, even if they lead to another or to none.
 pub spec fn Hinted.ends_in_repair(self, block: [u8], margin: Int, guesses: Int) -> Bool {
-  if @with_lost().leads_to(block) {
-    (@received.is_out_of_reach() or @received.reaches(block, 0))
-      and @with_lost().reports(block, margin, guesses)
+  lost = @with_lost()
+  if @received.is_out_of_reach() {
+    lost.leads_to(block) and lost.reports(block, margin, guesses)
+  } else if lost.received.reaches(block, 0)
+      or (lost.received.is_out_of_reach() and lost.is_won_by(block)) {
+    @received.reaches(block, 0) and lost.reports(block, margin, guesses)
   } else {
     @received.reaches(block, 0) and margin == @received.margin(block) and guesses == 0
   }
 }
 
 pub spec fn Hinted.ends_in_tie(self) -> Bool {
-  @received.is_out_of_reach() and @with_lost().received.is_out_of_reach() and @with_lost().is_tied()
+  @received.is_out_of_reach() and @with_lost().needs_contest() and @with_lost().is_tied()
 }
 
 pub spec fn Hinted.ends_too_damaged(self) -> Bool {
-  @received.is_out_of_reach()
-    and @with_lost().received.is_out_of_reach()
-    and @with_lost().has_no_candidate()
+  @received.is_out_of_reach() and @with_lost().has_no_candidate()
 }
 
 // The bytes that belong to one block of a frame, in order.

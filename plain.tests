@@ -73,21 +73,32 @@ pub fn Case.blanking_order(self) -> List<u8> {
   @blanks + others.sorted_by(at => @confidence[at])
 }
 
-// A byte at confidence 0 joins the blanks, unless that loses a block that's within the limit.
+// A byte at confidence 0 joins the blanks. But a block that's within the limit without them stands,
+// and they only count if they reach it too, or reach none and guessing then finds it.
 pub fn Case.answer(self, valid_blocks: [List<u8>]) -> Answer {
   lost = List
     .filled_by(@received.size, at => u8(at))
     .filter(at => @confidence[at] == 0 and not @blanks.has(at))
-  answer = Case { ..self, blanks: @blanks + lost }.answer_by_guessing(valid_blocks)
+  with_lost = Case { ..self, blanks: @blanks + lost }
+  answer = with_lost.answer_by_guessing(valid_blocks)
+  plain = @unguessed_repair(valid_blocks) else return answer
+  if with_lost.unguessed_repair(valid_blocks) is some(repaired) {
+    if repaired.block == plain.block { return :repaired(repaired) }
+  } else if answer is :repaired(repaired) and repaired.block == plain.block {
+    return answer
+  }
+
+  :repaired(plain)
+}
+
+fn Case.unguessed_repair(self, valid_blocks: [List<u8>]) -> Repaired? {
   for block in valid_blocks {
     changed = differences(@received, block)
     left = margin(@check_size, changed, @blanks)
-    if left >= 0 and not (answer is :repaired(repaired) and repaired.block == block) {
-      return :repaired(Repaired { block, changed, margin: left, guesses: 0 })
-    }
+    if left >= 0 { return Repaired { block, changed, margin: left, guesses: 0 } }
   }
 
-  answer
+  none
 }
 
 // Decodes as SPEC.md words it, by trying each of the valid blocks. It guesses one blank at a time.
@@ -101,7 +112,10 @@ fn Case.answer_by_guessing(self, valid_blocks: [List<u8>]) -> Answer {
     })
 
     if margins[0] >= 0 {
-      return :repaired(Repaired { block, changed, margin: margins[0], guesses: 0 })
+      unguessed = Repaired { block, changed, margin: margins[0], guesses: 0 }
+      if unguessed.margin >= @min_margin { return :repaired(unguessed) }
+      candidates.push(unguessed)
+      continue
     }
 
     guesses = margins.find_max_by(each => each) else panic("there's a margin with no guesses")

@@ -1,7 +1,7 @@
 // Laws about several calls, in a sender's words. They count the damage for themselves, so they'd
 // fail if model.stet had the wrong idea of a valid block, a margin or a lost byte. Nothing
 // imports this file, which is only here for its proofs.
-import ./model { Framed, as_received }
+import ./model { Framed, Hinted, as_received }
 import ./proofs/channel
 import ./proofs/distance
 import ./proofs/fades
@@ -52,8 +52,9 @@ spec fn is_missing(blanks: [u8], confidence: [u8], at: Int) -> Bool {
 }
 
 // Each missing byte takes one check byte, whether or not it's wrong, and each other error two. If
-// there are enough, the message comes back with no guess, whatever `min_margin` is. Only a block
-// that plain decoding took for another can go wrong then.
+// that leaves `min_margin`, or there are enough and no other errors, the message comes back with no
+// guess. With less margin it may lose a contest, but it's reported in the same way if it wins. Only
+// a block that plain decoding took for another can go wrong otherwise.
 pub fn lost_bytes_are_blanks(
   codec: Codec,
   message: [u8],
@@ -80,13 +81,20 @@ pub fn lost_bytes_are_blanks(
   prove received.error_count(sent) == errors
   prove received.blank_count() == missing
   proof if margin >= 0 { distance.is_the_only_one(received, sent) }
+  spec is_certain = not is_mistaken and margin >= 0 and (margin >= min_margin or errors == 0)
+  proof if margin >= 0 and errors == 0 {
+    channel.no_errors_wins(
+      Hinted { received: as_received(arrived, blanks, codec.check_size), confidence, min_margin },
+      sent,
+    )
+  }
 
   decoded = codec.decode_with_hints(edit hinted, confidence, min_margin, blanks) catch _ {
-    return proof_only(is_mistaken or margin < 0)
+    return proof_only(not is_certain)
   }
 
   spec is_right = decoded.message() == message and decoded.margin == margin and decoded.guesses == 0
-  proof_only(is_mistaken or margin < 0 or is_right)
+  proof_only(is_right or not (is_certain or (hinted == sent and margin >= 0)))
 }
 
 // Whatever arrives in one run of an encoded frame, both decoders give the message back if the run

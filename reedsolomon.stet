@@ -268,7 +268,8 @@ pub fn Codec.decode(self, edit block: [u8], blanks: [u8] = []) -> Decoded
 //
 // A guessed repair only counts if it leaves `min_margin` check bytes unspent, to confirm it. With
 // 0, even pure noise gets "repaired". Each one more makes that about 256 times rarer, and 2 is a
-// good start.
+// good start. A repair that needs only the lost bytes is taken at once if it leaves as many, and
+// otherwise has to beat the guessed ones.
 pub fn Codec.decode_with_hints(
   self,
   edit block: [u8],

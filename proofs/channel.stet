@@ -1,5 +1,6 @@
 // What the laws in proved.stet need to know about the model.
 import ../model { Hinted, as_received }
+import ./distance
 
 pub proof fn no_more_than_declared(bytes: [u8], blanks: [u8], check_size: Int, count: Int) {
   require model.is_well_formed(bytes, blanks, check_size), 0 <= count <= blanks.size
@@ -16,4 +17,25 @@ pub proof fn outcomes_differ(hinted: Hinted, winner: [u8]) {
   claim every block: List<u8> {
     if hinted.is_won_by(block) { block == winner }
   }
+}
+
+// If all the damage is in lost bytes and blanks, any other block overrules a byte that arrived.
+pub proof fn no_errors_wins(hinted: Hinted, sent: [u8]) {
+  spec lost = hinted.with_lost()
+
+  require lost.received.reaches(sent, 0), lost.received.error_count(sent) == 0
+
+  claim lost.is_won_by(sent) and not lost.is_tied()
+
+  prove every at in 0..sent.size { not lost.received.is_error(sent, at) }
+  prove lost.overruled_by(sent) == 0
+  prove every other: List<u8> {
+    if lost.is_candidate(other) and lost.overruled_by(other) <= 0 { other == sent }
+  } by {
+    prove every at in 0..sent.size { not lost.received.is_error(other, at) }
+    prove lost.received.error_count(other) == 0
+    distance.one_in_reach(lost.received, other, sent)
+  }
+
+  outcomes_differ(lost, sent)
 }

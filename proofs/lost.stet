@@ -40,7 +40,7 @@ pub proof fn too_many_blanks(hinted: Hinted) {
 
   // Lost bytes and guesses only add blanks, so no margin can get back up to 0.
   more_blanks(hinted.received, lost.received, hinted.confidence.size)
-  standings.starts_empty(lost)
+  standings.starts_unguessed(lost)
 }
 
 pub proof fn plain_repair_stands(hinted: Hinted, block: [u8]) {

@@ -46,9 +46,10 @@ pub proof fn no_more_to_gain(hinted: Hinted, block: [u8], last: Int, later: Int)
   blanks_hide_errors(guessed(hinted, last), guessed(hinted, later), block, hinted.confidence.size)
 }
 
-// It's in reach with at most so many guesses.
+// It's a candidate with at most so many guesses.
 pub spec fn is_reached(hinted: Hinted, block: [u8], guesses: Int) -> Bool {
-  any fewer in 0..guesses + 1 { guessed(hinted, fewer).reaches(block, hinted.min_margin) }
+  hinted.received.reaches(block, 0)
+    or any fewer in 0..guesses + 1 { guessed(hinted, fewer).reaches(block, hinted.min_margin) }
 }
 
 // With all the guesses that can help.
@@ -99,6 +100,7 @@ pub spec fn is_best_up_to(
 pub proof fn best_of_all(hinted: Hinted, block: [u8], margin: Int, guesses: Int, last: Int) {
   require is_last(hinted, last),
     is_reached(hinted, block, last),
+    not hinted.received.reaches(block, 0),
     is_best_up_to(hinted, block, margin, guesses, last)
   claim hinted.is_best_margin(block, margin, guesses) and margin >= hinted.min_margin
 

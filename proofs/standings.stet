@@ -117,18 +117,39 @@ pub proof fn is_final(held: Contest, hinted: Hinted, last: Int) {
   if held.leader is some(leader) { prove hinted.is_cheapest(block_of(hinted, leader)) }
 }
 
-// Before any guess, there's no candidate. If there's nothing to spare, there never is.
-pub proof fn starts_empty(hinted: Hinted) {
-  require hinted.received.is_out_of_reach()
-  claim every block: List<u8> { not is_reached(hinted, block, 0) }
+// Before any guess, only the blanks can reach a block. If there's nothing to spare, no guess adds
+// one.
+pub proof fn starts_unguessed(hinted: Hinted) {
+  require hinted.needs_contest()
+  claim every block: List<u8> {
+    is_reached(hinted, block, 0) == hinted.received.reaches(block, 0)
+  }
+
   claim if hinted.received.blank_count() >= hinted.received.check_size - hinted.min_margin {
-    hinted.has_no_candidate()
+    every block: List<u8> {
+      hinted.is_candidate(block) == hinted.received.reaches(block, 0)
+    }
   }
 
   order.starts_with_none(hinted)
   if is_last(hinted, 0) {
-    prove every block: List<u8> { not hinted.is_candidate(block) } by {
+    prove every block: List<u8> {
+      hinted.is_candidate(block) == hinted.received.reaches(block, 0)
+    } by {
       margins.reaches_every_candidate(hinted, block, 0)
     }
   }
+}
+
+pub proof fn starts_with_one(after: Contest, before: Contest, hinted: Hinted, entry: Repair) {
+  spec found = block_of(hinted, entry)
+
+  require hinted.needs_contest(), before.leader is none, entry.fits(hinted.confidence.size)
+  require hinted.received.reaches(found, 0)
+  require after.follows(before, entry, hinted.overruled_by(found))
+
+  claim is_fair(after, hinted, 0) and is_fair(after, hinted, -1)
+
+  starts_unguessed(hinted)
+  distance.is_the_only_one(hinted.received, found)
 }

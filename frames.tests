@@ -140,7 +140,9 @@ test "the worst hints can't spoil a frame that plain decoding repairs" {
   confidence = confidence_with(1104, run(1000, 1039), 255, 0)
   decoded = Codec(16).decode_frame_with_hints(edit frame, 5, confidence, 2)
   expect decoded.message() == counting(1024) and decoded.changed() == run(1000, 1039)
-  expect decoded.margin == 0 and decoded.guesses == 0
+
+  // The longest blocks have 8 errors, and all 213 of their other bytes are said to be lost.
+  expect decoded.margin == 16 - 2 * 8 - 213 and decoded.guesses == 0
 }
 
 test "hints repair a longer fade, if every block can leave the margin" {
@@ -211,6 +213,15 @@ test "a repair of lost bytes can tie with a guessed one, and wins if it overrule
 test "a repair has no contest if plain decoding finds it, or it leaves the minimum margin" {
   expect_three_good_bytes_changed(plain.FrameCase { ..edged_fade(10), blanks: run(310, 359) })
   expect_three_good_bytes_changed(plain.FrameCase { ..edged_fade(10), min_margin: 0 })
+}
+
+test "a padded message whose check bytes drop out as zeros gives zeros, with a margin below 0" {
+  var frame = framed(Codec(16), concat(["valve 7: open to 40%", [0; 1004]]), 5)
+  frame[1024..].fill(0)
+  confidence = confidence_with(1104, run(1024, 1103), 0, 200)
+  decoded = Codec(16).decode_frame_with_hints(edit frame, 5, confidence, 2)
+  expect decoded.message() == [0; 1024] and decoded.changed() == run(0, 19)
+  expect decoded.margin == -8 and decoded.guesses == 0
 }
 
 test "a tie in one block fails the frame, and one point of confidence settles it" {

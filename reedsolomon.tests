@@ -341,17 +341,20 @@ test "more lost bytes than check bytes are refused, and not guessed into a wrong
   expect answer_to(case) == :too_damaged
 }
 
-test "0s on good bytes don't count where they would lose a block that's within the limit" {
+test "0s on good bytes can't lose a block that's within the limit, but they take its margin" {
   expect answer_to(hello_case([], lost: span(0, 7))) == hello_answer([], margin: 0, guesses: 0)
-  expect answer_to(hello_case([], lost: span(0, 8))) == hello_answer([], margin: 8, guesses: 0)
+  expect answer_to(hello_case([], lost: span(0, 8))) == hello_answer([], margin: -1, guesses: 0)
 
   // As blanks, one of these would leave no repair, and eight would leave a wrong one.
-  expect answer_to(hello_case(span(6, 9), lost: span(10, each(10, 17))))
-    == hello_answer(span(6, 9), margin: 0, guesses: 0)
+  lost = span(10, each(10, 17))
+  expect answer_to(hello_case(span(6, 9), lost))
+    == hello_answer(span(6, 9), margin: -lost.size, guesses: 0)
+  expect answer_to(hello_case(span(14, 17), lost: [10]))
+    == hello_answer(span(14, 17), margin: -1, guesses: 0)
 }
 
-test "a 0 on a good byte does count if guessing still finds that block" {
-  expect answer_to(hello_case(span(0, 3), lost: [10], doubted: span(0, 3)))
+test "a 0 on a good byte leaves a guessed margin if guessing still finds that block" {
+  expect answer_to(hello_case(span(0, 3), lost: [10], doubted: each(span(0, 3), List<u8>())))
     == hello_answer(span(0, 3), margin: 3, guesses: 4)
 }
 
@@ -364,6 +367,21 @@ test "a dropout that plain decoding mistakes for another block has to be declare
 
   block = copy received
   expect Codec(2).decode_with_hints(edit block, [0, 0, 200], 2, [0, 1]).message() == "a"
+}
+
+test "check bytes that are left over from the last message give it back with a margin below 0" {
+  stale = encoded(Codec(8), "valve 7: open to 40%")
+  expect stale[20..] == [0x82, 0xe8, 0x65, 0x0e, 0xa4, 0x1e, 0x7a, 0x8a]
+
+  received = concat(["valve 7: open to 90%", stale[20..]])
+  confidence = concat([[200; 20], [0; 8]])
+  case = plain.Case { check_size: 8, received, blanks: [], confidence, min_margin: 2 }
+  expect answer_to(case)
+    == :repaired(plain.Repaired { block: stale, changed: [17], margin: -2, guesses: 0 })
+
+  block = encoded(Codec(8), "valve 7: open to 90%")
+  expect answer_to(plain.Case { ..case, blanks: span(20, 27) })
+    == :repaired(plain.Repaired { block, changed: span(20, 27), margin: 0, guesses: 0 })
 }
 
 test "bad input is refused as such, however many bytes are lost" {
@@ -606,10 +624,13 @@ test "hints that rank every error lowest still need a margin" {
   expect wrong_counts[0] >= 75 and wrong_counts[1] <= 2 and wrong_counts[2] == 0
 }
 
-test "a dead link's zeros are a valid block, whatever the hints say" {
+test "a dead link's zeros are a valid block, whose margin is below 0 if they're lost" {
   var block = [u8(0); 20]
+  expect Codec(8).decode_with_hints(edit block, [1; 20], 2).margin == 8
+
   decoded = Codec(8).decode_with_hints(edit block, [0; 20], 2)
-  expect decoded.message() == [0; 12] and decoded.margin == 8
+  expect decoded.message() == [0; 12] and decoded.changed() == []
+  expect decoded.margin == -12 and decoded.guesses == 0
 }
 
 test "a full block that has slipped by a byte is one error from another valid block" {

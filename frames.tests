@@ -402,6 +402,44 @@ test "a fade at the limit is repaired, wherever it falls and whatever the hints 
   }
 }
 
+// A dropout leaves zeros, or the last frame's bytes. Both often make plain decoding go wrong, since
+// the messages are alike and mostly zeros.
+test "a dropout that fits the check bytes gives the message, or a margin below 0" {
+  set_time_limit(120s)
+  var rng = random.new(11), right = 0, flagged = 0
+  for _ in 0..400 {
+    codec = Codec(1 + rng.below(16))
+    depth = 1 + rng.below(4)
+    var message = concat([rng.bytes(1 + rng.below(8)), List.filled(rng.below(40), u8(0))])
+    last = framed(codec, message, depth)
+    message[rng.below(message.size)] ^= 1
+    var frame = framed(codec, message, depth)
+
+    length = depth * codec.check_size - rng.below(depth * codec.check_size / 2 + 1)
+    start = [rng.below(frame.size - length + 1), frame.size - length][rng.below(2)]
+    dropout = run(start, start + length - 1)
+    is_stale = rng.below(2) == 0
+    for position in dropout {
+      frame[position] = if is_stale { last[position] } else { 0 }
+    }
+
+    listed = rng.below(length / 4 + 1)
+    var confidence = List.filled_by(frame.size, _ => u8(1 + rng.below(255)))
+    confidence[start + listed..start + length].fill(0)
+    decoded =
+      codec.decode_frame_with_hints(edit frame, depth, confidence, rng.below(20), dropout[..listed])
+    if decoded.message() == message {
+      expect decoded.margin >= 0
+      right += 1
+    } else {
+      expect decoded.margin < 0
+      flagged += 1
+    }
+  }
+
+  expect right >= 50 and flagged >= 50
+}
+
 test "a block with every byte a blank is too damaged" {
   var frame = [u8(0); 8160]
   expect Codec(254)

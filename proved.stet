@@ -1,10 +1,12 @@
 // Laws about several calls, in a sender's words. They count the damage for themselves, so they'd
 // fail if model.stet had the wrong idea of a valid block, a margin or a lost byte. Nothing
 // imports this file, which is only here for its proofs.
-import ./model { Framed, Hinted, as_received }
+import ./model { Framed, Hinted, Hints, as_received }
 import ./proofs/channel
 import ./proofs/distance
+import ./proofs/dropouts
 import ./proofs/fades
+import ./proofs/layout
 import ./reedsolomon { Codec, Depth }
 
 // A byte that arrived wrong, and that wasn't declared a blank.
@@ -97,6 +99,41 @@ pub fn lost_bytes_are_blanks(
   proof_only(is_right or not (is_certain or (hinted == sent and margin >= 0)))
 }
 
+// If all the damage is in missing bytes, and there are no more of those than check bytes, a wrong
+// message has a margin below 0. That holds even where plain decoding takes the block for another.
+pub fn dropout_is_repaired_or_flagged(
+  codec: Codec,
+  message: [u8],
+  arrived: [u8],
+  blanks: [u8],
+  confidence: [u8],
+  min_margin: Size,
+) -> ProofOnly<Bool> {
+  require arrived.size == message.size + codec.check_size, arrived.size <= 255
+  require confidence.size == arrived.size, every blank in blanks { blank < arrived.size }
+  claim succeeds and result
+
+  var sent = copy arrived, hinted = copy arrived
+  codec.encode(message, edit sent)
+
+  spec missing = range_list(0, sent.size).count(at => is_missing(blanks, confidence, at))
+  spec is_dropout = missing <= codec.check_size and every at in 0..sent.size {
+    arrived[at] == sent[at] or is_missing(blanks, confidence, at)
+  }
+
+  spec received = as_received(arrived, blanks, codec.check_size)
+  prove received.with_lost(confidence).blank_count() == missing
+  proof if is_dropout {
+    dropouts.block_ends_well(Hinted { received, confidence, min_margin }, sent)
+  }
+
+  decoded = codec.decode_with_hints(edit hinted, confidence, min_margin, blanks) catch _ {
+    return proof_only(not is_dropout)
+  }
+
+  proof_only(not is_dropout or decoded.message() == message or decoded.margin < 0)
+}
+
 // Whatever arrives in one run of an encoded frame, both decoders give the message back if the run
 // has up to depth * (check_size / 2) bytes with no blanks, or depth * check_size as just the
 // blanks.
@@ -143,4 +180,54 @@ pub fn message_survives_a_fade(
   proof if is_one_run and is_within_limit { fades.run_is_in_reach(framed, sent, start, end) }
 
   proof_only(not (is_one_run and is_within_limit) or (is_plain_right and is_hinted_right))
+}
+
+spec fn is_missing_from_frame(blanks: [u16], confidence: [u8], at: Int) -> Bool {
+  confidence.get(at) == some(0) or any blank in blanks { blank == at }
+}
+
+// If all of a frame's damage is in missing bytes, and no block has more of those than check bytes,
+// a wrong message has a margin below 0.
+pub fn frame_dropout_is_repaired_or_flagged(
+  codec: Codec,
+  depth: Depth,
+  message: [u8],
+  arrived: [u8],
+  blanks: [u16],
+  confidence: [u8],
+  min_margin: Size,
+) -> ProofOnly<Bool> {
+  require arrived.size == message.size + depth * codec.check_size, arrived.size <= depth * 255
+  require confidence.size == arrived.size, every blank in blanks { blank < arrived.size }
+  claim succeeds and result
+
+  var sent = copy arrived, hinted = copy arrived
+  codec.encode_frame(message, edit sent, depth)
+
+  spec missing = range_list(0, sent.size).map(at => is_missing_from_frame(blanks, confidence, at))
+  spec is_dropout = (every at in 0..sent.size { arrived[at] == sent[at] or missing[at] })
+    and every index in 0..depth {
+      range_list(0, sent.size).count(at => at % depth == index and missing.get(at) == some(true))
+        <= codec.check_size
+    }
+
+  spec hints = Hints { confidence, min_margin }
+  spec framed = Framed { bytes: arrived, blanks, depth, check_size: codec.check_size, hints }
+  proof if is_dropout { dropouts.frame_ends_well(framed, sent, missing) }
+
+  decoded = codec.decode_frame_with_hints(
+    edit hinted,
+    depth,
+    confidence,
+    min_margin,
+    blanks,
+  ) catch _ {
+    return proof_only(not is_dropout)
+  }
+
+  proof if is_dropout and decoded.margin >= 0 {
+    layout.same_blocks_are_same_frame(hinted, sent, depth)
+  }
+
+  proof_only(not is_dropout or decoded.message() == message or decoded.margin < 0)
 }

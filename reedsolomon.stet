@@ -313,6 +313,11 @@ pub fn Codec.decode_with_hints(
     }
   }
 
+  // A lost byte never counts as confirming a repair.
+  claim if is_good_input and succeeds {
+    result.margin <= @check_size - with_lost.received.blank_count()
+  }
+
   // Hints with no 0 add no blanks. Within the limit they change nothing, and past it they decide.
   claim if is_good_input and not confidence.has(0) and not received.is_out_of_reach() {
     succeeds and result.margin == received.margin(block) and result.guesses == 0

@@ -1,9 +1,7 @@
 # Notes
 
 ## Open questions
-**Should rules 1 and 7 give way to a confidence of 0?** The ticket makes such a byte a blank, but those rules promise the message whatever the hints say, and the ticket doesn't name them. So they're kept, on just the blocks where the two clash: plain decoding, with only the declared blanks, finds a repair, and counting the 0s as blanks would fail or give another. That block gets plain decoding's repair and margin, with no guesses.
-- This saves a block that has 0s on good bytes, such as a clean one with more 0s than check bytes.
-- But a 0 is then not quite as good as a declared blank. If plain decoding mistakes a dropout for another message, that message is returned, where declaring the dropout would have given the right one. No decoder can tell those two cases apart. README.md says how often it happens.
+None.
 
 ## Rules that must always hold
 1. I get my message back whenever twice the errors plus the blanks that I declared don't exceed the check bytes, whatever my hints say.
@@ -14,8 +12,9 @@
 6. No block, frame, blank or hint can crash or hang my program.
 7. With C check bytes in each block, I get a frame's message back when all the damage is in one run, anywhere in the frame, of up to depth × floor(C/2) bytes with no blanks, or depth × C if I declare just that run as blanks, whatever my hints say.
 8. Each block of a frame gets exactly the answer that it would get alone, with its own blanks and hints, and my `min_margin`. That includes its bytes at confidence 0.
-9. Hints with no 0 in them add no blanks, so they give exactly the answers that they gave before 0 had a meaning.
+9. Hints with no 0 in them add no blanks, so they give exactly the answers that they gave before 0 had a meaning, and never a margin below 0.
 10. A repair that plain decoding doesn't find, and that leaves less than my `min_margin`, is only returned if it overrules less confidence than every other guessed repair.
+11. If all the damage is in lost or declared bytes, and no block has more of those than check bytes, I get my message or a margin below 0, whatever my `min_margin` is.
 
 ## Other rules
 These hold for blocks and for frames. The owner has settled the first five.
@@ -24,7 +23,8 @@ These hold for blocks and for frames. The owner has settled the first five.
 - The code is the one in QR codes: the field's polynomial is 0x11d, the generator's roots are 2^0, 2^1 and so on, and the check bytes follow the message.
 - Hints never overrule plain decoding's repair, though a 0 among them can change its margin and guesses.
 - Of equally trusted bytes, the earlier is guessed first.
-- With hints, a byte at confidence 0 is a blank and not a guess, unless that would break rule 1. Any guessing is among the other bytes.
+- With hints, a byte at confidence 0 is a blank and not a guess. Any guessing is among the other bytes.
+- Plain decoding's repair has the margin that the lost bytes leave it, even below 0, and no guesses. The one exception is where the lost bytes alone give no repair, and plain decoding's then wins among the guesses: it has that margin and those guesses.
 - A repair that needs only the lost bytes is scored like a guessed one if it leaves less than `min_margin`. If it wins, it has the margin that the lost bytes leave and no guesses, even if guessing would give it more.
 - A blank that's declared twice, or is both declared and at confidence 0, counts once.
 - A blank that happened to hold the right byte costs a check byte, but isn't listed as changed.

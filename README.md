@@ -39,7 +39,7 @@ A *block* is a message followed by its check bytes, and has at most 255 bytes. T
 A decode returns:
 - `message()`, the repaired message.
 - `changed()`, the positions in the block that it changed, in rising order.
-- `margin`, the check bytes that were left over, after two for each error and one for each blank, whether declared, lost or guessed.
+- `margin`, the check bytes that were left over, after two for each error and one for each blank, whether declared, lost or guessed. **With lost bytes it can be [below 0](#a-margin-below-0), so check it.**
 - `guesses`, how many doubtful bytes it treated as blanks to get that margin. A byte at confidence 0 isn't a guess.
 
 It fails with `Unreadable.too_damaged` or `Unreadable.tie`, or with a `BadInput` if a size or a position is wrong. The block is then as it was.
@@ -49,7 +49,7 @@ It fails with `Unreadable.too_damaged` or `Unreadable.tie`, or with a `BadInput`
 
 **0 means that the byte was lost. Give a byte that did arrive at least 1, however doubtful it is.** A lost byte joins any blanks that you declare, and counts once if it's both. Like any blank, it takes one check byte even if it happened to be right, and is only listed as changed if it changed. It isn't a guess.
 
-There's one exception, since no hint may cost you a block that's within the limit. If `decode` would repair the block with just your declared blanks, and counting the 0s would fail or give another repair, they're ignored. You then get `decode`'s answer, with its margin.
+No hint may cost you a block that's within the limit. If `decode` would repair the block with just your declared blanks, you get that repair, even if the 0s point to another. They still count in its margin.
 
 If `decode` would fail, and the lost bytes give a repair that leaves `min_margin`, it's taken. Otherwise the decoder treats the least trusted of the other bytes as blanks, two more each time, and decodes again. Each repair that it finds is scored by the total confidence of the bytes that it would change, not counting declared blanks. The lowest wins. If two different repairs share the lowest, that's a tie.
 
@@ -65,6 +65,13 @@ These rates were measured with 32 check bytes in a block of 255. For the third c
 | 1 | 31 | 1 in 500 | 1 in 100 |
 | 2 | 30 | none in 100,000 | 1 in 25,000 |
 | 3 | 29 | none in 100,000 | none in a million |
+
+### A margin below 0
+The decode succeeded, but too many bytes were lost for the check bytes to support its repair. The margin is then the check bytes, less one for each byte that's lost or declared, and two for each other byte that was changed. Either the 0s were on good bytes and the message is right, or the dropout looked like another message. The bytes can't tell which.
+
+Say that "valve 7: open to 90%" arrives intact, but its 8 check bytes drop out, and the buffer keeps those of "valve 7: open to 40%". You get "40%", with a margin of -2. **A checksum inside the message passes too,** since it's the old message's.
+
+**So don't act on such a message.** Ask for it again. Or, if you're sure of your 0s, decode what arrived once more with the dropout declared as blanks, which gives "90%" here. Keep a copy for that, since the first decode has already changed your buffer.
 
 ## Frames
 A *frame* is a message, unchanged, followed by the check bytes of 1 to 32 blocks. That number is its *depth*. The byte at position p belongs to block p mod depth, right through the check bytes, so a fade is shared among all the blocks. Nothing is padded, and a frame of depth 1 is a block.
@@ -102,7 +109,7 @@ block     0  1  2  0  1  2  0  1  2  0  1  2  0  1  2  0  1  2  0  1  2  0  1  2
 
 Blanks are `u16` positions in the frame, and `confidence` has a number for each byte of the frame. Check a depth from outside with `Depth.of(n)`. No frame is longer than `max_frame_size`, which is 8,160 bytes.
 
-A decode returns `message()`, `changed()` as positions in the frame, the lowest `margin` of any block, and the total of their `guesses`. That margin can be below `min_margin`, which doesn't apply to a block that needed no guesses. The result has its own copy of the message and takes about 24 KB, so allow a decode about 50 KB of stack.
+A decode returns `message()`, `changed()` as positions in the frame, the lowest `margin` of any block, and the total of their `guesses`. That margin can be below `min_margin` if a block needed no guesses, and even [below 0](#a-margin-below-0). The result has its own copy of the message and takes about 24 KB, so allow a decode about 50 KB of stack.
 
 It fails with an `UnreadableFrame`, whose `block` is the lowest-numbered one that can't be read and whose `reason` is `too_damaged` or `tie`. A wrong size or position is a `BadFrameInput`, whatever the damage. The whole frame is then as it was.
 
@@ -113,7 +120,7 @@ With C check bytes in each block, a frame costs depth × C bytes. Take the large
 |-|-|-|
 | Doesn't know where the fade is | depth × floor(C/2), always repaired | Depth 8 |
 | Declares just the fade as blanks | depth × C, always repaired | Depth 4 |
-| Gives just the fade a confidence of 0 | depth × C, unless plain decoding [mistakes a block](#wrong-messages) | Depth 4 |
+| Gives just the fade a confidence of 0 | depth × C, repaired or with a [margin below 0](#a-margin-below-0) | Depth 4 |
 | Trusts the fade's bytes least, but above 0 | depth × (C − `min_margin`), if the right repair wins | Depth 5, with `min_margin: 2` |
 
 Those limits leave nothing for errors outside the fade, so go deeper if you expect some. A frame doesn't record its depth, so both ends have to agree on it.
@@ -123,12 +130,12 @@ Those limits leave nothing for errors outside the fade, so go deeper if you expe
 
 That goes for bytes at confidence 0 too. In a block of 255 random bytes, a dropout of as many bytes as there are check bytes gave a wrong message 1 time in 2 with 4 check bytes, 1 in 25 with 8, and 1 in 45,000 with 16.
 
-**It's far worse if a dropout is filled with zeros, and the message is short or mostly zeros.** If at most half as many nonzero bytes are left as there are check bytes, you get a message of zeros every time. "OPEN", padded with zeros to 223 bytes, does that with a margin of 24 when its 32 check bytes drop out.
+**It's far worse if a dropout is filled with zeros, and the message is short or mostly zeros.** If at most half as many nonzero bytes are left as there are check bytes, you get a message of zeros every time. "OPEN", padded with zeros to 223 bytes, does that when its 32 check bytes drop out. Its margin is -8 if they have a confidence of 0, and 24 if they don't.
 
-**Declaring the dropout as blanks avoids both,** since plain decoding then knows of it. Declared or not, blanks that take every check byte leave none to expose an error elsewhere, so treat a `margin` of 0 as unconfirmed.
+**Declaring the dropout as blanks avoids both,** since plain decoding then knows of it. A confidence of 0 only shows them, by a margin below 0. Declared or not, blanks that take every check byte leave none to expose an error elsewhere, so treat a `margin` of 0 as unconfirmed.
 
 Two faults of a link give a wrong message with a high margin, however many check bytes there are:
-- **A dead link.** A block of zeros is valid, even if they all have a confidence of 0.
+- **A dead link.** A block of zeros is valid. Its margin only falls if you give them a confidence of 0.
 - **A slip.** A block of 255 bytes that has moved along by one byte is at most one error from another valid block. So is a shorter block with a stray byte after it, so check the size yourself.
 
 A frame is no safer than its blocks, and both faults fool it too.
@@ -165,13 +172,15 @@ A block is *valid* if its check bytes match its message. It's *within the limit*
 
 **Decoding**
 - If the block that was sent is within the limit, both decoders return it, whatever the hints say. A blank that's declared twice counts once.
-- A decode that succeeds leaves a valid block. Its `margin` is right, and is never below 0. `changed()` lists exactly the bytes that differ, once each and in order, and `message()` is the front of the block.
+- A decode that succeeds leaves a valid block. Its `margin` is right, and is only below 0 for `decode`'s own repair, with a 0 among the hints. `changed()` lists exactly the bytes that differ, once each and in order, and `message()` is the front of the block.
 - A decode that fails leaves the block unchanged. It's a `BadInput` exactly when a size or a blank's position is wrong, and names one that is. Otherwise `decode` only fails with `too_damaged`, and only if no valid block is within the limit.
 
 **A confidence of 0**
 - If `decode` would fail, the lost bytes count as blanks. A repair that needs no more, and leaves `min_margin`, is returned with no guesses. Otherwise the rules for guessing decide.
 - A repair that `decode` doesn't find, and that leaves less than `min_margin`, is only returned if it overrules less confidence than every other guessed repair.
-- If `decode` would succeed, you get its repair, **even if the 0s point to another**. If counting them as blanks gives the same repair, or gives none and that repair then wins among the guesses, the `margin` and `guesses` count them. Otherwise they're ignored, with no guesses, so the margin can be high though many bytes were lost.
+- If `decode` would succeed, you get its repair, **even if the 0s point to another**. If counting them as blanks gives no repair, and that one then wins among the guesses, it has a winner's `margin` and `guesses`. Otherwise it has no guesses, and the margin that the lost bytes leave it, which may be below 0.
+- No margin is more than the check bytes less the lost and declared bytes.
+- If all the damage is in lost or declared bytes, and they don't exceed the check bytes, you get the message or a margin below 0, whatever `min_margin` is.
 - Suppose that the lost or declared bytes, plus twice the other errors, leave `min_margin` check bytes, or that there's no other error and they don't exceed the check bytes. Then the message comes back with the margin that they leave and no guess, **unless `decode` mistakes the block for another**.
 - Hints with no 0 add no blanks. Within the limit they leave `decode`'s answer as it is, and past it the next rules decide.
 
@@ -183,13 +192,14 @@ A block is *valid* if its check bytes match its message. It's *within the limit*
 - `max_frame_message_size` and `least_depth` are exact, and there's no least depth only if a depth of 32 is too small.
 - `encode_frame` succeeds exactly when the sizes fit. The frame then starts with the message, and each of its blocks is valid. Otherwise it's unchanged, and the failure says whether the message or the frame is at fault.
 - If all the damage is in one run of up to depth × floor(C/2) bytes with no blanks, or of up to depth × C with just that run as blanks, both decoders return the message, whatever the hints say. So they do for any damage that leaves each block within its limit.
+- If all the damage is in lost or declared bytes, and no block has more of those than check bytes, `decode_frame_with_hints` gives the message or a margin below 0. Hints with no 0 never give such a margin.
 - A decode that succeeds gives each block the repair, margin and guesses that the rules above give it, with its own blanks and hints, including its 0s. `margin` is the lowest of those margins, and `guesses` is the total. `changed()` lists exactly the bytes that differ, once each and in order, and `message()` is the front of the frame.
 - A decode that fails leaves the whole frame unchanged. It's a `BadFrameInput` exactly when a size or a blank's position is wrong, and names one that is. Otherwise it names the first block that the rules above refuse, and their reason.
 
 **Running**
 - Encoding and decoding, of blocks and of frames, always finish and can't panic. They never allocate, which the compiler checks without a proof.
 
-The claims are on the public functions in reedsolomon.stet and frames.stet, and on three round trips in proved.stet. model.stet defines their words, such as *valid*, *margin* and *candidate*, and shares no code with the codec. You needn't read proofs/, which has the lemmas.
+The claims are on the public functions in reedsolomon.stet and frames.stet, and on the round trips in proved.stet. model.stet defines their words, such as *valid*, *margin* and *candidate*, and shares no code with the codec. You needn't read proofs/, which has the lemmas.
 
 ### Where the proofs stop
 - Past the limit, nothing can promise that a repair is the block that was sent. Heavy damage may land within the limit of another valid block, which is then returned, hints or no hints. That includes a dropout at confidence 0, and for some messages it [happens every time](#wrong-messages). And the cheapest candidate may be a wrong one, even if every error is trusted less than any other byte.

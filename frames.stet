@@ -66,7 +66,7 @@ pub type DecodedFrame {
   message_size: Size,
   changed_room: Room = :few([0; room.few_size]),
   changed_count: Size = 0,
-  // The lowest margin of any block.
+  // The lowest margin of any block. Below 0, the message may be wrong, as for a block alone.
   pub readonly margin: Int,
   // The total of the blocks' guesses.
   pub readonly guesses: Size = 0,
@@ -195,6 +195,7 @@ pub fn Codec.decode_frame_with_hints(
   claim if fails BadFrameInput(problem) { problem.is_true_of(framed) }
   claim if fails UnreadableFrame(failure) { failure.is_true_of(framed) }
   claim if succeeds { result.describes(framed, frame) } else { frame == old frame }
+  claim if succeeds and result.margin < 0 { confidence.has(0) }
   claim never allocates
   claim terminates
 
@@ -231,6 +232,7 @@ fn Codec.read_frame(
   claim if fails BadFrameInput(problem) { problem.is_true_of(framed) }
   claim if fails UnreadableFrame(failure) { failure.is_true_of(framed) }
   claim if succeeds { result.describes(framed, frame) } else { frame == old frame }
+  claim if succeeds and result.margin < 0 { trust is some(given) and given.confidence.has(0) }
 
   if not (depth * @check_size <= frame.size <= depth * max_block_size) {
     fail BadFrameInput.wrong_frame_size
@@ -269,6 +271,7 @@ fn Codec.read_frame(
       decoded.margins.has(decoded.margin)
     }
 
+    invariant decoded.margin >= 0 or has_lost
     invariant every margin in decoded.margins { decoded.margin <= margin }
     invariant decoded.guesses == decoded.guess_counts.sum() and decoded.guesses <= index * 255
 

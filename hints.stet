@@ -121,8 +121,8 @@ fn account_for(repair: Repair, declared: Damage, confidence: [u8], min_margin: S
     return winner
   }
 
-  // As blanks they would lose the repair, so here they don't count.
-  Winner { repair, margin: declared.margin_of(repair), guesses: 0 }
+  // The lost bytes leave too few check bytes to support the repair, and its margin says so.
+  Winner { repair, margin, guesses: 0 }
 }
 
 // Whether guessing would find this repair. Asking is much quicker than a search that doesn't.

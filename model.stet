@@ -208,16 +208,15 @@ pub spec fn Hinted.reports(self, block: [u8], margin: Int, guesses: Int) -> Bool
 }
 
 // This and the next two are the ways for a decode with hints to end. The lost bytes are blanks, but
-// a block that's in reach without them stands, even if they lead to another or to none.
+// a block that's in reach without them stands, even if they take its margin below 0.
 pub spec fn Hinted.ends_in_repair(self, block: [u8], margin: Int, guesses: Int) -> Bool {
   lost = @with_lost()
   if @received.is_out_of_reach() {
     lost.leads_to(block) and lost.reports(block, margin, guesses)
-  } else if lost.received.reaches(block, 0)
-      or (lost.received.is_out_of_reach() and lost.is_won_by(block)) {
+  } else if lost.received.is_out_of_reach() and lost.is_won_by(block) {
     @received.reaches(block, 0) and lost.reports(block, margin, guesses)
   } else {
-    @received.reaches(block, 0) and margin == @received.margin(block) and guesses == 0
+    @received.reaches(block, 0) and margin == lost.received.margin(block) and guesses == 0
   }
 }
 

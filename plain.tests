@@ -74,31 +74,29 @@ pub fn Case.blanking_order(self) -> List<u8> {
 }
 
 // A byte at confidence 0 joins the blanks. But a block that's within the limit without them stands,
-// and they only count if they reach it too, or reach none and guessing then finds it.
+// with whatever margin they leave it, unless they reach no block and guessing then finds that one.
 pub fn Case.answer(self, valid_blocks: [List<u8>]) -> Answer {
   lost = List
     .filled_by(@received.size, at => u8(at))
     .filter(at => @confidence[at] == 0 and not @blanks.has(at))
   with_lost = Case { ..self, blanks: @blanks + lost }
   answer = with_lost.answer_by_guessing(valid_blocks)
-  plain = @unguessed_repair(valid_blocks) else return answer
-  if with_lost.unguessed_repair(valid_blocks) is some(repaired) {
-    if repaired.block == plain.block { return :repaired(repaired) }
-  } else if answer is :repaired(repaired) and repaired.block == plain.block {
+  block = @block_in_reach(valid_blocks) else return answer
+  if with_lost.block_in_reach(valid_blocks) is none
+      and answer is :repaired(repaired)
+      and repaired.block == block {
     return answer
   }
 
-  :repaired(plain)
+  changed = differences(@received, block)
+  left = margin(@check_size, changed, with_lost.blanks)
+  :repaired(Repaired { block, changed, margin: left, guesses: 0 })
 }
 
-fn Case.unguessed_repair(self, valid_blocks: [List<u8>]) -> Repaired? {
-  for block in valid_blocks {
-    changed = differences(@received, block)
-    left = margin(@check_size, changed, @blanks)
-    if left >= 0 { return Repaired { block, changed, margin: left, guesses: 0 } }
-  }
-
-  none
+fn Case.block_in_reach(self, valid_blocks: [List<u8>]) -> List<u8>? {
+  valid_blocks.first_where(
+    block => margin(@check_size, differences(@received, block), @blanks) >= 0
+  )
 }
 
 // Decodes as SPEC.md words it, by trying each of the valid blocks. It guesses one blank at a time.

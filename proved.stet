@@ -6,8 +6,7 @@ import ./proofs/channel
 import ./proofs/distance
 import ./proofs/dropouts
 import ./proofs/fades
-import ./proofs/layout
-import ./reedsolomon { Codec, Depth }
+import ./reedsolomon { Codec, Depth, UnreadableFrame }
 
 // A byte that arrived wrong, and that wasn't declared a blank.
 spec fn is_wrong(sent: [u8], arrived: [u8], blanks: [u8], at: Int) -> Bool {
@@ -221,13 +220,12 @@ pub fn frame_dropout_is_repaired_or_flagged(
     confidence,
     min_margin,
     blanks,
-  ) catch _ {
+  ) catch UnreadableFrame(failure) {
+    prove framed.is_tied(failure.block) or framed.is_too_damaged(failure.block)
     return proof_only(not is_dropout)
   }
 
-  proof if is_dropout and decoded.margin >= 0 {
-    layout.same_blocks_are_same_frame(hinted, sent, depth)
-  }
-
+  prove decoded.describes(framed, hinted)
+  prove if is_dropout and decoded.margin >= 0 { hinted == sent }
   proof_only(not is_dropout or decoded.message() == message or decoded.margin < 0)
 }

@@ -77,7 +77,8 @@ Unreadable is Shown {
 pub type Decoded {
   message_slots: [u8; max_block_size],
   message_size: Size,
-  // The check bytes that the repair didn't need. Each error takes two, and each blank one.
+  // The check bytes that the repair didn't need. Each error takes two, and each blank or lost byte
+  // one. Below 0, too many bytes were lost to support the repair, and the message may be wrong.
   pub readonly margin: Int,
   // How many doubtful bytes were treated as blanks. A byte whose confidence is 0 isn't a guess.
   pub readonly guesses: Size,
@@ -264,7 +265,7 @@ pub fn Codec.decode(self, edit block: [u8], blanks: [u8] = []) -> Decoded
 // trusted. Of the repairs that this finds, the one whose changed bytes have the lowest total wins.
 //
 // A confidence of 0 means that the byte was lost, so it's a blank and not a guess. But 0s never
-// cost a repair that `decode` would make: where they would, the answer is `decode`'s.
+// cost a repair that `decode` would make: where they would, it stands with a margin below 0.
 //
 // A guessed repair only counts if it leaves `min_margin` check bytes unspent, to confirm it. With
 // 0, even pure noise gets "repaired". Each one more makes that about 256 times rarer, and 2 is a
@@ -342,7 +343,9 @@ pub fn Codec.decode_with_hints(
       or (problem == :wrong_confidence_size and confidence.size != block.size)
   }
 
-  claim if succeeds { is_valid(block, @check_size) and result.margin >= 0 }
+  // Only plain decoding's repair can have a margin below 0, and only if a byte was lost.
+  claim if succeeds and result.margin < 0 { confidence.has(0) and received.reaches(block, 0) }
+  claim if succeeds { is_valid(block, @check_size) }
   claim if succeeds { result.describes(old block, block, @check_size) } else { block == old block }
   claim never allocates
   claim terminates

@@ -103,10 +103,69 @@ proof fn one_block_ends_well(framed: Framed, sent: [u8], missing: [Bool], index:
   }
 }
 
+proof fn supported_frame_was_sent(
+  framed: Framed,
+  sent: [u8],
+  found: [u8],
+  margins: [Int],
+  guess_counts: [Int],
+) {
+  require framed.is_well_formed(), found.size == sent.size, margins.size == framed.depth
+  require every index in 0..framed.depth { ends_well(framed, sent, index) }
+  require framed.has_repairs(found, margins, guess_counts), every margin in margins { margin >= 0 }
+  claim found == sent
+
+  prove every index in 0..framed.depth {
+    block_of(found, framed.depth, index) == block_of(sent, framed.depth, index)
+  } by {
+    prove ends_well(framed, sent, index)
+    prove framed.is_repaired(
+      index,
+      block_of(found, framed.depth, index),
+      margins[index],
+      guess_counts[index],
+    )
+  }
+
+  layout.same_blocks_are_same_frame(found, sent, framed.depth)
+}
+
 pub proof fn frame_ends_well(framed: Framed, sent: [u8], missing: [Bool]) {
   require is_dropout(framed, sent, missing)
   require model.is_valid_frame(sent, framed.depth, framed.check_size)
-  claim every index in 0..framed.depth { ends_well(framed, sent, index) } by {
+  claim every index in 0..framed.depth {
+    not framed.is_tied(index) and not framed.is_too_damaged(index)
+  }
+
+  claim every found: List<u8> {
+    every margins: List<Int> {
+      every guess_counts: List<Int> {
+        if found.size == sent.size
+            and margins.size == framed.depth
+            and framed.has_repairs(found, margins, guess_counts)
+            and (every margin in margins { margin >= 0 }) {
+          found == sent
+        }
+      }
+    }
+  }
+
+  prove every index in 0..framed.depth { ends_well(framed, sent, index) } by {
     one_block_ends_well(framed, sent, missing, index)
+  }
+
+  prove every found: List<u8> {
+    every margins: List<Int> {
+      every guess_counts: List<Int> {
+        if found.size == sent.size
+            and margins.size == framed.depth
+            and framed.has_repairs(found, margins, guess_counts)
+            and (every margin in margins { margin >= 0 }) {
+          found == sent
+        }
+      }
+    }
+  } by {
+    supported_frame_was_sent(framed, sent, found, margins, guess_counts)
   }
 }

@@ -51,7 +51,12 @@ pub proof fn repair_is_no_failure(
   require framed.is_well_formed(), 0 <= index < framed.depth
   require framed.is_repaired(index, block, margin, guesses)
   claim not framed.is_tied(index) and not framed.is_too_damaged(index)
-  claim 0 <= margin <= framed.check_size and framed.received(index).could_be(block)
+  claim margin <= framed.check_size and framed.received(index).could_be(block)
+  claim margin >= 0 or (framed.hints is some(given) and given.confidence.has(0))
+
+  if framed.hints is some(given) {
+    layout.block_is_strided(given.confidence, framed.depth, index)
+  }
 
   if framed.hinted(index) is some(hinted) { lost.repair_is_final(hinted, block, margin, guesses) }
 }

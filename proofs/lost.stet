@@ -54,10 +54,18 @@ pub proof fn plain_repair_stands(hinted: Hinted, block: [u8]) {
 pub proof fn repair_is_final(hinted: Hinted, block: [u8], margin: Int, guesses: Int) {
   require hinted.ends_in_repair(block, margin, guesses)
   claim not hinted.ends_in_tie() and not hinted.ends_too_damaged()
-  claim 0 <= margin <= hinted.received.check_size and hinted.received.could_be(block)
+  claim margin <= hinted.received.check_size - hinted.with_lost().received.blank_count()
+  claim margin >= 0 or (hinted.confidence.has(0) and hinted.received.reaches(block, 0))
+  claim hinted.received.could_be(block)
   claim every sent: List<u8> {
     if hinted.received.reaches(sent, 0) { sent == block }
   }
 
+  if not hinted.confidence.has(0) { none_is_lost(hinted) }
+  more_blanks(
+    hinted.with_lost().received,
+    hinted.with_lost().after(guesses),
+    hinted.confidence.size,
+  )
   if hinted.received.reaches(block, 0) { distance.is_the_only_one(hinted.received, block) }
 }

@@ -31,7 +31,7 @@ fn relay(codec: Codec, message: [u8], edit block: [u8], confidence: [u8], blanks
 
 // Its claim rests on the package's, and so on their lemmas.
 fn margin_of(codec: Codec, edit block: [u8], confidence: [u8]) -> Int {
-  claim if succeeds { result >= 0 } else { block == old block }
+  claim if succeeds { result >= 0 or confidence.has(0) } else { block == old block }
 
   codec.decode_with_hints(edit block, confidence, 2).margin
 }

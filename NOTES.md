@@ -15,6 +15,7 @@ None.
 9. Hints with no 0 in them add no blanks, so they give exactly the answers that they gave before 0 had a meaning, and never a margin below 0.
 10. A repair that plain decoding doesn't find, and that leaves less than my `min_margin`, is only returned if it overrules less confidence than every other guessed repair.
 11. If all the damage is in lost or declared bytes, and no block has more of those than check bytes, I get my message or a margin below 0, whatever my `min_margin` is.
+12. If plain decoding fails on a block, every wrong byte has a confidence of 1 and every other byte 255, and the wrong bytes plus my declared blanks leave my `min_margin`, I get my message.
 
 ## Other rules
 These hold for blocks and for frames. The owner has settled the first five.

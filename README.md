@@ -187,6 +187,7 @@ A block is *valid* if its check bytes match its message. It's *within the limit*
 **Guessing,** when `decode` would fail, and counting the lost bytes as blanks gives no repair that leaves `min_margin`. Bytes are guessed in one order: the least trusted first, and the earlier of two that are trusted equally. A *candidate* is any valid block that leaves `min_margin` after some number of those guesses, or that needs no guess at all. A repair that needs other guesses isn't found, even if it would overrule less.
 - If one candidate overrules less confidence than all the others, it's returned. If two share the least, the decode fails with `tie`, and if there's none, with `too_damaged`.
 - A winner that needs no guess has the `margin` that its blanks leave, and `guesses` is 0. For any other, the `margin` is the highest that any number of guesses gives that block, and is at least `min_margin`. `guesses` is the fewest that give it, and isn't 0.
+- If every wrong byte has a confidence of 1 and every other byte 255, and the wrong bytes plus the declared blanks leave `min_margin` check bytes, the message comes back. A blank's own confidence doesn't matter.
 
 **Frames**
 - `max_frame_message_size` and `least_depth` are exact, and there's no least depth only if a depth of 32 is too small.

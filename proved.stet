@@ -1,9 +1,10 @@
 // Laws about several calls, in a sender's words. They count the damage for themselves, so they'd
-// fail if model.stet had the wrong idea of a valid block, a margin or a lost byte. Nothing
-// imports this file, which is only here for its proofs.
+// fail if model.stet had the wrong idea of a valid block, a margin, a lost byte or the order of
+// guesses. Nothing imports this file, which is only here for its proofs.
 import ./model { Framed, Hinted, Hints, as_received }
 import ./proofs/channel
 import ./proofs/distance
+import ./proofs/doubts
 import ./proofs/dropouts
 import ./proofs/fades
 import ./reedsolomon { Codec, Depth, UnreadableFrame }
@@ -45,6 +46,48 @@ pub fn message_comes_back(
   spec is_within_limit = 2 * wrong_count(sent, arrived, blanks) + blanks.size <= codec.check_size
   prove if is_within_limit { received.reaches(sent, 0) }
   proof_only(not is_within_limit or (is_plain_right and is_hinted_right))
+}
+
+// If the wrong bytes have a confidence of 1 and the others 255, each wrong byte takes one check
+// byte and not two. A blank's confidence doesn't matter. Only a block that plain decoding took for
+// another message can go wrong then.
+pub fn right_hints_double_the_limit(
+  codec: Codec,
+  message: [u8],
+  arrived: [u8],
+  blanks: [u8],
+  confidence: [u8],
+  min_margin: Size,
+) -> ProofOnly<Bool> {
+  require arrived.size == message.size + codec.check_size, arrived.size <= 255
+  require confidence.size == arrived.size, every blank in blanks { blank < arrived.size }
+  claim succeeds and result
+
+  var sent = copy arrived, plain = copy arrived, hinted = copy arrived
+  codec.encode(message, edit sent)
+  needs_hints = (codec.decode(edit plain, blanks).margin < 0) catch _ { true }
+  is_right = (codec.decode_with_hints(edit hinted, confidence, min_margin, blanks).message()
+      == message) catch _ {
+    false
+  }
+
+  spec are_hints_right = every at in 0..sent.size {
+    (any blank in blanks { blank == at })
+      or confidence[at] == if sent[at] == arrived[at] { 255 } else { 1 }
+  }
+
+  spec declared = range_list(0, sent.size).count(at => any blank in blanks { blank == at })
+  spec is_within_limit =
+    wrong_count(sent, arrived, blanks) + declared + min_margin <= codec.check_size
+  spec received = as_received(arrived, blanks, codec.check_size)
+  prove received.error_count(sent) == wrong_count(sent, arrived, blanks)
+  prove received.blank_count() == declared
+  proof if are_hints_right and is_within_limit {
+    doubts.right_hints_win(Hinted { received, confidence, min_margin }, sent)
+    channel.outcomes_differ(Hinted { received, confidence, min_margin }, sent)
+  }
+
+  proof_only(not (needs_hints and are_hints_right and is_within_limit) or is_right)
 }
 
 // A byte that's declared a blank, or has a confidence of 0, or both.

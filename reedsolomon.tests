@@ -305,6 +305,14 @@ test "a byte at confidence 0 is a blank, and one at confidence 1 is only guessed
   expect answer_to(case) == :too_damaged
 }
 
+test "wrong bytes at confidence 1, among others at 255, come back if they leave the margin" {
+  var case = hello_case(span(2, 7), lost: [])
+  case.confidence.fill(255)
+  case.confidence[2..8].fill(1)
+  expect answer_to(case) == hello_answer(span(2, 7), margin: 2, guesses: 6)
+  expect answer_to(plain.Case { ..case, min_margin: 3 }) == :too_damaged
+}
+
 test "lost bytes join the declared blanks, and one that's both counts once" {
   case = plain.Case { ..hello_case(span(2, 9), lost: span(2, 7)), blanks: span(6, 9) }
   expect answer_to(case) == hello_answer(span(2, 9), margin: 0, guesses: 0)

@@ -44,7 +44,7 @@ pub spec fn are_stakes(stakes: [u8; 256], hinted: Hinted, end: Int) -> Bool {
   }
 }
 
-spec fn overruled_before(hinted: Hinted, block: [u8], end: Int) -> Int {
+pub spec fn overruled_before(hinted: Hinted, block: [u8], end: Int) -> Int {
   claim result == range_list(0, end).sum(at => if hinted.received.is_error(block, at) {
     Int(term(hinted.confidence, at))
   } else {

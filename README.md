@@ -210,7 +210,7 @@ The claims are on the public functions in reedsolomon.stet and frames.stet, and 
 ## What's only tested
 - **That this is the code in QR codes:** against three published blocks.
 - **How seldom noise passes for a message, or a wrong repair wins:** a test bounds each for `min_margin` 0, 1 and 2, with one size of code. The rates and times above were measured by hand.
-- **The built code, with its vector instructions:** test/full_blocks.sh repairs full blocks and frames with every number of check bytes, and with guesses or a lost fade from 24 up.
+- **The built code, with its vector instructions:** test/full_blocks.sh repairs full blocks and frames with every number of check bytes, and with guesses, a lost fade or a contest between them from 24 up.
 - **That a program which says `must not panic` can use the package:** test/importer.sh releases one.
 - **The words that a failure prints:** by an example of each.
 

@@ -33,6 +33,7 @@ fn repairs_doubted_errors(edit rng: random.Rng, codec: Codec) -> Bool {
   trial.is_repaired(decoded, 2)
 }
 
+// With errors beside them, the lost bytes' repair has a contest, but a cheaper rival is very rare.
 fn repairs_lost_bytes(edit rng: random.Rng, codec: Codec) -> Bool {
   errors = rng.below(codec.check_size / 2 + 1)
   var trial = Trial(edit rng, codec, codec.check_size - errors)
@@ -81,6 +82,24 @@ fn survives_longest_fade(
   frame == sent and decoded.message() == message and decoded.changed() == fade
 }
 
+// A dropout with a doubtful edge, which takes every check byte, so that each block has a contest.
+fn wins_every_contest(edit rng: random.Rng, codec: Codec, depth: Depth) -> Bool {
+  var sent = List.filled(depth * max_block_size, u8(0))
+  codec.encode_frame(rng.bytes(codec.max_frame_message_size(depth)), edit sent, depth)
+
+  edge = depth * (1 + rng.below(codec.check_size / 2 - 1))
+  length = depth * codec.check_size - edge
+  start = rng.below(sent.size - length + 1)
+  var frame = copy sent, confidence = List.filled(sent.size, u8(255))
+  for position in start..start + length {
+    frame[position] ^= u8(1 + rng.below(255))
+    confidence[position] = if position < start + edge { 1 } else { 0 }
+  }
+
+  decoded = codec.decode_frame_with_hints(edit frame, depth, confidence, 2)
+  frame == sent and decoded.margin == 0 and decoded.guesses == 0
+}
+
 // With fewer, plain decoding takes some of the hinted trials for another block.
 const min_hinted_check_size = 24
 
@@ -108,6 +127,10 @@ fn main() {
         if not survives_longest_fade(edit rng, codec, depth, warning) {
           panic("a frame of depth {depth} with {check_size} check bytes is wrong")
         }
+      }
+
+      if check_size >= min_hinted_check_size and not wins_every_contest(edit rng, codec, depth) {
+        panic("a contest in a frame of depth {depth} with {check_size} check bytes is wrong")
       }
     }
   }

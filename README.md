@@ -73,6 +73,17 @@ Say that "valve 7: open to 90%" arrives intact, but its 8 check bytes drop out, 
 
 **So don't act on such a message.** Ask for it again. Or, if you're sure of your 0s, decode what arrived once more with the dropout declared as blanks, which gives "90%" here. Keep a copy for that, since the first decode has already changed your buffer.
 
+### Declaring a dropout, or giving it 0s
+Declared blanks are part of plain decoding, which comes first and has no contest. Bytes at confidence 0 aren't.
+
+| | Declared as blanks | At confidence 0 |
+|-|-|-|
+| All the damage is in the dropout, which fits the check bytes | Always the message | The message, or a wrong one with a margin below 0 |
+| There are doubtful errors beside it | The first repair in reach is taken, whatever it overrules and whatever `min_margin` is | A repair that leaves less than `min_margin` has to beat the guessed ones |
+| Its bytes were good after all | They use up check bytes, so you can lose a block that was within the limit, even a clean one | A block that was within the limit still comes back, with less margin |
+
+So declare a dropout if you know just where it is, and give it 0s if its edges are doubtful. In 2,000 random frames of 1,024 bytes, with 16 check bytes, depth 5 and `min_margin: 2`, a dropout of 50 bytes had 10 doubted errors on each side. Declaring it gave 712 wrong messages, and 0s gave none. If you do both, it counts as declared.
+
 ## Frames
 A *frame* is a message, unchanged, followed by the check bytes of 1 to 32 blocks. That number is its *depth*. The byte at position p belongs to block p mod depth, right through the check bytes, so a fade is shared among all the blocks. Nothing is padded, and a frame of depth 1 is a block.
 
@@ -132,13 +143,16 @@ That goes for bytes at confidence 0 too. In a block of 255 random bytes, a dropo
 
 **It's far worse if a dropout is filled with zeros, and the message is short or mostly zeros.** If at most half as many nonzero bytes are left as there are check bytes, you get a message of zeros every time. "OPEN", padded with zeros to 223 bytes, does that when its 32 check bytes drop out. Its margin is -8 if they have a confidence of 0, and 24 if they don't.
 
-**Declaring the dropout as blanks avoids both,** since plain decoding then knows of it. A confidence of 0 only shows them, by a margin below 0. Declared or not, blanks that take every check byte leave none to expose an error elsewhere, so treat a `margin` of 0 as unconfirmed.
+**Declaring the dropout as blanks avoids both,** since plain decoding then knows of it, but that [has a price](#declaring-a-dropout-or-giving-it-0s). Declared or not, blanks that take every check byte leave none to expose an error elsewhere, so treat a `margin` of 0 as unconfirmed.
 
-Two faults of a link give a wrong message with a high margin, however many check bytes there are:
+These faults of a link give a wrong message with a high margin, however many check bytes there are:
 - **A dead link.** A block of zeros is valid. Its margin only falls if you give them a confidence of 0.
 - **A slip.** A block of 255 bytes that has moved along by one byte is at most one error from another valid block. So is a shorter block with a stray byte after it, so check the size yourself.
+- **A stray byte before a block.** It's taken for one error, and you get 00 and then the message.
+- **Two joined blocks.** If they fit in 255 bytes, they're one valid block, with its whole margin. The message has the first block's check bytes in the middle.
+- **A receiver that's set to fewer check bytes than the sender.** Every block is valid, with the receiver's whole margin, and the message ends with the extra check bytes. Both ends have to agree on the number.
 
-A frame is no safer than its blocks, and both faults fool it too.
+A frame is no safer than its blocks, and such faults can fool it too.
 
 If a wrong message would do harm, put a checksum inside the message, of a kind that a message of zeros fails, such as CRC-32.
 
@@ -159,7 +173,7 @@ bench/frames.stet gave these for one frame with one fade, on a slower Xeon, wher
 | 1,024, 16, 5 | 1.8 µs (1.5) | 2.2 µs (1.7) | 4.6 µs (3.9) | 15 µs (13) |
 | 7,136, 32, 32 | 13 µs (10) | 16 µs (12) | 48 µs (41) | 220 µs (200) |
 
-A fade at confidence 0 takes about 1.15 times as long as the same errors with no 0s, or past the plain limit, about 1.3 times as long as declaring it. A 0 on a good byte can push a block that's near the limit into guessing, and its time is then like the last column's.
+A fade at confidence 0 takes about 1.15 times as long as the same errors with no 0s, or past the plain limit, about 1.3 times as long as declaring it. A 0 on a good byte can push a block that's near the limit into guessing, and its time is then like the last column's. So can a repair of lost bytes and other errors that leaves less than `min_margin`, since it has a contest.
 
 ## What's proved
 All of this holds for 1 to 254 check bytes and depths of 1 to 32, and for every block, frame, list of blanks and set of hints. It's proved of the code that runs, including its tables and its vector loops.

@@ -648,3 +648,21 @@ test "a full block that has slipped by a byte is one error from another valid bl
   decoded = Codec(32).decode(edit block)
   expect decoded.message() == sent[1..224] and decoded.margin == 30
 }
+
+test "two joined blocks are one valid block" {
+  var block = hello_block() + encoded(Codec(8), "goodbye")
+  decoded = Codec(8).decode(edit block)
+  expect decoded.message() == concat([hello_block(), "goodbye"]) and decoded.margin == 8
+}
+
+test "a stray byte before a block is taken for an error in a leading 00" {
+  var block = concat(["?", hello_block()])
+  decoded = Codec(8).decode(edit block)
+  expect decoded.message() == concat([[0], "hello, world"]) and decoded.margin == 6
+}
+
+test "a receiver that's set to too few check bytes takes the others for part of the message" {
+  var block = encoded(Codec(16), "hello, world")
+  decoded = Codec(8).decode(edit block)
+  expect decoded.message() == block[..20] and decoded.changed() == [] and decoded.margin == 8
+}

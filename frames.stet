@@ -271,7 +271,6 @@ fn Codec.read_frame(
       decoded.margins.has(decoded.margin)
     }
 
-    invariant decoded.margin >= 0 or has_lost
     invariant every margin in decoded.margins { decoded.margin <= margin }
     invariant decoded.guesses == decoded.guess_counts.sum() and decoded.guesses <= index * 255
 

@@ -61,17 +61,11 @@ internal fn decide(
     }
   }
 
-  proof if not confidence.has(0) { lost.none_is_lost(hinted) }
-
   if plain is some(repair) {
     return :won(account_for(repair, declared, confidence, min_margin))
   }
 
   if not has_lost(confidence) { return search(declared, none, confidence, min_margin) }
-
-  proof if hinted.with_lost().received.blank_count() > declared.check_size {
-    lost.too_many_blanks(hinted)
-  }
 
   damage = declared.with_lost(confidence) else return :no_candidate
   unguessed = damage.solve(0)
@@ -200,7 +194,6 @@ fn search(declared: Damage, unguessed: Repair?, confidence: [u8], min_margin: Si
     invariant every later in at..max_guesses { not damage.has_blank(doubtful[later]) }
     invariant damage.received == guessed(hinted, at)
       and damage.blank_count() == declared.blank_count() + at
-    invariant if contest.leader is some(leader) { leader.fits(declared.block_size) }
     invariant if is_unguessed_right {
       standings.is_fair(contest, hinted, at - (max_guesses - at) % 2)
     }

@@ -44,7 +44,6 @@ pub fn message_comes_back(
   proof channel.no_more_than_declared(arrived, blanks, codec.check_size, blanks.size)
   prove received.error_count(sent) == wrong_count(sent, arrived, blanks)
   spec is_within_limit = 2 * wrong_count(sent, arrived, blanks) + blanks.size <= codec.check_size
-  prove if is_within_limit { received.reaches(sent, 0) }
   proof_only(not is_within_limit or (is_plain_right and is_hinted_right))
 }
 
@@ -81,7 +80,6 @@ pub fn right_hints_double_the_limit(
     wrong_count(sent, arrived, blanks) + declared + min_margin <= codec.check_size
   spec received = as_received(arrived, blanks, codec.check_size)
   prove received.error_count(sent) == wrong_count(sent, arrived, blanks)
-  prove received.blank_count() == declared
   proof if are_hints_right and is_within_limit {
     doubts.right_hints_win(Hinted { received, confidence, min_margin }, sent)
     channel.outcomes_differ(Hinted { received, confidence, min_margin }, sent)
@@ -164,7 +162,6 @@ pub fn dropout_is_repaired_or_flagged(
   }
 
   spec received = as_received(arrived, blanks, codec.check_size)
-  prove received.with_lost(confidence).blank_count() == missing
   proof if is_dropout {
     dropouts.block_ends_well(Hinted { received, confidence, min_margin }, sent)
   }
@@ -269,6 +266,5 @@ pub fn frame_dropout_is_repaired_or_flagged(
   }
 
   prove decoded.describes(framed, hinted)
-  prove if is_dropout and decoded.margin >= 0 { hinted == sent }
   proof_only(not is_dropout or decoded.message() == message or decoded.margin < 0)
 }

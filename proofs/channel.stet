@@ -28,14 +28,10 @@ pub proof fn no_errors_wins(hinted: Hinted, sent: [u8]) {
   claim lost.is_won_by(sent) and not lost.is_tied()
 
   prove every at in 0..sent.size { not lost.received.is_error(sent, at) }
-  prove lost.overruled_by(sent) == 0
   prove every other: List<u8> {
     if lost.is_candidate(other) and lost.overruled_by(other) <= 0 { other == sent }
   } by {
     prove every at in 0..sent.size { not lost.received.is_error(other, at) }
-    prove lost.received.error_count(other) == 0
     distance.one_in_reach(lost.received, other, sent)
   }
-
-  outcomes_differ(lost, sent)
 }

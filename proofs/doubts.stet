@@ -86,7 +86,6 @@ pub proof fn right_hints_win(hinted: Hinted, sent: [u8]) {
     if hinted.is_candidate(other) and hinted.overruled_by(other) < 255 { other == sent }
   } by {
     each_trusted_byte_costs_255(hinted, after, other, sent.size)
-    prove after.error_count(other) == 0
     distance.one_in_reach(after, other, sent)
   }
 }

@@ -19,9 +19,7 @@ pub proof fn block_ends_well(hinted: Hinted, sent: [u8]) {
     }
   }
 
-  prove lost.error_count(sent) == 0
   channel.no_errors_wins(hinted, sent)
-  channel.outcomes_differ(hinted.with_lost(), sent)
   distance.is_the_only_one(lost, sent)
 }
 
@@ -42,11 +40,7 @@ proof fn missing_are_blanks(lost: Received, missing: [Bool], depth: Int, index: 
   claim blanks_before(lost, share_size(end, depth, index))
     == missing_before(missing, depth, index, end)
 
-  if end > 0 {
-    prove share_size(end, depth, index)
-      == share_size(end - 1, depth, index) + Int((end - 1) % depth == index)
-    missing_are_blanks(lost, missing, depth, index, end - 1)
-  }
+  if end > 0 { missing_are_blanks(lost, missing, depth, index, end - 1) }
 }
 
 // `missing` marks the frame's blanks and lost bytes. They have all the damage, and no block has
@@ -65,7 +59,8 @@ pub spec fn is_dropout(framed: Framed, sent: [u8], missing: [Bool]) -> Bool {
     }
 }
 
-pub spec fn ends_well(framed: Framed, sent: [u8], index: Int) -> Bool {
+// This block is repaired, and is either the one that was sent or has a margin below 0.
+spec fn ends_well(framed: Framed, sent: [u8], index: Int) -> Bool {
   require framed.is_well_formed(), 0 <= index < framed.depth
 
   not framed.is_tied(index) and not framed.is_too_damaged(index) and every block: List<u8> {
@@ -93,7 +88,6 @@ proof fn one_block_ends_well(framed: Framed, sent: [u8], missing: [Bool], index:
     prove every at in 0..lost.bytes.size {
       missing.get(place(depth, index, at)) == some(lost.is_blank[at])
     } by {
-      layout.place_splits(depth, index, at)
       prove is_declared(framed.blanks, depth, index, at)
         == any blank in framed.blanks { blank == place(depth, index, at) }
     }
@@ -103,31 +97,13 @@ proof fn one_block_ends_well(framed: Framed, sent: [u8], missing: [Bool], index:
   }
 }
 
-proof fn supported_frame_was_sent(
-  framed: Framed,
-  sent: [u8],
-  found: [u8],
-  margins: [Int],
-  guess_counts: [Int],
-) {
-  require framed.is_well_formed(), found.size == sent.size, margins.size == framed.depth
-  require every index in 0..framed.depth { ends_well(framed, sent, index) }
-  require framed.has_repairs(found, margins, guess_counts), every margin in margins { margin >= 0 }
-  claim found == sent
-
-  prove every index in 0..framed.depth {
-    block_of(found, framed.depth, index) == block_of(sent, framed.depth, index)
-  } by {
-    prove ends_well(framed, sent, index)
-    prove framed.is_repaired(
-      index,
-      block_of(found, framed.depth, index),
-      margins[index],
-      guess_counts[index],
-    )
-  }
-
-  layout.same_blocks_are_same_frame(found, sent, framed.depth)
+// A decode could give this frame, and no block of it has a margin below 0.
+pub spec fn is_supported(framed: Framed, found: [u8], margins: [Int], guess_counts: [Int]) -> Bool {
+  framed.is_well_formed()
+    and found.size == framed.bytes.size
+    and margins.size == framed.depth
+    and framed.has_repairs(found, margins, guess_counts)
+    and every margin in margins { margin >= 0 }
 }
 
 pub proof fn frame_ends_well(framed: Framed, sent: [u8], missing: [Bool]) {
@@ -140,32 +116,14 @@ pub proof fn frame_ends_well(framed: Framed, sent: [u8], missing: [Bool]) {
   claim every found: List<u8> {
     every margins: List<Int> {
       every guess_counts: List<Int> {
-        if found.size == sent.size
-            and margins.size == framed.depth
-            and framed.has_repairs(found, margins, guess_counts)
-            and (every margin in margins { margin >= 0 }) {
-          found == sent
-        }
+        if is_supported(framed, found, margins, guess_counts) { found == sent }
       }
     }
+  } by {
+    layout.same_blocks_are_same_frame(found, sent, framed.depth)
   }
 
   prove every index in 0..framed.depth { ends_well(framed, sent, index) } by {
     one_block_ends_well(framed, sent, missing, index)
-  }
-
-  prove every found: List<u8> {
-    every margins: List<Int> {
-      every guess_counts: List<Int> {
-        if found.size == sent.size
-            and margins.size == framed.depth
-            and framed.has_repairs(found, margins, guess_counts)
-            and (every margin in margins { margin >= 0 }) {
-          found == sent
-        }
-      }
-    }
-  } by {
-    supported_frame_was_sent(framed, sent, found, margins, guess_counts)
   }
 }

@@ -77,7 +77,6 @@ pub proof fn is_the_only_frame(framed: Framed, found: [u8], margins: [Int], gues
     prove every index in 0..framed.depth {
       block_of(found, framed.depth, index) == block_of(sent, framed.depth, index)
     } by {
-      prove not framed.received(index).is_out_of_reach()
       distance.one_in_reach(
         framed.received(index),
         block_of(found, framed.depth, index),

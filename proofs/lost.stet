@@ -1,7 +1,6 @@
 // What counting the lost bytes as blanks does to a block.
 import ../model { Hinted, Received }
 import ./distance { blanks_before }
-import ./standings
 
 // Just the lost bytes before `end` have been made blanks.
 pub spec fn has_lost_before(after: Received, before: Received, confidence: [u8], end: Int) -> Bool {
@@ -40,14 +39,11 @@ pub proof fn too_many_blanks(hinted: Hinted) {
 
   // Lost bytes and guesses only add blanks, so no margin can get back up to 0.
   more_blanks(hinted.received, lost.received, hinted.confidence.size)
-  standings.starts_unguessed(lost)
 }
 
 pub proof fn plain_repair_stands(hinted: Hinted, block: [u8]) {
   require not hinted.confidence.has(0), hinted.received.reaches(block, 0)
   claim hinted.ends_in_repair(block, hinted.received.margin(block), 0)
-
-  none_is_lost(hinted)
 }
 
 // A repair rules out both failures, and is the only block that can be within the limit.

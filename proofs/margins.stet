@@ -110,8 +110,6 @@ pub proof fn best_of_all(hinted: Hinted, block: [u8], margin: Int, guesses: Int,
     if other > last and guessed(hinted, other).margin(block) >= hinted.min_margin {
       no_more_to_gain(hinted, block, last, other)
     }
-
-    prove guessed(hinted, other).margin(block) <= margin
   }
 
   prove every fewer in 0..guesses { hinted.after(fewer).margin(block) < margin }

@@ -113,8 +113,6 @@ pub proof fn is_final(held: Contest, hinted: Hinted, last: Int) {
   } by {
     margins.reaches_every_candidate(hinted, block, last)
   }
-
-  if held.leader is some(leader) { prove hinted.is_cheapest(block_of(hinted, leader)) }
 }
 
 // Before any guess, only the blanks can reach a block. If there's nothing to spare, no guess adds

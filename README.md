@@ -79,8 +79,8 @@ Declared blanks are part of plain decoding, which comes first and has no contest
 | | Declared as blanks | At confidence 0 |
 |-|-|-|
 | All the damage is in the dropout, which fits the check bytes | Always the message | The message, or a wrong one with a margin below 0 |
-| There are doubtful errors beside it | The first repair in reach is taken, whatever it overrules and whatever `min_margin` is | A repair that leaves less than `min_margin` has to beat the guessed ones |
-| Its bytes were good after all | They use up check bytes, so you can lose a block that was within the limit, even a clean one | A block that was within the limit still comes back, with less margin |
+| There are doubtful errors beside it | A repair that's within the limit is taken, whatever it overrules and whatever `min_margin` is | A repair that leaves less than `min_margin` has to beat the guessed ones |
+| Its bytes were good after all | They use up check bytes, so you can lose a block that was within the limit, even a clean one | A block that was within the limit still comes back, though its margin may be below 0 |
 
 So declare a dropout if you know just where it is, and give it 0s if its edges are doubtful. In 2,000 random frames of 1,024 bytes, with 16 check bytes, depth 5 and `min_margin: 2`, a dropout of 50 bytes had 10 doubted errors on each side. Declaring it gave 712 wrong messages, and 0s gave none. If you do both, it counts as declared.
 
@@ -139,7 +139,7 @@ Those limits leave nothing for errors outside the fade, so go deeper if you expe
 ## Wrong messages
 `min_margin` doesn't apply to plain decoding, which comes first and can also mistake heavy damage for another message, most of all with few check bytes or many blanks. With 8 check bytes in 255, it does that to 1 in 25 of the blocks that are past its limit, even if the hints point at every error.
 
-That goes for bytes at confidence 0 too. In a block of 255 random bytes, a dropout of as many bytes as there are check bytes gave a wrong message 1 time in 2 with 4 check bytes, 1 in 25 with 8, and 1 in 45,000 with 16.
+That goes for bytes at confidence 0 too. In a block of 255 random bytes, a dropout of as many bytes as there are check bytes gave a wrong message 1 time in 2 with 4 check bytes, 1 in 25 with 8, and 1 in 45,000 with 16. Such a message has a margin below 0.
 
 **It's far worse if a dropout is filled with zeros, and the message is short or mostly zeros.** If at most half as many nonzero bytes are left as there are check bytes, you get a message of zeros every time. "OPEN", padded with zeros to 223 bytes, does that when its 32 check bytes drop out. Its margin is -8 if they have a confidence of 0, and 24 if they don't.
 
@@ -148,13 +148,13 @@ That goes for bytes at confidence 0 too. In a block of 255 random bytes, a dropo
 These faults of a link give a wrong message with a high margin, however many check bytes there are:
 - **A dead link.** A block of zeros is valid. Its margin only falls if you give them a confidence of 0.
 - **A slip.** A block of 255 bytes that has moved along by one byte is at most one error from another valid block. So is a shorter block with a stray byte after it, so check the size yourself.
-- **A stray byte before a block.** It's taken for one error, and you get 00 and then the message.
+- **A stray byte before a block** of under 255. It's taken for one error, and you get 00 and then the message.
 - **Two joined blocks.** If they fit in 255 bytes, they're one valid block, with its whole margin. The message has the first block's check bytes in the middle.
 - **A receiver that's set to fewer check bytes than the sender.** Every block is valid, with the receiver's whole margin, and the message ends with the extra check bytes. Both ends have to agree on the number.
 
 A frame is no safer than its blocks, and such faults can fool it too.
 
-If a wrong message would do harm, put a checksum inside the message, of a kind that a message of zeros fails, such as CRC-32.
+If a wrong message would do harm, put a checksum inside the message, of a kind that a message of zeros fails, such as CRC-32. Refuse a [margin below 0](#a-margin-below-0) too, even if the checksum passes.
 
 ## Speed
 bench/main.stet gave these times for one block, on one core of a Xeon server with AVX2.
@@ -173,7 +173,7 @@ bench/frames.stet gave these for one frame with one fade, on a slower Xeon, wher
 | 1,024, 16, 5 | 1.8 µs (1.5) | 2.2 µs (1.7) | 4.6 µs (3.9) | 15 µs (13) |
 | 7,136, 32, 32 | 13 µs (10) | 16 µs (12) | 48 µs (41) | 220 µs (200) |
 
-A fade at confidence 0 takes about 1.15 times as long as the same errors with no 0s, or past the plain limit, about 1.3 times as long as declaring it. A 0 on a good byte can push a block that's near the limit into guessing, and its time is then like the last column's. So can a repair of lost bytes and other errors that leaves less than `min_margin`, since it has a contest.
+A fade at confidence 0 takes about 1.15 times as long as the same errors with no 0s, or past the plain limit, about 1.3 times as long as declaring it. A 0 on a good byte can push a block that's near the limit into guessing, and its time is then like the last column's. A repair of lost bytes and other errors that leaves less than `min_margin` has a contest, which can take about as long.
 
 ## What's proved
 All of this holds for 1 to 254 check bytes and depths of 1 to 32, and for every block, frame, list of blanks and set of hints. It's proved of the code that runs, including its tables and its vector loops.
@@ -217,7 +217,7 @@ A block is *valid* if its check bytes match its message. It's *within the limit*
 The claims are on the public functions in reedsolomon.stet and frames.stet, and on the round trips in proved.stet. model.stet defines their words, such as *valid*, *margin* and *candidate*, and shares no code with the codec. You needn't read proofs/, which has the lemmas.
 
 ### Where the proofs stop
-- Past the limit, nothing can promise that a repair is the block that was sent. Heavy damage may land within the limit of another valid block, which is then returned, hints or no hints. That includes a dropout at confidence 0, and for some messages it [happens every time](#wrong-messages). And the cheapest candidate may be a wrong one, even if every error is trusted less than any other byte.
+- Past the limit, nothing can promise that a repair is the block that was sent. Heavy damage may land within the limit of another valid block, which is then returned, hints or no hints. That includes a dropout at confidence 0, and for some messages it [happens every time](#wrong-messages), though with a margin below 0 if the dropout is all the damage and fits the check bytes. And the cheapest candidate may be a wrong one, even if every error is trusted less than any other byte.
 - A number of check bytes or a depth that's out of range panics in your own code, so check one from outside with `CheckSize.of` or `Depth.of`. No other rule is left to a check at run time.
 - The proofs assume that there's [enough stack](#frames). They're about the source, and trust the compiler to turn it into vector instructions.
 

@@ -182,6 +182,40 @@ test "a dropout at confidence 0 takes one check byte for each of its bytes" {
   expect frame == flipped(sent, run(302, 382))
 }
 
+fn long_frame() -> List<u8> { framed(Codec(16), counting(1024), 5) }
+
+// That frame, with some bytes flipped, and with the others at a confidence of 200.
+fn long_case(wrong: [u16], lost: [u16], doubted: [u16] = []) -> plain.FrameCase {
+  received = flipped(long_frame(), wrong)
+  var confidence = confidence_with(received.size, doubted, 10, 200)
+  for position in lost { confidence[position] = 0 }
+  plain.FrameCase { check_size: 16, depth: 5, received, blanks: [], confidence, min_margin: 2 }
+}
+
+fn long_answer(changed: [u16], margin: Int, guesses: Int) -> plain.FrameAnswer {
+  :repaired(plain.RepairedFrame { frame: long_frame(), changed, margin, guesses })
+}
+
+// The positions from `first` to `last` that are in the same block of that frame.
+fn in_one_block(first: Int, last: Int) -> List<u16> {
+  run(first, last).filter(position => position % 5 == first % 5)
+}
+
+test "a lost byte only takes margin from its own block" {
+  expect frame_answer_to(long_case([1, 6], lost: [0]), true)
+    == long_answer([1, 6], margin: 12, guesses: 0)
+  expect frame_answer_to(long_case([1, 6], lost: in_one_block(0, 20)), true)
+    == long_answer([1, 6], margin: 11, guesses: 0)
+}
+
+test "one block's margin below 0 doesn't stop another from guessing, or a third from failing" {
+  (lost, doubted) = (in_one_block(0, 80), in_one_block(1, 56))
+  expect frame_answer_to(long_case(doubted, lost, doubted), true)
+    == long_answer(doubted, margin: -1, guesses: 12)
+  expect frame_answer_to(long_case(doubted + in_one_block(503, 543), lost, doubted), true)
+    == :too_damaged_in(3)
+}
+
 // A fade from 300 to 369, whose middle is lost. Each block has ten lost bytes and four other
 // errors.
 fn edged_fade(edge_confidence: u8) -> plain.FrameCase {
@@ -270,6 +304,21 @@ test "bad input is refused as such, whatever damage the frame has" {
     run(0, 24) + [65535],
   ) fails BadFrameInput.blank_outside_frame(65535)
   expect frame == received
+}
+
+test "a frame's hints are checked first, then its size, and then its blanks in order" {
+  codec = Codec(4)
+  var frame = hello_frame()
+  expect codec.decode_frame_with_hints(edit frame[..11], 3, [200; 25], 2, [
+    30,
+  ]) fails BadFrameInput.wrong_confidence_size
+  expect codec.decode_frame_with_hints(edit frame[..11], 3, [200; 11], 2, [
+    30,
+  ]) fails BadFrameInput.wrong_frame_size
+  expect codec.decode_frame_with_hints(edit frame, 3, [200; 25], 2, [
+    3, 40, 30,
+  ]) fails BadFrameInput.blank_outside_frame(40)
+  expect frame == hello_frame()
 }
 
 test "each of a frame's failures has its own words" {

@@ -361,6 +361,32 @@ test "0s on good bytes can't lose a block that's within the limit, but they take
     == hello_answer(span(14, 17), margin: -1, guesses: 0)
 }
 
+test "a byte that's both declared and lost counts once in a margin below 0" {
+  case = hello_case([0, 1, 15], lost: span(each(0, 2), 7))
+  expect answer_to(plain.Case { ..case, blanks: [0, 1] })
+    == hello_answer([0, 1, 15], margin: -2, guesses: 0)
+}
+
+test "a clean block survives one lost byte too many, but not one declared blank too many" {
+  case = hello_case([], lost: span(0, 8))
+  expect answer_to(plain.Case { ..case, blanks: span(0, 7) })
+    == hello_answer([], margin: -1, guesses: 0)
+  expect answer_to(plain.Case { ..case, blanks: span(0, 8) }) == :too_damaged
+}
+
+test "the empty message comes back by guessing, or with every byte lost" {
+  block = encoded(Codec(8), "")
+  expect block == [0; 8]
+
+  received = concat([[0xff; 6], [0; 2]])
+  confidence = doubting(block, span(0, 5))
+  case = plain.Case { check_size: 8, received, blanks: [], confidence, min_margin: 2 }
+  expect answer_to(case)
+    == :repaired(plain.Repaired { block, changed: span(0, 5), margin: 2, guesses: 6 })
+  expect answer_to(plain.Case { ..case, received: [0xff; 8], confidence: [0; 8] })
+    == :repaired(plain.Repaired { block, changed: span(0, 7), margin: 0, guesses: 0 })
+}
+
 test "a 0 on a good byte leaves a guessed margin if guessing still finds that block" {
   expect answer_to(hello_case(span(0, 3), lost: [10], doubted: each(span(0, 3), List<u8>())))
     == hello_answer(span(0, 3), margin: 3, guesses: 4)
@@ -398,6 +424,19 @@ test "bad input is refused as such, however many bytes are lost" {
   expect Codec(8).decode_with_hints(edit block[..7], [0; 7], 2) fails BadInput.wrong_block_size
   expect Codec(8)
     .decode_with_hints(edit block, [0; 20], 2, [20]) fails BadInput.blank_outside_block(20)
+}
+
+test "a block's hints are checked first, then its size, and then its blanks in order" {
+  codec = Codec(8)
+  var block = hello_block()
+  expect codec.decode_with_hints(edit block[..7], [200; 20], 2, [
+    30,
+  ]) fails BadInput.wrong_confidence_size
+  expect codec.decode_with_hints(edit block[..7], [200; 7], 2, [30]) fails BadInput.wrong_block_size
+  expect codec.decode_with_hints(edit block, [200; 20], 2, [
+    3, 40, 30,
+  ]) fails BadInput.blank_outside_block(40)
+  expect block == hello_block()
 }
 
 test "hints of the wrong size are refused" {

@@ -228,4 +228,4 @@ The claims are on the public functions in reedsolomon.stet and frames.stet, and 
 - **That a program which says `must not panic` can use the package:** test/importer.sh releases one.
 - **The words that a failure prints:** by an example of each.
 
-The tests also compare the codec with a plain version (plain.tests), which shares nothing with the codec or with model.stet. It tries every valid block of a one-byte message, and for long ones it's given the blocks that `decode` finds with one more blank at a time. It also splits frames by hand, to compare them with what the calls for single blocks return.
+The tests also compare the codec with a slow version (slow.tests), which shares nothing with the codec or with model.stet. It tries every valid block of a one-byte message, and for long ones it's given the blocks that `decode` finds with one more blank at a time. It also splits frames by hand, to compare them with what the calls for single blocks return.

@@ -1,10 +1,8 @@
-import ./plain
+import ./slow
 
 test "every product matches long multiplication" {
   for a in 0..256 {
-    for b in 0..256 {
-      expect multiply(u8(a), u8(b)) == plain.multiply(u8(a), u8(b))
-    }
+    for b in 0..256 { expect multiply(u8(a), u8(b)) == slow.multiply(u8(a), u8(b)) }
   }
 }
 

@@ -1,5 +1,5 @@
 import random
-import ./plain
+import ./slow
 
 fn framed(codec: Codec, message: [u8], depth: Depth) -> List<u8> {
   var frame = List.filled(message.size + depth * codec.check_size, u8(0xee))
@@ -15,7 +15,7 @@ test "a frame is its message and then its blocks' check bytes, interleaved" {
   frame = hello_frame()
   expect frame[..13] == "hello, world!"
   expect frame[13..] == [0x60, 0xed, 0x87, 0x6b, 0x11, 0xb7, 0xd9, 0x24, 0x6f, 0xc3, 0x93, 0x28]
-  expect plain.block_of(frame, 3, 0) == concat(["hl r!", [0x87, 0xb7, 0x6f, 0x28]])
+  expect slow.block_of(frame, 3, 0) == concat(["hl r!", [0x87, 0xb7, 0x6f, 0x28]])
 }
 
 test "a message may be shorter than the depth" {
@@ -39,10 +39,10 @@ test "each block of a frame is an ordinary block" (check_size: CheckSize, depth:
     frame = framed(codec, message, depth)
     expect frame.starts_with(message)
     for index in 0..depth {
-      share = plain.block_of(message, depth, index)
+      share = slow.block_of(message, depth, index)
       var block = List.filled(share.size + check_size, u8(0))
       codec.encode(share, edit block)
-      expect plain.block_of(frame, depth, index) == block
+      expect slow.block_of(frame, depth, index) == block
     }
   }
 }
@@ -185,15 +185,15 @@ test "a dropout at confidence 0 takes one check byte for each of its bytes" {
 fn long_frame() -> List<u8> { framed(Codec(16), counting(1024), 5) }
 
 // That frame, with some bytes flipped, and with the others at a confidence of 200.
-fn long_case(wrong: [u16], lost: [u16], doubted: [u16] = []) -> plain.FrameCase {
+fn long_case(wrong: [u16], lost: [u16], doubted: [u16] = []) -> slow.FrameCase {
   received = flipped(long_frame(), wrong)
   var confidence = confidence_with(received.size, doubted, 10, 200)
   for position in lost { confidence[position] = 0 }
-  plain.FrameCase { check_size: 16, depth: 5, received, blanks: [], confidence, min_margin: 2 }
+  slow.FrameCase { check_size: 16, depth: 5, received, blanks: [], confidence, min_margin: 2 }
 }
 
-fn long_answer(changed: [u16], margin: Int, guesses: Int) -> plain.FrameAnswer {
-  :repaired(plain.RepairedFrame { frame: long_frame(), changed, margin, guesses })
+fn long_answer(changed: [u16], margin: Int, guesses: Int) -> slow.FrameAnswer {
+  :repaired(slow.RepairedFrame { frame: long_frame(), changed, margin, guesses })
 }
 
 // The positions from `first` to `last` that are in the same block of that frame.
@@ -218,16 +218,16 @@ test "one block's margin below 0 doesn't stop another from guessing, or a third 
 
 // A fade from 300 to 369, whose middle is lost. Each block has ten lost bytes and four other
 // errors.
-fn edged_fade(edge_confidence: u8) -> plain.FrameCase {
+fn edged_fade(edge_confidence: u8) -> slow.FrameCase {
   var received = framed(Codec(16), counting(1024), 5)
   received[300..370].fill(0xff)
   var confidence = confidence_with(1104, run(300, 369), edge_confidence, 200)
   confidence[310..360].fill(0)
-  plain.FrameCase { check_size: 16, depth: 5, received, blanks: [], confidence, min_margin: 2 }
+  slow.FrameCase { check_size: 16, depth: 5, received, blanks: [], confidence, min_margin: 2 }
 }
 
 // With just its lost bytes as blanks, block 2 is three errors from a wrong block.
-fn expect_three_good_bytes_changed(case: plain.FrameCase) {
+fn expect_three_good_bytes_changed(case: slow.FrameCase) {
   :repaired(repaired) = frame_answer_to(case, true) else panic("the frame was refused")
   expect repaired.changed.filter(position => not (300 <= position <= 369)) == [32, 477, 727]
   expect repaired.margin == 0 and repaired.guesses == 16
@@ -236,7 +236,7 @@ fn expect_three_good_bytes_changed(case: plain.FrameCase) {
 test "a dropout with doubtful edges gives the repair that overrules the least" {
   frame = framed(Codec(16), counting(1024), 5)
   expect frame_answer_to(edged_fade(each(10, 149)), true)
-    == :repaired(plain.RepairedFrame { frame, changed: run(300, 369), margin: 2, guesses: 20 })
+    == :repaired(slow.RepairedFrame { frame, changed: run(300, 369), margin: 2, guesses: 20 })
 }
 
 test "a repair of lost bytes can tie with a guessed one, and wins if it overrules less" {
@@ -245,8 +245,8 @@ test "a repair of lost bytes can tie with a guessed one, and wins if it overrule
 }
 
 test "a repair has no contest if plain decoding finds it, or it leaves the minimum margin" {
-  expect_three_good_bytes_changed(plain.FrameCase { ..edged_fade(10), blanks: run(310, 359) })
-  expect_three_good_bytes_changed(plain.FrameCase { ..edged_fade(10), min_margin: 0 })
+  expect_three_good_bytes_changed(slow.FrameCase { ..edged_fade(10), blanks: run(310, 359) })
+  expect_three_good_bytes_changed(slow.FrameCase { ..edged_fade(10), min_margin: 0 })
 }
 
 test "a padded message whose check bytes drop out as zeros gives zeros, with a margin below 0" {
@@ -333,8 +333,8 @@ test "each of a frame's failures has its own words" {
     == "block 12 of the frame can't be read: {Unreadable.too_damaged}"
 }
 
-// Checks what's always true of a decode, and gives the rest in the plain version's terms.
-fn frame_answer_to(case: plain.FrameCase, has_hints: Bool) -> plain.FrameAnswer {
+// Checks what's always true of a decode, and gives the rest in the slow version's terms.
+fn frame_answer_to(case: slow.FrameCase, has_hints: Bool) -> slow.FrameAnswer {
   var frame = copy case.received
   codec = Codec(case.check_size)
   decoded = (if has_hints {
@@ -357,17 +357,12 @@ fn frame_answer_to(case: plain.FrameCase, has_hints: Bool) -> plain.FrameAnswer 
 
   expect decoded.message() == frame[..frame.size - case.depth * case.check_size]
   changed = copy decoded.changed()
-  :repaired(plain.RepairedFrame {
-    frame,
-    changed,
-    margin: decoded.margin,
-    guesses: decoded.guesses,
-  })
+  :repaired(slow.RepairedFrame { frame, changed, margin: decoded.margin, guesses: decoded.guesses })
 }
 
 // A fade that may be well past the limit. The hints are mostly right, and have so few levels that
 // ties are common. Some blanks are in the fade and some aren't, and they may repeat.
-fn faded_case(edit rng: random.Rng, check_size: CheckSize, depth: Depth) -> plain.FrameCase {
+fn faded_case(edit rng: random.Rng, check_size: CheckSize, depth: Depth) -> slow.FrameCase {
   codec = Codec(check_size)
   longest = codec.max_frame_message_size(depth)
   var received = framed(codec, rng.bytes(rng.below([depth, longest][rng.below(2)] + 1)), depth)
@@ -382,7 +377,7 @@ fn faded_case(edit rng: random.Rng, check_size: CheckSize, depth: Depth) -> plai
 
   for _ in 0..rng.below(3) { blanks.push(u16(rng.below(received.size))) }
   rng.shuffle(edit blanks)
-  plain.FrameCase {
+  slow.FrameCase {
     check_size,
     depth,
     received,
@@ -394,8 +389,8 @@ fn faded_case(edit rng: random.Rng, check_size: CheckSize, depth: Depth) -> plai
 
 // Returns the answer with hints. No guess can leave a margin of all the check bytes, so asking for
 // that, with no byte lost, is the same as having none.
-fn expect_answers_of_blocks(case: plain.FrameCase) -> plain.FrameAnswer {
-  unhinted = plain.FrameCase {
+fn expect_answers_of_blocks(case: slow.FrameCase) -> slow.FrameAnswer {
+  unhinted = slow.FrameCase {
     ..case,
     confidence: List.filled(case.received.size, u8(1)),
     min_margin: case.check_size,

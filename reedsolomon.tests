@@ -1,5 +1,5 @@
 import random
-import ./plain
+import ./slow
 
 fn encoded(codec: Codec, message: [u8]) -> List<u8> {
   var block = List.filled(message.size + codec.check_size, u8(0xee))
@@ -27,7 +27,7 @@ test "a block is its message and then valid check bytes" (check_size: CheckSize,
   for size in [0, 1, rng.below(codec.max_message_size()), codec.max_message_size()] {
     message = rng.bytes(size)
     block = encoded(codec, message)
-    expect block.starts_with(message) and plain.is_valid(block, check_size)
+    expect block.starts_with(message) and slow.is_valid(block, check_size)
   }
 }
 
@@ -164,9 +164,9 @@ test "noise is refused, or becomes a valid block within the limit" (seed: u64) {
       continue
     }
 
-    changed = plain.differences(received, block)
-    expect plain.is_valid(block, check_size) and decoded.changed() == changed
-    expect decoded.margin == plain.margin(check_size, changed, blanks)
+    changed = slow.differences(received, block)
+    expect slow.is_valid(block, check_size) and decoded.changed() == changed
+    expect decoded.margin == slow.margin(check_size, changed, blanks)
   }
 }
 
@@ -286,15 +286,15 @@ fn hello_block() -> List<u8> {
 }
 
 // That block, with some bytes flipped, and with the others at a confidence of 200.
-fn hello_case(wrong: [u8], lost: [u8], doubted: [u8] = []) -> plain.Case {
+fn hello_case(wrong: [u8], lost: [u8], doubted: [u8] = []) -> slow.Case {
   var received = hello_block(), confidence = doubting(hello_block(), doubted)
   for position in wrong { received[position] ^= 0xff }
   for position in lost { confidence[position] = 0 }
-  plain.Case { check_size: 8, received, blanks: [], confidence, min_margin: 2 }
+  slow.Case { check_size: 8, received, blanks: [], confidence, min_margin: 2 }
 }
 
-fn hello_answer(changed: [u8], margin: Int, guesses: Int) -> plain.Answer {
-  :repaired(plain.Repaired { block: hello_block(), changed, margin, guesses })
+fn hello_answer(changed: [u8], margin: Int, guesses: Int) -> slow.Answer {
+  :repaired(slow.Repaired { block: hello_block(), changed, margin, guesses })
 }
 
 test "a byte at confidence 0 is a blank, and one at confidence 1 is only guessed at" {
@@ -310,11 +310,11 @@ test "wrong bytes at confidence 1, among others at 255, come back if they leave 
   case.confidence.fill(255)
   case.confidence[2..8].fill(1)
   expect answer_to(case) == hello_answer(span(2, 7), margin: 2, guesses: 6)
-  expect answer_to(plain.Case { ..case, min_margin: 3 }) == :too_damaged
+  expect answer_to(slow.Case { ..case, min_margin: 3 }) == :too_damaged
 }
 
 test "lost bytes join the declared blanks, and one that's both counts once" {
-  case = plain.Case { ..hello_case(span(2, 9), lost: span(2, 7)), blanks: span(6, 9) }
+  case = slow.Case { ..hello_case(span(2, 9), lost: span(2, 7)), blanks: span(6, 9) }
   expect answer_to(case) == hello_answer(span(2, 9), margin: 0, guesses: 0)
 }
 
@@ -334,18 +334,18 @@ test "a repair of lost bytes that has no rival keeps its margin, even if guessin
   wrong = span(0, 3) + [10, 15]
   expect answer_to(hello_case(wrong, lost: span(0, 3), doubted: [10, 15]))
     == hello_answer(wrong, margin: 0, guesses: 0)
-  expect answer_to(plain.Case { ..hello_case(span(2, 9), lost: span(2, 9)), min_margin: 8 })
+  expect answer_to(slow.Case { ..hello_case(span(2, 9), lost: span(2, 9)), min_margin: 8 })
     == hello_answer(span(2, 9), margin: 0, guesses: 0)
 }
 
 test "if the lost bytes aren't enough, guessing goes on among the others" {
   case = hello_case(span(0, 5), lost: span(0, 2), doubted: span(3, 5))
   expect answer_to(case) == hello_answer(span(0, 5), margin: 2, guesses: 3)
-  expect answer_to(plain.Case { ..case, min_margin: 3 }) == :too_damaged
+  expect answer_to(slow.Case { ..case, min_margin: 3 }) == :too_damaged
 }
 
 test "more lost bytes than check bytes are refused, and not guessed into a wrong message" {
-  case = plain.Case { ..hello_case(span(2, 10), lost: span(2, 10)), min_margin: 0 }
+  case = slow.Case { ..hello_case(span(2, 10), lost: span(2, 10)), min_margin: 0 }
   expect answer_to(case) == :too_damaged
 }
 
@@ -363,15 +363,15 @@ test "0s on good bytes can't lose a block that's within the limit, but they take
 
 test "a byte that's both declared and lost counts once in a margin below 0" {
   case = hello_case([0, 1, 15], lost: span(each(0, 2), 7))
-  expect answer_to(plain.Case { ..case, blanks: [0, 1] })
+  expect answer_to(slow.Case { ..case, blanks: [0, 1] })
     == hello_answer([0, 1, 15], margin: -2, guesses: 0)
 }
 
 test "a clean block survives one lost byte too many, but not one declared blank too many" {
   case = hello_case([], lost: span(0, 8))
-  expect answer_to(plain.Case { ..case, blanks: span(0, 7) })
+  expect answer_to(slow.Case { ..case, blanks: span(0, 7) })
     == hello_answer([], margin: -1, guesses: 0)
-  expect answer_to(plain.Case { ..case, blanks: span(0, 8) }) == :too_damaged
+  expect answer_to(slow.Case { ..case, blanks: span(0, 8) }) == :too_damaged
 }
 
 test "the empty message comes back by guessing, or with every byte lost" {
@@ -380,11 +380,11 @@ test "the empty message comes back by guessing, or with every byte lost" {
 
   received = concat([[0xff; 6], [0; 2]])
   confidence = doubting(block, span(0, 5))
-  case = plain.Case { check_size: 8, received, blanks: [], confidence, min_margin: 2 }
+  case = slow.Case { check_size: 8, received, blanks: [], confidence, min_margin: 2 }
   expect answer_to(case)
-    == :repaired(plain.Repaired { block, changed: span(0, 5), margin: 2, guesses: 6 })
-  expect answer_to(plain.Case { ..case, received: [0xff; 8], confidence: [0; 8] })
-    == :repaired(plain.Repaired { block, changed: span(0, 7), margin: 0, guesses: 0 })
+    == :repaired(slow.Repaired { block, changed: span(0, 5), margin: 2, guesses: 6 })
+  expect answer_to(slow.Case { ..case, received: [0xff; 8], confidence: [0; 8] })
+    == :repaired(slow.Repaired { block, changed: span(0, 7), margin: 0, guesses: 0 })
 }
 
 test "a 0 on a good byte leaves a guessed margin if guessing still finds that block" {
@@ -409,13 +409,13 @@ test "check bytes that are left over from the last message give it back with a m
 
   received = concat(["valve 7: open to 90%", stale[20..]])
   confidence = concat([[200; 20], [0; 8]])
-  case = plain.Case { check_size: 8, received, blanks: [], confidence, min_margin: 2 }
+  case = slow.Case { check_size: 8, received, blanks: [], confidence, min_margin: 2 }
   expect answer_to(case)
-    == :repaired(plain.Repaired { block: stale, changed: [17], margin: -2, guesses: 0 })
+    == :repaired(slow.Repaired { block: stale, changed: [17], margin: -2, guesses: 0 })
 
   block = encoded(Codec(8), "valve 7: open to 90%")
-  expect answer_to(plain.Case { ..case, blanks: span(20, 27) })
-    == :repaired(plain.Repaired { block, changed: span(20, 27), margin: 0, guesses: 0 })
+  expect answer_to(slow.Case { ..case, blanks: span(20, 27) })
+    == :repaired(slow.Repaired { block, changed: span(20, 27), margin: 0, guesses: 0 })
 }
 
 test "bad input is refused as such, however many bytes are lost" {
@@ -455,7 +455,7 @@ test "each failure has its own words" {
 }
 
 // Names each blank twice, which has to make no difference.
-fn answer_to(case: plain.Case) -> plain.Answer {
+fn answer_to(case: slow.Case) -> slow.Answer {
   var block = copy case.received
   codec = Codec(case.check_size)
   decoded = codec.decode_with_hints(
@@ -473,15 +473,15 @@ fn answer_to(case: plain.Case) -> plain.Answer {
 
   expect decoded.message() == block[..block.size - case.check_size]
   changed = copy decoded.changed()
-  :repaired(plain.Repaired { block, changed, margin: decoded.margin, guesses: decoded.guesses })
+  :repaired(slow.Repaired { block, changed, margin: decoded.margin, guesses: decoded.guesses })
 }
 
 // Has few levels of confidence at times, at either end of the scale, so that ties are common.
-fn case_of(edit rng: random.Rng, check_size: Int, received: [u8]) -> plain.Case {
+fn case_of(edit rng: random.Rng, check_size: Int, received: [u8]) -> slow.Case {
   levels = [2, 4, 256][rng.below(3)]
   lowest = [0, min(1, 256 - levels), 256 - levels][rng.below(3)]
   max_blanks = [min(check_size - 1, 2), check_size][rng.below(2)]
-  plain.Case {
+  slow.Case {
     check_size,
     received,
     blanks: positions_in(edit rng, received.size, rng.below(max_blanks + 1)),
@@ -491,7 +491,7 @@ fn case_of(edit rng: random.Rng, check_size: Int, received: [u8]) -> plain.Case 
 }
 
 // A block that's partway between two valid ones is where candidates compete.
-fn case_between(edit rng: random.Rng, check_size: Int, valid_blocks: [List<u8>]) -> plain.Case {
+fn case_between(edit rng: random.Rng, check_size: Int, valid_blocks: [List<u8>]) -> slow.Case {
   sources = [valid_blocks[rng.below(256)], valid_blocks[rng.below(256)], rng.bytes(check_size + 1)]
   received = List.filled_by(check_size + 1, at => sources[rng.below(5) / 2][at])
   case_of(edit rng, check_size, received)
@@ -500,7 +500,7 @@ fn case_between(edit rng: random.Rng, check_size: Int, valid_blocks: [List<u8>])
 test "short blocks get the answer that trying every valid block gives" (seed: u64) {
   var rng = random.new(seed)
   check_size = 1 + rng.below(14)
-  valid_blocks = plain.shortest_blocks(check_size)
+  valid_blocks = slow.shortest_blocks(check_size)
   for _ in 0..5 {
     case = case_between(edit rng, check_size, valid_blocks)
     expect answer_to(case) == case.answer(valid_blocks)
@@ -508,7 +508,7 @@ test "short blocks get the answer that trying every valid block gives" (seed: u6
 }
 
 // There are too many long blocks to try, so plain decoding lists the ones that guesses can reach.
-fn reachable_blocks(case: plain.Case) -> List<List<u8>> {
+fn reachable_blocks(case: slow.Case) -> List<List<u8>> {
   codec = Codec(case.check_size)
   order = case.blanking_order()
   var found = List<List<u8>>()
@@ -538,7 +538,7 @@ test "long blocks get the answer that guessing one blank at a time gives" (seed:
 }
 
 // The damage is near the limit, on either side, and the 0s are on good bytes as well as bad ones.
-test "blocks with lost bytes agree with the plain version, whether or not the 0s count" {
+test "blocks with lost bytes agree with the slow version, whether or not the 0s count" {
   set_time_limit(120s)
   var rng = random.new(9), blanked = 0, guessed = 0, overruled = 0
   for _ in 0..600 {
@@ -553,7 +553,7 @@ test "blocks with lost bytes agree with the plain version, whether or not the 0s
 
     answer = answer_to(case)
     expect answer == case.answer(reachable_blocks(case))
-    if answer != answer_to(plain.Case { ..case, blanks: case.blanks + lost }) {
+    if answer != answer_to(slow.Case { ..case, blanks: case.blanks + lost }) {
       overruled += 1
     } else if answer is :repaired(repaired) {
       if repaired.guesses > 0 { guessed += 1 } else { blanked += 1 }
@@ -600,7 +600,7 @@ test "a fade with doubtful edges never loses to a repair that leaves too little 
 }
 
 // Generated runs are too few to be sure of meeting a tie.
-test "many long contests agree with the plain version, and end in every way" {
+test "many long contests agree with the slow version, and end in every way" {
   set_time_limit(120s)
   var rng = random.new(3), ties = 0, guessed = 0, refused = 0
   for _ in 0..800 {

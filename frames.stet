@@ -322,7 +322,7 @@ fn Codec.read_block(
   trust: Trust?,
   has_lost: Bool,
   declared: ProofOnly<List<u16>>,
-) -> Winner fails Unreadable {
+) -> Answer fails Unreadable {
   spec framed = @framed(frame, depth, declared, trust)
   require index < depth, depth * @check_size <= frame.size <= depth * max_block_size
   require if trust is some(given) { given.confidence.size == frame.size }
@@ -353,7 +353,7 @@ fn Codec.read_block(
   plain = damage.solve(0)
   if plain is some(repair) and not has_lost {
     proof framing.is_plain_repair(framed, index, repair.applied_to(received.bytes))
-    return Winner { repair, margin: damage.margin_of(repair), guesses: 0 }
+    return Answer { repair, margin: damage.margin_of(repair), guesses: 0 }
   }
 
   // Most blocks don't get this far, so their hints are never gathered.
@@ -361,7 +361,7 @@ fn Codec.read_block(
   var confidence = [u8(0); max_block_size]
   _ = interleaving.gather(edit confidence, given.confidence, depth, index)
   match hints.decide(damage, plain, confidence[..size], given.min_margin) {
-    :won(winner) => winner
+    :repaired(answer) => answer
     :tied => fail Unreadable.tie
     :no_candidate => fail Unreadable.too_damaged
   }

@@ -4,11 +4,11 @@
 import ./contest { Contest }
 import ./damage { Damage }
 import ./model { Hinted, Received }
-import ./proofs/channel
 import ./proofs/distance
 import ./proofs/lost
 import ./proofs/margins
 import ./proofs/order { guessed, is_order }
+import ./proofs/outcomes
 import ./proofs/repairs
 import ./proofs/standings
 import ./repair { Repair, same_block_is_same_repair }
@@ -16,16 +16,16 @@ import ./repair { Repair, same_block_is_same_repair }
 must not panic
 
 // A repair, with its margin and the guesses that give it that.
-pub data Winner { repair: Repair, margin: Int, guesses: Size }
+pub data Answer { repair: Repair, margin: Int, guesses: Size }
 
 // It's what a decode with these hints has to give.
-pub spec fn Winner.is_right(self, hinted: Hinted) -> Bool {
+pub spec fn Answer.is_right(self, hinted: Hinted) -> Bool {
   @repair.fits(hinted.confidence.size)
     and hinted.ends_in_repair(@repair.applied_to(hinted.received.bytes), @margin, @guesses)
     and @guesses <= hinted.received.check_size
 }
 
-pub type Outcome = won(Winner) | tied | no_candidate
+pub type Outcome = repaired(Answer) | tied | no_candidate
 
 // Whether any byte is lost. If none is, a plain repair needs nothing from the hints.
 pub fn has_lost(confidence: [u8]) -> Bool {
@@ -55,14 +55,14 @@ internal fn decide(
 
   claim if is_plain_right {
     match result {
-      :won(winner) => winner.is_right(hinted)
+      :repaired(answer) => answer.is_right(hinted)
       :tied => hinted.ends_in_tie()
       :no_candidate => hinted.ends_too_damaged()
     }
   }
 
   if plain is some(repair) {
-    return :won(account_for(repair, declared, confidence, min_margin))
+    return :repaired(account_for(repair, declared, confidence, min_margin))
   }
 
   if not has_lost(confidence) { return search(declared, none, confidence, min_margin) }
@@ -74,14 +74,14 @@ internal fn decide(
   }
 
   if unguessed is some(repair) and damage.margin_of(repair) >= min_margin {
-    return :won(Winner { repair, margin: damage.margin_of(repair), guesses: 0 })
+    return :repaired(Answer { repair, margin: damage.margin_of(repair), guesses: 0 })
   }
 
   search(damage, unguessed, confidence, min_margin)
 }
 
 // A plain repair stands whatever the hints say. The lost bytes only change its margin and guesses.
-fn account_for(repair: Repair, declared: Damage, confidence: [u8], min_margin: Size) -> Winner {
+fn account_for(repair: Repair, declared: Damage, confidence: [u8], min_margin: Size) -> Answer {
   require confidence.size == declared.block_size, repair.fits(declared.block_size)
   spec hinted = Hinted { received: declared.received, confidence, min_margin }
   spec block = repair.applied_to(declared.received.bytes)
@@ -89,14 +89,14 @@ fn account_for(repair: Repair, declared: Damage, confidence: [u8], min_margin: S
 
   // If it's still in reach with the lost bytes as blanks, no other repair can be.
   margin = declared.margin_with_lost(repair, confidence)
-  if margin >= 0 { return Winner { repair, margin, guesses: 0 } }
+  if margin >= 0 { return Answer { repair, margin, guesses: 0 } }
 
   proof if hinted.with_lost().received.blank_count() > declared.check_size {
     lost.too_many_blanks(hinted)
   }
 
   proof if hinted.with_lost().is_won_by(block) {
-    channel.outcomes_differ(hinted.with_lost(), block)
+    outcomes.outcomes_differ(hinted.with_lost(), block)
   }
 
   prove every other: Repair {
@@ -110,13 +110,13 @@ fn account_for(repair: Repair, declared: Damage, confidence: [u8], min_margin: S
   if declared.with_lost(confidence) is some(damage)
       and is_candidate(repair, damage, confidence, min_margin)
       and damage.solve(0) is none
-      and search(damage, none, confidence, min_margin) is :won(winner)
-      and winner.repair == repair {
-    return winner
+      and search(damage, none, confidence, min_margin) is :repaired(answer)
+      and answer.repair == repair {
+    return answer
   }
 
   // The lost bytes leave too few check bytes to support the repair, and its margin says so.
-  Winner { repair, margin, guesses: 0 }
+  Answer { repair, margin, guesses: 0 }
 }
 
 // Whether guessing would find this repair. Asking is much quicker than a search that doesn't.
@@ -133,29 +133,29 @@ fn is_candidate(repair: Repair, damage: Damage, confidence: [u8], min_margin: Si
   with_best_margin(repair, damage, doubtful[..max_guesses], proof_only(hinted)).margin >= min_margin
 }
 
-// `declared` has every blank that isn't a guess, and `unguessed` is the repair that's in reach with
+// `damage` has every blank that isn't a guess, and `unguessed` is the repair that's in reach with
 // just those, if there is one. It leaves less than `min_margin`, so it competes with the guesses.
-fn search(declared: Damage, unguessed: Repair?, confidence: [u8], min_margin: Size) -> Outcome {
-  require confidence.size == declared.block_size
-  require if unguessed is some(repair) { repair.fits(declared.block_size) }
-  spec hinted = Hinted { received: declared.received, confidence, min_margin }
+fn search(damage: Damage, unguessed: Repair?, confidence: [u8], min_margin: Size) -> Outcome {
+  require confidence.size == damage.block_size
+  require if unguessed is some(repair) { repair.fits(damage.block_size) }
+  spec hinted = Hinted { received: damage.received, confidence, min_margin }
   proved require hinted.needs_contest()
 
   // As a `proved require`, this would break an importer's `must not panic`.
   spec is_unguessed_right = if unguessed is some(repair) {
-    declared.received.reaches(repair.applied_to(declared.received.bytes), 0)
+    damage.received.reaches(repair.applied_to(damage.received.bytes), 0)
   } else {
-    declared.received.is_out_of_reach()
+    damage.received.is_out_of_reach()
   }
 
   claim if is_unguessed_right {
     match result {
-      :won(winner) => {
-        block = winner.repair.applied_to(declared.received.bytes)
-        winner.repair.fits(declared.block_size)
+      :repaired(answer) => {
+        block = answer.repair.applied_to(damage.received.bytes)
+        answer.repair.fits(damage.block_size)
           and hinted.is_won_by(block)
-          and hinted.reports(block, winner.margin, winner.guesses)
-          and winner.guesses <= declared.check_size
+          and hinted.reports(block, answer.margin, answer.guesses)
+          and answer.guesses <= damage.check_size
       }
       :tied => hinted.is_tied()
       :no_candidate => hinted.has_no_candidate()
@@ -164,24 +164,24 @@ fn search(declared: Damage, unguessed: Repair?, confidence: [u8], min_margin: Si
 
   proof standings.starts_unguessed(hinted)
 
-  max_guesses = declared.check_size - declared.blank_count() - min_margin
+  max_guesses = damage.check_size - damage.blank_count() - min_margin
   if max_guesses <= 0 {
     repair = unguessed else return :no_candidate
     proof if is_unguessed_right {
-      distance.is_the_only_one(declared.received, standings.block_of(hinted, repair))
+      distance.is_the_only_one(damage.received, standings.repaired_by(hinted, repair))
     }
 
-    return :won(Winner { repair, margin: declared.margin_of(repair), guesses: 0 })
+    return :repaired(Answer { repair, margin: damage.margin_of(repair), guesses: 0 })
   }
 
   // Nobody vouched for a blank, so changing one overrules nothing.
   var stakes = [u8(0); 256]
   for position, level in confidence {
-    stakes[position] = if declared.has_blank(u8(position)) { 0 } else { level }
+    stakes[position] = if damage.has_blank(u8(position)) { 0 } else { level }
   }
 
-  doubtful = least_trusted(declared, confidence, max_guesses, proof_only(hinted))
-  var damage = copy declared, contest = Contest()
+  doubtful = least_trusted(damage, confidence, max_guesses, proof_only(hinted))
+  var guessing = copy damage, contest = Contest()
   if unguessed is some(repair) {
     spec empty = contest
     contest.enter(repair, stakes)
@@ -191,15 +191,15 @@ fn search(declared: Damage, unguessed: Repair?, confidence: [u8], min_margin: Si
 
   for at, position in doubtful[..max_guesses] {
     // No byte is guessed twice.
-    invariant every later in at..max_guesses { not damage.has_blank(doubtful[later]) }
-    invariant damage.received == guessed(hinted, at)
-      and damage.blank_count() == declared.blank_count() + at
+    invariant every later in at..max_guesses { not guessing.has_blank(doubtful[later]) }
+    invariant guessing.received == guessed(hinted, at)
+      and guessing.blank_count() == damage.blank_count() + at
     invariant if is_unguessed_right {
       standings.is_fair(contest, hinted, at - (max_guesses - at) % 2)
     }
 
     prove order.is_next(hinted, at, position)
-    damage.add_blank(position)
+    guessing.add_blank(position)
 
     // Errors take check bytes in pairs. While there's an odd one over, the next guess is free, and
     // its try finds whatever this one would have.
@@ -208,7 +208,7 @@ fn search(declared: Damage, unguessed: Repair?, confidence: [u8], min_margin: Si
     proof standings.even_guess_is_try(hinted, at + 1, position)
 
     // While the leader is in reach, no other repair can be.
-    if contest.leader is some(leader) and damage.margin_of(leader) >= 0 {
+    if contest.leader is some(leader) and guessing.margin_of(leader) >= 0 {
       proof if is_unguessed_right {
         standings.leader_blocks_others(contest, hinted, at + 1, leader)
       }
@@ -217,7 +217,7 @@ fn search(declared: Damage, unguessed: Repair?, confidence: [u8], min_margin: Si
     }
 
     spec before = contest
-    if damage.solve(min_margin) is some(repair) {
+    if guessing.solve(min_margin) is some(repair) {
       contest.enter(repair, stakes)
       proof repairs.score_is_right(repair, hinted, stakes)
       proof if is_unguessed_right {
@@ -234,37 +234,37 @@ fn search(declared: Damage, unguessed: Repair?, confidence: [u8], min_margin: Si
   if contest.is_tied { return :tied }
 
   // A repair that needs no guess is reported with none, even if guesses would raise its margin.
-  margin = declared.margin_of(repair)
-  if margin >= 0 { return :won(Winner { repair, margin, guesses: 0 }) }
+  margin = damage.margin_of(repair)
+  if margin >= 0 { return :repaired(Answer { repair, margin, guesses: 0 }) }
 
-  winner = with_best_margin(repair, declared, doubtful[..max_guesses], proof_only(hinted))
+  answer = with_best_margin(repair, damage, doubtful[..max_guesses], proof_only(hinted))
   proof if is_unguessed_right {
     margins.best_of_all(
       hinted,
-      standings.block_of(hinted, repair),
-      winner.margin,
-      winner.guesses,
+      standings.repaired_by(hinted, repair),
+      answer.margin,
+      answer.guesses,
       max_guesses,
     )
   }
 
-  :won(winner)
+  :repaired(answer)
 }
 
 // Lists the first `count` positions that aren't blanks, by rising confidence and then by position.
 simd fn least_trusted(
-  declared: Damage,
+  damage: Damage,
   confidence: [u8],
   count: Size,
   hinted: ProofOnly<Hinted>,
 ) -> [u8; 256] {
-  require confidence.size == declared.block_size
-  require count <= declared.block_size - declared.blank_count()
-  proved require hinted.received == declared.received, hinted.confidence == confidence
+  require confidence.size == damage.block_size
+  require count <= damage.block_size - damage.blank_count()
+  proved require hinted.received == damage.received, hinted.confidence == confidence
   claim is_order(hinted, result, count)
-  claim guessed(hinted, count).blank_count() == declared.blank_count() + count
+  claim guessed(hinted, count).blank_count() == damage.blank_count() + count
   claim every i in 0..count {
-    result[i] < declared.block_size and not declared.has_blank(result[i])
+    result[i] < damage.block_size and not damage.has_blank(result[i])
   }
 
   claim every i in 0..count {
@@ -275,13 +275,13 @@ simd fn least_trusted(
   taken: u16 = 0xffff
   var keys = [taken; 256]
   for position, level in confidence {
-    invariant keys.count(key => key != taken) == position - declared.blanks_before(position)
+    invariant keys.count(key => key != taken) == position - damage.blanks_before(position)
     invariant every p in 0..256 {
-      keys[p] == if p < position { key_of(hinted, declared.received, p) } else { taken }
+      keys[p] == if p < position { key_of(hinted, damage.received, p) } else { taken }
     }
 
     key = u16(level) * 256 + u16(position)
-    keys[position] = if declared.has_blank(u8(position)) { taken } else { key }
+    keys[position] = if damage.has_blank(u8(position)) { taken } else { key }
   }
 
   proof order.starts_with_none(hinted)
@@ -289,13 +289,13 @@ simd fn least_trusted(
   for at in 0..count {
     invariant every p in 0..256 {
       if keys[p] != taken {
-        p < confidence.size and keys[p] % 256 == p and not declared.has_blank(u8(p))
+        p < confidence.size and keys[p] % 256 == p and not damage.has_blank(u8(p))
       }
     }
 
     invariant keys.count(key => key != taken) >= count - at
     invariant every p in 0..256 { keys[p] == key_of(hinted, guessed(hinted, at), p) }
-    invariant guessed(hinted, at).blank_count() == declared.blank_count() + at
+    invariant guessed(hinted, at).blank_count() == damage.blank_count() + at
 
     // The positions so far are the model's first guesses.
     invariant is_order(hinted, positions, at)
@@ -328,20 +328,20 @@ inline fn least_of(keys: [u16; 256]) -> u16 {
 // A right guess turns an error into a blank, which saves a check byte, and a wrong one wastes one.
 fn with_best_margin(
   repair: Repair,
-  declared: Damage,
+  damage: Damage,
   doubtful: [u8],
   hinted: ProofOnly<Hinted>,
-) -> Winner {
+) -> Answer {
   spec block = repair.applied_to(hinted.received.bytes)
-  require repair.fits(declared.block_size)
-  proved require hinted.received == declared.received
+  require repair.fits(damage.block_size)
+  proved require hinted.received == damage.received
   proved require is_order(hinted, doubtful, doubtful.size)
   claim result.repair == repair
   claim margins.is_best_up_to(hinted, block, result.margin, result.guesses, doubtful.size)
 
   proof order.starts_with_none(hinted)
-  var margin = declared.margin_of(repair)
-  var best = Winner { repair, margin, guesses: 0 }
+  var margin = damage.margin_of(repair)
+  var best = Answer { repair, margin, guesses: 0 }
   for at, position in doubtful {
     invariant margin == guessed(hinted, at).margin(block)
     invariant margins.is_best_up_to(hinted, block, best.margin, best.guesses, at)

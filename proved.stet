@@ -2,11 +2,12 @@
 // fail if model.stet had the wrong idea of a valid block, a margin, a lost byte or the order of
 // guesses. Nothing imports this file, which is only here for its proofs.
 import ./model { Framed, Hinted, Hints, as_received }
-import ./proofs/channel
+import ./proofs/blanks as declaring
 import ./proofs/distance
 import ./proofs/doubts
 import ./proofs/dropouts
 import ./proofs/fades
+import ./proofs/outcomes
 import ./reedsolomon { Codec, Depth, UnreadableFrame }
 
 // A byte that arrived wrong, and that wasn't declared a blank.
@@ -41,7 +42,7 @@ pub fn message_comes_back(
   }
 
   spec received = as_received(arrived, blanks, codec.check_size)
-  proof channel.no_more_than_declared(arrived, blanks, codec.check_size, blanks.size)
+  proof declaring.no_more_than_declared(arrived, blanks, codec.check_size, blanks.size)
   prove received.error_count(sent) == wrong_count(sent, arrived, blanks)
   spec is_within_limit = 2 * wrong_count(sent, arrived, blanks) + blanks.size <= codec.check_size
   proof_only(not is_within_limit or (is_plain_right and is_hinted_right))
@@ -82,7 +83,7 @@ pub fn right_hints_double_the_limit(
   prove received.error_count(sent) == wrong_count(sent, arrived, blanks)
   proof if are_hints_right and is_within_limit {
     doubts.right_hints_win(Hinted { received, confidence, min_margin }, sent)
-    channel.outcomes_differ(Hinted { received, confidence, min_margin }, sent)
+    outcomes.outcomes_differ(Hinted { received, confidence, min_margin }, sent)
   }
 
   proof_only(not (needs_hints and are_hints_right and is_within_limit) or is_right)
@@ -125,7 +126,7 @@ pub fn lost_bytes_are_blanks(
   proof if margin >= 0 { distance.is_the_only_one(received, sent) }
   spec is_certain = not is_mistaken and margin >= 0 and (margin >= min_margin or errors == 0)
   proof if margin >= 0 and errors == 0 {
-    channel.no_errors_wins(
+    outcomes.no_errors_wins(
       Hinted { received: as_received(arrived, blanks, codec.check_size), confidence, min_margin },
       sent,
     )

@@ -10,7 +10,7 @@ part frames
 
 import ./field
 import ./damage { Damage }
-import ./hints { Winner }
+import ./hints { Answer }
 import ./interleaving { Blanks }
 import ./model {
   Framed, Hinted, Hints, as_received, block_of, is_valid, is_well_formed, times, two_to,
@@ -364,14 +364,14 @@ pub fn Codec.decode_with_hints(
   }
 
   match hints.decide(damage, plain, confidence, min_margin) {
-    :won(winner) => {
+    :repaired(answer) => {
       proof lost.repair_is_final(
         hinted,
-        winner.repair.applied_to(block),
-        winner.margin,
-        winner.guesses,
+        answer.repair.applied_to(block),
+        answer.margin,
+        answer.guesses,
       )
-      @finish(edit block, winner.repair, winner.margin, winner.guesses)
+      @finish(edit block, answer.repair, answer.margin, answer.guesses)
     }
     :tied => fail Unreadable.tie
     :no_candidate => fail Unreadable.too_damaged

@@ -12,3 +12,11 @@ pub proof fn later_only_add(bytes: [u8], blanks: [u8], check_size: Int, count: I
   claim as_received(bytes, blanks[..count], check_size).blank_count()
     <= as_received(bytes, blanks, check_size).blank_count()
 }
+
+pub proof fn no_more_than_declared(bytes: [u8], blanks: [u8], check_size: Int, count: Int) {
+  require model.is_well_formed(bytes, blanks, check_size), 0 <= count <= blanks.size
+  decreases count
+  claim as_received(bytes, blanks[..count], check_size).blank_count() <= count
+
+  if count > 0 { no_more_than_declared(bytes, blanks, check_size, count - 1) }
+}

@@ -1,8 +1,8 @@
 // How a decode with hints ends when all the damage is in lost bytes and blanks.
 import ../model { Framed, Hinted, Received, block_of, is_declared }
-import ./channel
 import ./distance { blanks_before }
 import ./layout { place, share_size }
+import ./outcomes
 
 pub proof fn block_ends_well(hinted: Hinted, sent: [u8]) {
   spec lost = hinted.with_lost().received
@@ -19,7 +19,7 @@ pub proof fn block_ends_well(hinted: Hinted, sent: [u8]) {
     }
   }
 
-  channel.no_errors_wins(hinted, sent)
+  outcomes.no_errors_wins(hinted, sent)
   distance.is_the_only_one(lost, sent)
 }
 

@@ -7,14 +7,14 @@ import ./distance
 import ./margins { is_last, is_reached }
 import ./order { guessed, is_next }
 
-pub spec fn block_of(hinted: Hinted, repair: Repair) -> [u8] {
+pub spec fn repaired_by(hinted: Hinted, repair: Repair) -> [u8] {
   repair.applied_to(hinted.received.bytes)
 }
 
 // It's right about every block that's in reach with at most so many guesses.
 pub spec fn is_fair(held: Contest, hinted: Hinted, guesses: Int) -> Bool {
   leader = held.leader else return every block: List<u8> { not is_reached(hinted, block, guesses) }
-  leading = block_of(hinted, leader)
+  leading = repaired_by(hinted, leader)
   leader.fits(hinted.confidence.size)
     and is_reached(hinted, leading, guesses)
     and held.cost == hinted.overruled_by(leading)
@@ -67,10 +67,10 @@ pub proof fn finds_nothing_new(held: Contest, hinted: Hinted, guesses: Int) {
 
 pub proof fn leader_blocks_others(held: Contest, hinted: Hinted, guesses: Int, leader: Repair) {
   require is_fair(held, hinted, guesses - 2), is_try(hinted, guesses), held.leader == some(leader)
-  require guessed(hinted, guesses).margin(block_of(hinted, leader)) >= 0
+  require guessed(hinted, guesses).margin(repaired_by(hinted, leader)) >= 0
   claim is_fair(held, hinted, guesses)
 
-  distance.is_the_only_one(guessed(hinted, guesses), block_of(hinted, leader))
+  distance.is_the_only_one(guessed(hinted, guesses), repaired_by(hinted, leader))
 }
 
 pub proof fn entry_is_fair(
@@ -80,7 +80,7 @@ pub proof fn entry_is_fair(
   guesses: Int,
   entry: Repair,
 ) {
-  spec found = block_of(hinted, entry)
+  spec found = repaired_by(hinted, entry)
 
   require is_fair(before, hinted, guesses - 2),
     is_try(hinted, guesses),
@@ -103,7 +103,7 @@ pub proof fn entry_is_fair(
 pub proof fn is_final(held: Contest, hinted: Hinted, last: Int) {
   require is_fair(held, hinted, last), is_last(hinted, last)
   claim if held.leader is some(leader) {
-    if held.is_tied { hinted.is_tied() } else { hinted.is_won_by(block_of(hinted, leader)) }
+    if held.is_tied { hinted.is_tied() } else { hinted.is_won_by(repaired_by(hinted, leader)) }
   } else {
     hinted.has_no_candidate()
   }
@@ -140,7 +140,7 @@ pub proof fn starts_unguessed(hinted: Hinted) {
 }
 
 pub proof fn starts_with_one(after: Contest, before: Contest, hinted: Hinted, entry: Repair) {
-  spec found = block_of(hinted, entry)
+  spec found = repaired_by(hinted, entry)
 
   require hinted.needs_contest(), before.leader is none, entry.fits(hinted.confidence.size)
   require hinted.received.reaches(found, 0)

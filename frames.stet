@@ -353,7 +353,7 @@ fn Codec.read_block(
   plain = damage.solve(0)
   if plain is some(repair) and not has_lost {
     proof framing.is_plain_repair(framed, index, repair.applied_to(received.bytes))
-    return Answer { repair, margin: damage.margin_of(repair), guesses: 0 }
+    return Answer.unguessed(repair, damage)
   }
 
   // Most blocks don't get this far, so their hints are never gathered.

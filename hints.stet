@@ -1,6 +1,7 @@
 // Looks for repairs past the usual limit. A byte whose confidence is 0 is *lost*, and is a blank.
 // If that gives no repair with enough margin, this guesses that the least trusted of the others are
 // blanks too, which is Forney's generalized minimum distance decoding.
+import ./answer { Answer }
 import ./contest { Contest }
 import ./damage { Damage }
 import ./model { Hinted, Received }
@@ -14,16 +15,6 @@ import ./proofs/standings
 import ./repair { Repair, same_block_is_same_repair }
 
 must not panic
-
-// A repair, with its margin and the guesses that give it that.
-pub data Answer { repair: Repair, margin: Int, guesses: Size }
-
-// It's what a decode with these hints has to give.
-pub spec fn Answer.is_right(self, hinted: Hinted) -> Bool {
-  @repair.fits(hinted.confidence.size)
-    and hinted.ends_in_repair(@repair.applied_to(hinted.received.bytes), @margin, @guesses)
-    and @guesses <= hinted.received.check_size
-}
 
 pub type Outcome = repaired(Answer) | tied | no_candidate
 
@@ -73,8 +64,9 @@ internal fn decide(
     distance.is_the_only_one(damage.received, repair.applied_to(damage.received.bytes))
   }
 
-  if unguessed is some(repair) and damage.margin_of(repair) >= min_margin {
-    return :repaired(Answer { repair, margin: damage.margin_of(repair), guesses: 0 })
+  if unguessed is some(repair) {
+    answer = Answer.unguessed(repair, damage)
+    if answer.margin >= min_margin { return :repaired(answer) }
   }
 
   search(damage, unguessed, confidence, min_margin)
@@ -88,8 +80,8 @@ fn account_for(repair: Repair, declared: Damage, confidence: [u8], min_margin: S
   claim if declared.received.reaches(block, 0) { result.is_right(hinted) }
 
   // If it's still in reach with the lost bytes as blanks, no other repair can be.
-  margin = declared.margin_with_lost(repair, confidence)
-  if margin >= 0 { return Answer { repair, margin, guesses: 0 } }
+  unguessed = Answer { repair, margin: declared.margin_with_lost(repair, confidence), guesses: 0 }
+  if unguessed.margin >= 0 { return unguessed }
 
   proof if hinted.with_lost().received.blank_count() > declared.check_size {
     lost.too_many_blanks(hinted)
@@ -116,7 +108,7 @@ fn account_for(repair: Repair, declared: Damage, confidence: [u8], min_margin: S
   }
 
   // The lost bytes leave too few check bytes to support the repair, and its margin says so.
-  Answer { repair, margin, guesses: 0 }
+  unguessed
 }
 
 // Whether guessing would find this repair. Asking is much quicker than a search that doesn't.
@@ -171,7 +163,7 @@ fn search(damage: Damage, unguessed: Repair?, confidence: [u8], min_margin: Size
       distance.is_the_only_one(damage.received, standings.repaired_by(hinted, repair))
     }
 
-    return :repaired(Answer { repair, margin: damage.margin_of(repair), guesses: 0 })
+    return :repaired(Answer.unguessed(repair, damage))
   }
 
   // Nobody vouched for a blank, so changing one overrules nothing.
@@ -234,8 +226,8 @@ fn search(damage: Damage, unguessed: Repair?, confidence: [u8], min_margin: Size
   if contest.is_tied { return :tied }
 
   // A repair that needs no guess is reported with none, even if guesses would raise its margin.
-  margin = damage.margin_of(repair)
-  if margin >= 0 { return :repaired(Answer { repair, margin, guesses: 0 }) }
+  without_guesses = Answer.unguessed(repair, damage)
+  if without_guesses.margin >= 0 { return :repaired(without_guesses) }
 
   answer = with_best_margin(repair, damage, doubtful[..max_guesses], proof_only(hinted))
   proof if is_unguessed_right {
@@ -340,8 +332,8 @@ fn with_best_margin(
   claim margins.is_best_up_to(hinted, block, result.margin, result.guesses, doubtful.size)
 
   proof order.starts_with_none(hinted)
-  var margin = damage.margin_of(repair)
-  var best = Answer { repair, margin, guesses: 0 }
+  var best = Answer.unguessed(repair, damage)
+  var margin = best.margin
   for at, position in doubtful {
     invariant margin == guessed(hinted, at).margin(block)
     invariant margins.is_best_up_to(hinted, block, best.margin, best.guesses, at)

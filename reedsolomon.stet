@@ -8,9 +8,10 @@ pub module
 
 part frames
 
+import ./answer { Answer }
 import ./field
 import ./damage { Damage }
-import ./hints { Answer }
+import ./hints
 import ./interleaving { Blanks }
 import ./model {
   Framed, Hinted, Hints, as_received, block_of, is_valid, is_well_formed, times, two_to,
@@ -257,7 +258,7 @@ pub fn Codec.decode(self, edit block: [u8], blanks: [u8] = []) -> Decoded
   damage = @assess(block, blanks)
   repair = damage.solve(0) else fail Unreadable.too_damaged
   proof distance.is_the_only_one(received, repair.applied_to(block))
-  @finish(edit block, repair, damage.margin_of(repair), 0)
+  @finish(edit block, Answer.unguessed(repair, damage))
 }
 
 // Does what `decode` does, and if that fails, treats more and more of the least trusted bytes as
@@ -360,7 +361,7 @@ pub fn Codec.decode_with_hints(
   plain = damage.solve(0)
   if plain is some(repair) and not hints.has_lost(confidence) {
     proof distance.is_the_only_one(received, repair.applied_to(block))
-    return @finish(edit block, repair, damage.margin_of(repair), 0)
+    return @finish(edit block, Answer.unguessed(repair, damage))
   }
 
   match hints.decide(damage, plain, confidence, min_margin) {
@@ -371,7 +372,7 @@ pub fn Codec.decode_with_hints(
         answer.margin,
         answer.guesses,
       )
-      @finish(edit block, answer.repair, answer.margin, answer.guesses)
+      @finish(edit block, answer)
     }
     :tied => fail Unreadable.tie
     :no_candidate => fail Unreadable.too_damaged
@@ -410,11 +411,13 @@ fn Codec.assess(self, block: [u8], blanks: [u8]) -> Damage {
 }
 
 // The only place where decoding writes to the block. Nothing can fail after it.
-fn Codec.finish(self, edit block: [u8], repair: Repair, margin: Int, guesses: Size) -> Decoded {
-  require @check_size <= block.size <= max_block_size, repair.fits(block.size)
+fn Codec.finish(self, edit block: [u8], answer: Answer) -> Decoded {
+  require @check_size <= block.size <= max_block_size, answer.repair.fits(block.size)
   claim result.describes(old block, block, @check_size)
-  claim block == repair.applied_to(old block), result.margin == margin, result.guesses == guesses
+  claim block == answer.repair.applied_to(old block)
+  claim result.margin == answer.margin, result.guesses == answer.guesses
 
+  Answer { repair, margin, guesses } = answer
   repair.apply(edit block)
   message_size = block.size - @check_size
   var message_slots = [u8(0); max_block_size]

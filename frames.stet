@@ -186,7 +186,7 @@ pub fn Codec.decode_frame_with_hints(
   min_margin: Size,
   blanks: [u16] = [],
 ) -> DecodedFrame fails BadFrameInput | UnreadableFrame {
-  spec framed = @framed(old frame, depth, blanks, Trust { confidence, min_margin })
+  spec framed = @framed(old frame, depth, blanks, Trust(confidence, min_margin))
   claim every sent: List<u8> {
     if framed.reaches(sent) { succeeds and frame == sent }
   }
@@ -200,10 +200,8 @@ pub fn Codec.decode_frame_with_hints(
   claim terminates
 
   if confidence.size != frame.size { fail BadFrameInput.wrong_confidence_size }
-  @read_frame(edit frame, depth, blanks, Trust { confidence, min_margin })
+  @read_frame(edit frame, depth, blanks, Trust(confidence, min_margin))
 }
-
-data Trust { confidence: [u8], min_margin: Size }
 
 spec fn Codec.framed(self, bytes: [u8], depth: Depth, blanks: [u16], trust: Trust?) -> Framed {
   hints: Hints? = if trust is some(given) {
@@ -243,7 +241,6 @@ fn Codec.read_frame(
   }
 
   by_block = Blanks(blanks, depth)
-  has_lost = trust is some(given) and hints.has_lost(given.confidence)
   var decoded = DecodedFrame { message_size: frame.size - depth * @check_size, margin: @check_size }
   decoded.frame_slots[..frame.size].copy_from(frame)
   for index in 0..depth {
@@ -274,15 +271,7 @@ fn Codec.read_frame(
     invariant every margin in decoded.margins { decoded.margin <= margin }
     invariant decoded.guesses == decoded.guess_counts.sum() and decoded.guesses <= index * 255
 
-    found = @read_block(
-      frame,
-      depth,
-      index,
-      by_block,
-      trust,
-      has_lost,
-      proof_only(blanks),
-    ) catch reason {
+    found = @read_block(frame, depth, index, by_block, trust) catch reason {
       // One block that's past the limit rules out every frame that could have been sent.
       proof framing.failure_is_out_of_reach(framed, index)
       fail UnreadableFrame { block: index, reason }
@@ -312,7 +301,7 @@ fn Codec.read_frame(
   decoded
 }
 
-// Finds the repair that one block would get alone. `has_lost` is true of the frame as a whole.
+// Finds the answer that one block would get alone.
 fn Codec.read_block(
   self,
   frame: [u8],
@@ -320,17 +309,11 @@ fn Codec.read_block(
   index: Size,
   blanks: Blanks,
   trust: Trust?,
-  has_lost: Bool,
-  declared: ProofOnly<List<u16>>,
 ) -> Answer fails Unreadable {
-  spec framed = @framed(frame, depth, declared, trust)
+  spec framed = @framed(frame, depth, blanks.positions, trust)
   require index < depth, depth * @check_size <= frame.size <= depth * max_block_size
   require if trust is some(given) { given.confidence.size == frame.size }
-  proved require framed.is_well_formed()
-  proved require has_lost == (trust is some(given) and given.confidence.has(0))
-  proved require every at in 0..256 {
-    blanks.has(index, at) == model.is_declared(declared, depth, index, at)
-  }
+  proved require framed.is_well_formed(), blanks.depth == depth
 
   claim if succeeds {
     block = block_of(frame, depth, index)
@@ -350,21 +333,9 @@ fn Codec.read_block(
   proof framing.has_own_blanks(framed, index, own_blanks[..blank_count])
   proof if received.blank_count() > @check_size { framing.too_many_blanks(framed, index) }
   damage = @assess(block[..size], own_blanks[..blank_count]) catch BadInput(_) { never }
-  plain = damage.solve(0)
-  if plain is some(repair) and not has_lost {
-    proof framing.is_plain_repair(framed, index, repair.applied_to(received.bytes))
-    return Answer.unguessed(repair, damage)
-  }
-
-  // Most blocks don't get this far, so their hints are never gathered.
-  given = trust else fail Unreadable.too_damaged
-  var confidence = [u8(0); max_block_size]
-  _ = interleaving.gather(edit confidence, given.confidence, depth, index)
-  match hints.decide(damage, plain, confidence[..size], given.min_margin) {
-    :repaired(answer) => answer
-    :tied => fail Unreadable.tie
-    :no_candidate => fail Unreadable.too_damaged
-  }
+  given = trust else return plain_answer(damage)
+  proof layout.block_is_strided(given.confidence, depth, index)
+  with_hinted_answer(damage, given, depth, index, answer => answer)
 }
 
 // The only place where decoding writes to the frame. Nothing can fail after it.

@@ -13,30 +13,19 @@ import ./proofs/outcomes
 import ./proofs/repairs
 import ./proofs/standings
 import ./repair { Repair, same_block_is_same_repair }
+import ./trust { Trust }
 
 must not panic
 
 pub type Outcome = repaired(Answer) | tied | no_candidate
 
-// Whether any byte is lost. If none is, a plain repair needs nothing from the hints.
-pub fn has_lost(confidence: [u8]) -> Bool {
-  claim result == confidence.has(0)
-
-  confidence.find(0) is not none
-}
-
 // `declared` has the caller's own blanks, and `plain` is what plain decoding made of it.
 // If it were `pub`, every program that imports the package would have to prove its
 // `proved require`.
-internal fn decide(
-  declared: Damage,
-  plain: Repair?,
-  confidence: [u8],
-  min_margin: Size,
-) -> Outcome {
-  require confidence.size == declared.block_size
+internal fn decide(declared: Damage, plain: Repair?, trust: Trust) -> Outcome {
+  require trust.confidence.size == declared.block_size
   require if plain is some(repair) { repair.fits(declared.block_size) }
-  spec hinted = Hinted { received: declared.received, confidence, min_margin }
+  spec hinted = trust.about(declared.received)
   proved require if plain is none { declared.received.is_out_of_reach() }
 
   // As a `proved require`, this would break an importer's `must not panic`.
@@ -52,11 +41,17 @@ internal fn decide(
     }
   }
 
+  Trust { confidence, min_margin, has_lost } = trust
   if plain is some(repair) {
     return :repaired(account_for(repair, declared, confidence, min_margin))
   }
 
-  if not has_lost(confidence) { return search(declared, none, confidence, min_margin) }
+  if not has_lost { return search(declared, none, confidence, min_margin) }
+
+  // If there are too many lost bytes to be blanks, no guess could help.
+  proof if hinted.with_lost().received.blank_count() > declared.check_size {
+    lost.too_many_blanks(hinted)
+  }
 
   damage = declared.with_lost(confidence) else return :no_candidate
   unguessed = damage.solve(0)

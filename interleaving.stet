@@ -68,41 +68,54 @@ pub inline fn scatter_checks(
 
 // A frame's blanks, sorted into their blocks in one pass, so that no block has to search them all.
 // Each block has a bit for each of its positions.
-pub type Blanks { words: [[u64; 4]; max_depth] }
+pub type Blanks {
+  words: Words,
+  // What they were sorted from. Only proofs see these.
+  pub readonly positions: ProofOnly<List<u16>>,
+  pub readonly depth: ProofOnly<Depth>,
+}
+  claim marks_just(@words, @positions, @depth)
 
-pub spec fn Blanks.has(self, index: Int, at: Int) -> Bool {
-  0 <= index < max_depth and 0 <= at < 256 and has_bit(@words[index][at / 64], at % 64)
+type Words = [[u64; 4]; max_depth]
+
+spec fn is_marked(words: Words, index: Int, at: Int) -> Bool {
+  0 <= index < max_depth and 0 <= at < 256 and has_bit(words[index][at / 64], at % 64)
+}
+
+spec fn marks_just(words: Words, positions: [u16], depth: Depth) -> Bool {
+  every index in 0..depth {
+    every at in 0..256 {
+      is_marked(words, index, at) == is_declared(positions, depth, index, at)
+    }
+  }
 }
 
 pub fn Blanks.new(positions: [u16], depth: Depth) -> Blanks {
   require every position in positions { position < depth * field.period }
-  claim every index in 0..depth {
-    every at in 0..256 {
-      result.has(index, at) == is_declared(positions, depth, index, at)
-    }
-  }
+  claim result.positions == positions, result.depth == depth
 
   proof bits.zero_has_none()
-  var blanks = Blanks { words: [[0; 4]; max_depth] }
+  var words: Words = [[0; 4]; max_depth]
   for done, position in positions {
-    invariant every index in 0..depth {
-      every at in 0..256 {
-        blanks.has(index, at) == is_declared(positions[..done], depth, index, at)
-      }
-    }
+    invariant marks_just(words, positions[..done], depth)
 
     at = position / depth
-    proof bits.sets_bit(blanks.words[position % depth][at / 64], at % 64)
-    blanks.words[position % depth][at / 64] |= u64(1) << (at % 64)
+    proof bits.sets_bit(words[position % depth][at / 64], at % 64)
+    words[position % depth][at / 64] |= u64(1) << (at % 64)
   }
 
-  blanks
+  Blanks { words, positions: proof_only(positions), depth: proof_only(depth) }
 }
 
 // Lists the positions of one block's blanks in that block, and returns how many there are.
 pub fn Blanks.list(self, edit slots: [u8; 256], index: Size) -> Size {
   require index < max_depth
-  claim result <= 256 and every at: u8 { slots[..result].has(at) == @has(index, at) }
+  claim result <= 256
+  claim if index < @depth {
+    every at: u8 {
+      slots[..result].has(at) == is_declared(@positions, @depth, index, at)
+    }
+  }
 
   var count = 0
   for number, word in @words[index] {
@@ -118,7 +131,7 @@ pub fn Blanks.list(self, edit slots: [u8; 256], index: Size) -> Size {
 
       invariant every at: u8 {
         slots[..count].has(at)
-          == (@has(index, at)
+          == (is_marked(@words, index, at)
             and (at / 64 < number or (at / 64 == number and not has_bit(rest, at % 64))))
       }
 

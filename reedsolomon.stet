@@ -26,6 +26,7 @@ import ./proofs/lost
 import ./repair { Repair }
 import ./room { Room }
 import ./rows { Row }
+import ./trust { Trust }
 
 must not panic
 
@@ -255,10 +256,9 @@ pub fn Codec.decode(self, edit block: [u8], blanks: [u8] = []) -> Decoded
   claim never allocates
   claim terminates
 
-  damage = @assess(block, blanks)
-  repair = damage.solve(0) else fail Unreadable.too_damaged
-  proof distance.is_the_only_one(received, repair.applied_to(block))
-  @finish(edit block, Answer.unguessed(repair, damage))
+  answer = plain_answer(@assess(block, blanks))
+  proof distance.is_the_only_one(received, answer.repair.applied_to(block))
+  @finish(edit block, answer)
 }
 
 // Does what `decode` does, and if that fails, treats more and more of the least trusted bytes as
@@ -357,25 +357,72 @@ pub fn Codec.decode_with_hints(
   proof if is_good_input and received.blank_count() > @check_size { lost.too_many_blanks(hinted) }
   proof if is_good_input and not confidence.has(0) { lost.none_is_lost(hinted) }
 
-  damage = @assess(block, blanks)
-  plain = damage.solve(0)
-  if plain is some(repair) and not hints.has_lost(confidence) {
-    proof distance.is_the_only_one(received, repair.applied_to(block))
-    return @finish(edit block, Answer.unguessed(repair, damage))
+  // A block alone is the only block of a frame of depth 1.
+  proof layout.only_block_is_frame(confidence)
+  with_hinted_answer(@assess(block, blanks), Trust(confidence, min_margin), 1, 0, answer => {
+    proof lost.repair_is_final(
+      hinted,
+      answer.repair.applied_to(block),
+      answer.margin,
+      answer.guesses,
+    )
+    @finish(edit block, answer)
+  })
+}
+
+// One block's answer without hints, whether it's alone or in a frame.
+inline fn plain_answer(damage: Damage) -> Answer fails Unreadable {
+  spec received = damage.received
+  claim if succeeds {
+    block = result.repair.applied_to(received.bytes)
+    result.repair.fits(damage.block_size)
+      and received.reaches(block, 0)
+      and result.margin == received.margin(block)
+      and result.guesses == 0
+  } else {
+    fails :too_damaged and received.is_out_of_reach()
   }
 
-  match hints.decide(damage, plain, confidence, min_margin) {
-    :repaired(answer) => {
-      proof lost.repair_is_final(
-        hinted,
-        answer.repair.applied_to(block),
-        answer.margin,
-        answer.guesses,
-      )
-      @finish(edit block, answer)
-    }
-    :tied => fail Unreadable.tie
-    :no_candidate => fail Unreadable.too_damaged
+  repair = damage.solve(0) else fail :too_damaged
+  Answer.unguessed(repair, damage)
+}
+
+// Works out one block's answer with hints, and gives it to `use`. It's block `index` of the frame
+// that `trust` is about. Returning the answer would copy it, which slows a short block by a tenth.
+inline fn with_hinted_answer<R: Owned>(
+  damage: Damage,
+  trust: Trust,
+  depth: Depth,
+  index: Size,
+  use: fn(Answer) -> R,
+) -> R fails Unreadable {
+  require index < depth, trust.confidence.size <= depth * max_block_size
+  spec confidence = block_of(trust.confidence, depth, index)
+  spec hinted = Hinted { received: damage.received, confidence, min_margin: trust.min_margin }
+  proved require confidence.size == damage.block_size
+
+  proof layout.block_is_strided(trust.confidence, depth, index)
+
+  // Most blocks end here, so their own hints are never gathered.
+  plain = damage.solve(0)
+  if plain is some(repair) and not trust.has_lost {
+    proof lost.plain_repair_stands(hinted, repair.applied_to(damage.received.bytes))
+    return use(Answer.unguessed(repair, damage))
+  }
+
+  proof layout.only_block_is_frame(trust.confidence)
+  var slots = [u8(0); max_block_size]
+  own_trust = if depth == 1 {
+    trust
+  } else {
+    size = interleaving.gather(edit slots, trust.confidence, depth, index)
+    Trust(slots[..size], trust.min_margin)
+  }
+
+  match hints.decide(damage, plain, own_trust) {
+    :repaired(answer) => use(answer)
+    :tied => fail :tie
+    :no_candidate => fail :too_damaged
   }
 }
 

@@ -28,19 +28,6 @@ pub proof fn too_many_blanks(framed: Framed, index: Int) {
   if framed.hinted(index) is some(hinted) { lost.too_many_blanks(hinted) }
 }
 
-pub proof fn is_plain_repair(framed: Framed, index: Int, block: [u8]) {
-  require framed.is_well_formed(), 0 <= index < framed.depth
-  require framed.received(index).reaches(block, 0)
-  require if framed.hints is some(given) { not given.confidence.has(0) }
-  claim framed.is_repaired(index, block, framed.received(index).margin(block), 0)
-
-  if framed.hints is some(given) {
-    layout.block_is_strided(given.confidence, framed.depth, index)
-  }
-
-  if framed.hinted(index) is some(hinted) { lost.plain_repair_stands(hinted, block) }
-}
-
 pub proof fn repair_is_no_failure(
   framed: Framed,
   index: Int,

@@ -19,6 +19,15 @@ must not panic
 
 pub type Outcome = repaired(Answer) | tied | no_candidate
 
+// It's the repair that's in reach with no guess, or none if no repair is.
+spec fn is_unguessed(unguessed: Repair?, received: Received) -> Bool {
+  if unguessed is some(repair) {
+    received.reaches(repair.applied_to(received.bytes), 0)
+  } else {
+    received.is_out_of_reach()
+  }
+}
+
 // `declared` has the caller's own blanks, and `plain` is what plain decoding made of it.
 // If it were `pub`, every program that imports the package would have to prove its
 // `proved require`.
@@ -26,56 +35,40 @@ internal fn decide(declared: Damage, plain: Repair?, trust: Trust) -> Outcome {
   require trust.confidence.size == declared.block_size
   require if plain is some(repair) { repair.fits(declared.block_size) }
   spec hinted = trust.about(declared.received)
-  proved require if plain is none { declared.received.is_out_of_reach() }
-
-  // As a `proved require`, this would break an importer's `must not panic`.
-  spec is_plain_right = if plain is some(repair) {
-    declared.received.reaches(repair.applied_to(declared.received.bytes), 0)
+  proved require is_unguessed(plain, declared.received)
+  claim match result {
+    :repaired(answer) => answer.is_right(hinted)
+    :tied => hinted.ends_in_tie()
+    :no_candidate => hinted.ends_too_damaged()
   }
 
-  claim if is_plain_right {
-    match result {
-      :repaired(answer) => answer.is_right(hinted)
-      :tied => hinted.ends_in_tie()
-      :no_candidate => hinted.ends_too_damaged()
-    }
-  }
+  if plain is some(repair) { return :repaired(account_for(repair, declared, trust)) }
 
-  Trust { confidence, min_margin, has_lost } = trust
-  if plain is some(repair) {
-    return :repaired(account_for(repair, declared, confidence, min_margin))
-  }
-
-  if not has_lost { return search(declared, none, confidence, min_margin) }
+  if not trust.has_lost { return settle(declared, none, trust) }
 
   // If there are too many lost bytes to be blanks, no guess could help.
   proof if hinted.with_lost().received.blank_count() > declared.check_size {
     lost.too_many_blanks(hinted)
   }
 
-  damage = declared.with_lost(confidence) else return :no_candidate
-  unguessed = damage.solve(0)
-  proof if unguessed is some(repair) {
-    distance.is_the_only_one(damage.received, repair.applied_to(damage.received.bytes))
-  }
-
-  if unguessed is some(repair) {
-    answer = Answer.unguessed(repair, damage)
-    if answer.margin >= min_margin { return :repaired(answer) }
-  }
-
-  search(damage, unguessed, confidence, min_margin)
+  damage = declared.with_lost(trust.confidence) else return :no_candidate
+  settle(damage, damage.solve(0), trust)
 }
 
 // A plain repair stands whatever the hints say. The lost bytes only change its margin and guesses.
-fn account_for(repair: Repair, declared: Damage, confidence: [u8], min_margin: Size) -> Answer {
-  require confidence.size == declared.block_size, repair.fits(declared.block_size)
-  spec hinted = Hinted { received: declared.received, confidence, min_margin }
+fn account_for(repair: Repair, declared: Damage, trust: Trust) -> Answer {
+  require trust.confidence.size == declared.block_size, repair.fits(declared.block_size)
+  spec hinted = trust.about(declared.received)
   spec block = repair.applied_to(declared.received.bytes)
   claim if declared.received.reaches(block, 0) { result.is_right(hinted) }
 
   // If it's still in reach with the lost bytes as blanks, no other repair can be.
-  unguessed = Answer { repair, margin: declared.margin_with_lost(repair, confidence), guesses: 0 }
+  unguessed = Answer {
+    repair,
+    margin: declared.margin_with_lost(repair, trust.confidence),
+    guesses: 0,
+  }
+
   if unguessed.margin >= 0 { return unguessed }
 
   proof if hinted.with_lost().received.blank_count() > declared.check_size {
@@ -94,10 +87,10 @@ fn account_for(repair: Repair, declared: Damage, confidence: [u8], min_margin: S
     same_block_is_same_repair(other, repair, declared.received.bytes)
   }
 
-  if declared.with_lost(confidence) is some(damage)
-      and is_candidate(repair, damage, confidence, min_margin)
+  if declared.with_lost(trust.confidence) is some(damage)
+      and is_candidate(repair, damage, trust)
       and damage.solve(0) is none
-      and search(damage, none, confidence, min_margin) is :repaired(answer)
+      and search(damage, none, trust) is :repaired(answer)
       and answer.repair == repair {
     return answer
   }
@@ -107,135 +100,194 @@ fn account_for(repair: Repair, declared: Damage, confidence: [u8], min_margin: S
 }
 
 // Whether guessing would find this repair. Asking is much quicker than a search that doesn't.
-fn is_candidate(repair: Repair, damage: Damage, confidence: [u8], min_margin: Size) -> Bool {
-  require confidence.size == damage.block_size, repair.fits(damage.block_size)
+fn is_candidate(repair: Repair, damage: Damage, trust: Trust) -> Bool {
+  require trust.confidence.size == damage.block_size, repair.fits(damage.block_size)
 
-  spec hinted = Hinted { received: damage.received, confidence, min_margin }
+  spec hinted = trust.about(damage.received)
   spec block = repair.applied_to(damage.received.bytes)
   claim if hinted.is_candidate(block) and damage.received.is_out_of_reach() { result }
 
-  max_guesses = max(0, damage.check_size - damage.blank_count() - min_margin)
-  doubtful = least_trusted(damage, confidence, max_guesses, proof_only(hinted))
-  proof margins.reaches_every_candidate(hinted, block, max_guesses)
-  with_best_margin(repair, damage, doubtful[..max_guesses], proof_only(hinted)).margin >= min_margin
+  count = max_guesses(damage, trust)
+  doubtful = least_trusted(damage, trust.confidence, count, proof_only(hinted))
+  proof margins.reaches_every_candidate(hinted, block, count)
+  var answer = Answer.unguessed(repair, damage)
+  raise_margin(edit answer, doubtful[..count], proof_only(hinted))
+  answer.margin >= trust.min_margin
 }
 
-// `damage` has every blank that isn't a guess, and `unguessed` is the repair that's in reach with
-// just those, if there is one. It leaves less than `min_margin`, so it competes with the guesses.
-fn search(damage: Damage, unguessed: Repair?, confidence: [u8], min_margin: Size) -> Outcome {
-  require confidence.size == damage.block_size
+// Each guess takes a check byte, and the minimum margin has to be left.
+fn max_guesses(damage: Damage, trust: Trust) -> Size {
+  max(0, damage.check_size - damage.blank_count() - trust.min_margin)
+}
+
+// For a block that plain decoding can't repair. `damage` has the lost bytes as blanks too.
+inline fn settle(damage: Damage, unguessed: Repair?, trust: Trust) -> Outcome {
+  require trust.confidence.size == damage.block_size
   require if unguessed is some(repair) { repair.fits(damage.block_size) }
-  spec hinted = Hinted { received: damage.received, confidence, min_margin }
-  proved require hinted.needs_contest()
-
-  // As a `proved require`, this would break an importer's `must not panic`.
-  spec is_unguessed_right = if unguessed is some(repair) {
-    damage.received.reaches(repair.applied_to(damage.received.bytes), 0)
-  } else {
-    damage.received.is_out_of_reach()
+  proved require is_unguessed(unguessed, damage.received)
+  spec hinted = trust.about(damage.received)
+  claim match result {
+    :repaired(answer) => {
+      block = answer.repair.applied_to(damage.received.bytes)
+      answer.repair.fits(damage.block_size)
+        and hinted.leads_to(block)
+        and hinted.reports(block, answer.margin, answer.guesses)
+        and answer.guesses <= damage.check_size
+    }
+    :tied => hinted.needs_contest() and hinted.is_tied()
+    :no_candidate => hinted.has_no_candidate()
   }
 
-  claim if is_unguessed_right {
-    match result {
-      :repaired(answer) => {
-        block = answer.repair.applied_to(damage.received.bytes)
-        answer.repair.fits(damage.block_size)
-          and hinted.is_won_by(block)
-          and hinted.reports(block, answer.margin, answer.guesses)
-          and answer.guesses <= damage.check_size
-      }
-      :tied => hinted.is_tied()
-      :no_candidate => hinted.has_no_candidate()
+  proof if hinted.needs_contest() { standings.starts_unguessed(hinted) }
+
+  // A repair that needs no guess is taken if it leaves the minimum margin, or can have no rival.
+  can_guess = max_guesses(damage, trust) > 0
+  if unguessed is some(repair) {
+    proof distance.is_the_only_one(damage.received, standings.repaired_by(hinted, repair))
+    if not can_guess or damage.margin_of(repair) >= trust.min_margin {
+      return :repaired(Answer.unguessed(repair, damage))
     }
   }
 
-  proof standings.starts_unguessed(hinted)
+  if can_guess { search(damage, unguessed, trust) } else { :no_candidate }
+}
 
-  max_guesses = damage.check_size - damage.blank_count() - min_margin
-  if max_guesses <= 0 {
-    repair = unguessed else return :no_candidate
-    proof if is_unguessed_right {
-      distance.is_the_only_one(damage.received, standings.repaired_by(hinted, repair))
+// Finds the candidate that overrules the least confidence, among the guessed ones and `unguessed`.
+fn search(damage: Damage, unguessed: Repair?, trust: Trust) -> Outcome {
+  require trust.confidence.size == damage.block_size
+  require if unguessed is some(repair) { repair.fits(damage.block_size) }
+  spec hinted = trust.about(damage.received)
+  proved require is_unguessed(unguessed, damage.received), hinted.needs_contest()
+  claim match result {
+    :repaired(answer) => {
+      block = answer.repair.applied_to(damage.received.bytes)
+      answer.repair.fits(damage.block_size)
+        and hinted.is_won_by(block)
+        and hinted.reports(block, answer.margin, answer.guesses)
+        and answer.guesses <= damage.check_size
     }
-
-    return :repaired(Answer.unguessed(repair, damage))
+    :tied => hinted.is_tied()
+    :no_candidate => hinted.has_no_candidate()
   }
 
-  // Nobody vouched for a blank, so changing one overrules nothing.
+  stakes = stakes_of(damage, trust)
+  var contest = open_contest(unguessed, stakes, proof_only(hinted))
+  count = max_guesses(damage, trust)
+  doubtful = least_trusted(damage, trust.confidence, count, proof_only(hinted))
+  enter_guesses(edit contest, damage, doubtful[..count], stakes, trust)
+
+  proof standings.is_final(contest, hinted, count)
+  winner = contest.leader else return :no_candidate
+  if contest.is_tied { return :tied }
+  :repaired(report(winner, damage, doubtful[..count], proof_only(hinted)))
+}
+
+// What changing each byte would overrule. Nobody vouched for a blank, so there it's nothing.
+inline fn stakes_of(damage: Damage, trust: Trust) -> [u8; 256] {
+  require trust.confidence.size == damage.block_size
+  claim repairs.are_stakes(result, trust.about(damage.received), 255)
+
   var stakes = [u8(0); 256]
-  for position, level in confidence {
+  for position, level in trust.confidence {
     stakes[position] = if damage.has_blank(u8(position)) { 0 } else { level }
   }
 
-  doubtful = least_trusted(damage, confidence, max_guesses, proof_only(hinted))
-  var guessing = copy damage, contest = Contest()
+  stakes
+}
+
+// The contest as it stands before any guess.
+inline fn open_contest(
+  unguessed: Repair?,
+  stakes: [u8; 256],
+  hinted: ProofOnly<Hinted>,
+) -> Contest {
+  proved require is_unguessed(unguessed, hinted.received), hinted.needs_contest()
+  proved require repairs.are_stakes(stakes, hinted, 255)
+  proved require if unguessed is some(repair) { repair.is_before(hinted.confidence.size) }
+  claim standings.is_fair(result, hinted, 0) and standings.is_fair(result, hinted, -1)
+
+  proof standings.starts_unguessed(hinted)
+  var contest = Contest()
   if unguessed is some(repair) {
     spec empty = contest
     contest.enter(repair, stakes)
     proof repairs.score_is_right(repair, hinted, stakes)
-    proof if is_unguessed_right { standings.starts_with_one(contest, empty, hinted, repair) }
+    proof standings.starts_with_one(contest, empty, hinted, repair)
   }
 
-  for at, position in doubtful[..max_guesses] {
-    // No byte is guessed twice.
-    invariant every later in at..max_guesses { not guessing.has_blank(doubtful[later]) }
+  contest
+}
+
+// Makes a blank of each doubtful byte in turn, and enters every repair that comes into reach.
+inline fn enter_guesses(
+  edit contest: Contest,
+  damage: Damage,
+  doubtful: [u8],
+  stakes: [u8; 256],
+  trust: Trust,
+) {
+  require trust.confidence.size == damage.block_size, doubtful.size == max_guesses(damage, trust)
+  spec hinted = trust.about(damage.received)
+  proved require is_order(hinted, doubtful, doubtful.size), repairs.are_stakes(stakes, hinted, 255)
+  proved require standings.is_fair(contest, hinted, -(doubtful.size % 2))
+  claim standings.is_fair(contest, hinted, doubtful.size)
+
+  proof order.starts_with_none(hinted)
+  var guessing = copy damage
+  for at, position in doubtful {
     invariant guessing.received == guessed(hinted, at)
       and guessing.blank_count() == damage.blank_count() + at
-    invariant if is_unguessed_right {
-      standings.is_fair(contest, hinted, at - (max_guesses - at) % 2)
-    }
+    invariant standings.is_fair(contest, hinted, at - (doubtful.size - at) % 2)
 
     prove order.is_next(hinted, at, position)
     guessing.add_blank(position)
 
     // Errors take check bytes in pairs. While there's an odd one over, the next guess is free, and
     // its try finds whatever this one would have.
-    if (max_guesses - at - 1) % 2 == 1 { continue }
+    if (doubtful.size - at - 1) % 2 == 1 { continue }
 
     proof standings.even_guess_is_try(hinted, at + 1, position)
 
     // While the leader is in reach, no other repair can be.
     if contest.leader is some(leader) and guessing.margin_of(leader) >= 0 {
-      proof if is_unguessed_right {
-        standings.leader_blocks_others(contest, hinted, at + 1, leader)
-      }
-
+      proof standings.leader_blocks_others(contest, hinted, at + 1, leader)
       continue
     }
 
     spec before = contest
-    if guessing.solve(min_margin) is some(repair) {
+    if guessing.solve(trust.min_margin) is some(repair) {
       contest.enter(repair, stakes)
       proof repairs.score_is_right(repair, hinted, stakes)
-      proof if is_unguessed_right {
-        standings.entry_is_fair(contest, before, hinted, at + 1, repair)
-      }
+      proof standings.entry_is_fair(contest, before, hinted, at + 1, repair)
     } else {
       // A try that finds nothing leaves the standings right.
-      proof if is_unguessed_right { standings.finds_nothing_new(contest, hinted, at + 1) }
+      proof standings.finds_nothing_new(contest, hinted, at + 1)
     }
   }
+}
 
-  proof if is_unguessed_right { standings.is_final(contest, hinted, max_guesses) }
-  repair = contest.leader else return :no_candidate
-  if contest.is_tied { return :tied }
+// A winner that needs no guess is reported with none, even if guesses would raise its margin.
+inline fn report(
+  winner: Repair,
+  damage: Damage,
+  doubtful: [u8],
+  hinted: ProofOnly<Hinted>,
+) -> Answer {
+  require winner.fits(damage.block_size)
+  spec block = standings.repaired_by(hinted, winner)
+  proved require hinted.received == damage.received, is_order(hinted, doubtful, doubtful.size)
+  proved require margins.is_last(hinted, doubtful.size),
+    margins.is_reached(hinted, block, doubtful.size)
+  claim result.repair == winner and result.guesses <= doubtful.size
+  claim hinted.reports(block, result.margin, result.guesses)
 
-  // A repair that needs no guess is reported with none, even if guesses would raise its margin.
-  without_guesses = Answer.unguessed(repair, damage)
-  if without_guesses.margin >= 0 { return :repaired(without_guesses) }
-
-  answer = with_best_margin(repair, damage, doubtful[..max_guesses], proof_only(hinted))
-  proof if is_unguessed_right {
-    margins.best_of_all(
-      hinted,
-      standings.repaired_by(hinted, repair),
-      answer.margin,
-      answer.guesses,
-      max_guesses,
-    )
+  var answer = Answer.unguessed(winner, damage)
+  if answer.margin < 0 {
+    raise_margin(edit answer, doubtful, hinted)
+    proof margins.best_of_all(hinted, block, answer.margin, answer.guesses, doubtful.size)
   }
 
-  :repaired(answer)
+  answer
 }
 
 // Lists the first `count` positions that aren't blanks, by rising confidence and then by position.
@@ -312,35 +364,27 @@ inline fn least_of(keys: [u16; 256]) -> u16 {
   least
 }
 
-// A right guess turns an error into a blank, which saves a check byte, and a wrong one wastes one.
-fn with_best_margin(
-  repair: Repair,
-  damage: Damage,
-  doubtful: [u8],
-  hinted: ProofOnly<Hinted>,
-) -> Answer {
-  spec block = repair.applied_to(hinted.received.bytes)
-  require repair.fits(damage.block_size)
-  proved require hinted.received == damage.received
+// Gives an answer that has no guesses the number of them that leaves it the most margin. A right
+// guess turns an error into a blank, which saves a check byte, and a wrong one wastes one.
+fn raise_margin(edit answer: Answer, doubtful: [u8], hinted: ProofOnly<Hinted>) {
+  spec block = (old answer).repair.applied_to(hinted.received.bytes)
+  proved require answer.guesses == 0, answer.margin == hinted.received.margin(block)
   proved require is_order(hinted, doubtful, doubtful.size)
-  claim result.repair == repair
-  claim margins.is_best_up_to(hinted, block, result.margin, result.guesses, doubtful.size)
+  claim answer.repair == (old answer).repair
+  claim margins.is_best_up_to(hinted, block, answer.margin, answer.guesses, doubtful.size)
 
   proof order.starts_with_none(hinted)
-  var best = Answer.unguessed(repair, damage)
-  var margin = best.margin
+  var margin = answer.margin
   for at, position in doubtful {
     invariant margin == guessed(hinted, at).margin(block)
-    invariant margins.is_best_up_to(hinted, block, best.margin, best.guesses, at)
+    invariant margins.is_best_up_to(hinted, block, answer.margin, answer.guesses, at)
 
+    is_right = answer.repair.positions().has(position)
     proof margins.one_guess(hinted, block, at, position)
-    prove repair.positions().has(position) == (repair.flips_at(position) != 0)
-    prove block[position] == hinted.received.bytes[position] ^ repair.flips_at(position)
-    prove repair.positions().has(position)
-      == (hinted.received.bytes[position] != model.term(block, position))
-    margin += if repair.positions().has(position) { 1 } else { -1 }
-    if margin > best.margin { (best.margin, best.guesses) = (margin, at + 1) }
+    prove is_right == (answer.repair.flips_at(position) != 0)
+    prove block[position] == hinted.received.bytes[position] ^ answer.repair.flips_at(position)
+    prove is_right == (hinted.received.bytes[position] != model.term(block, position))
+    margin += if is_right { 1 } else { -1 }
+    if margin > answer.margin { (answer.margin, answer.guesses) = (margin, at + 1) }
   }
-
-  best
 }

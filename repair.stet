@@ -32,12 +32,12 @@ pub fn Repair.new() -> Repair {
 pub spec fn Repair.flips_at(self, at: Int) -> u8 {
   opaque
 
-  claim (result != 0) == any position in @positions() { position == at }
+  claim (result != 0) == any position in @position_slots[..@size] { position == at }
   claim every i in 0..@size {
     if @position_slots[i] == at { result == @flip_slots[i] }
   }
 
-  i = @positions().find_where(position => position == at) else return 0
+  i = @position_slots[..@size].find_where(position => position == at) else return 0
   @flip_slots[i]
 }
 
@@ -63,6 +63,11 @@ pub fn Repair.fits(self, end: Size) -> Bool {
   claim result == every position in @positions() { position < end }
 
   @size == 0 or @position_slots[@size - 1] < end
+}
+
+// The same for a `proved require`, where calling `fits` would break an importer's `must not panic`.
+pub spec fn Repair.is_before(self, end: Int) -> Bool {
+  every position in @position_slots[..@size] { position < end }
 }
 
 pub fn Repair.add(edit self, position: u8, flips: u8) {

@@ -15,7 +15,7 @@ pub spec fn repaired_by(hinted: Hinted, repair: Repair) -> [u8] {
 pub spec fn is_fair(held: Contest, hinted: Hinted, guesses: Int) -> Bool {
   leader = held.leader else return every block: List<u8> { not is_reached(hinted, block, guesses) }
   leading = repaired_by(hinted, leader)
-  leader.fits(hinted.confidence.size)
+  leader.is_before(hinted.confidence.size)
     and is_reached(hinted, leading, guesses)
     and held.cost == hinted.overruled_by(leading)
     and (every block: List<u8> {

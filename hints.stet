@@ -55,48 +55,45 @@ internal fn decide(declared: Damage, plain: Repair?, trust: Trust) -> Outcome {
   settle(damage, damage.solve(0), trust)
 }
 
-// A plain repair stands whatever the hints say. The lost bytes only change its margin and guesses.
+// A plain repair stands whatever the hints say. It has no guesses, and the margin that the lost
+// bytes leave it. If that's below 0, they leave too few check bytes to support the repair.
 fn account_for(repair: Repair, declared: Damage, trust: Trust) -> Answer {
   require trust.confidence.size == declared.block_size, repair.fits(declared.block_size)
+  proved require declared.received.reaches(repair.applied_to(declared.received.bytes), 0)
+  claim result.is_right(trust.about(declared.received))
+
+  // With a margin of 0 or more it's still in reach, so there would be no guessing.
+  margin = declared.margin_with_lost(repair, trust.confidence)
+  if margin < 0 and as_guessed_winner(repair, declared, trust) is some(answer) { return answer }
+  Answer { repair, margin, guesses: 0 }
+}
+
+// The one exception to that rule for the margin. A 0 on a good byte wastes a check byte, which can
+// take a right repair's margin below 0. But if counting the lost bytes as blanks gives no repair,
+// and this one then wins among the guesses, the hints support it, and it has a winner's margin.
+inline fn as_guessed_winner(repair: Repair, declared: Damage, trust: Trust) -> Answer? {
+  require trust.confidence.size == declared.block_size, repair.fits(declared.block_size)
   spec hinted = trust.about(declared.received)
+  spec with_lost = hinted.with_lost()
   spec block = repair.applied_to(declared.received.bytes)
-  claim if declared.received.reaches(block, 0) { result.is_right(hinted) }
-
-  // If it's still in reach with the lost bytes as blanks, no other repair can be.
-  unguessed = Answer {
-    repair,
-    margin: declared.margin_with_lost(repair, trust.confidence),
-    guesses: 0,
+  claim (result is not none)
+    == (with_lost.received.is_out_of_reach() and with_lost.is_won_by(block))
+  claim if result is some(answer) {
+    answer.repair == repair
+      and with_lost.reports(block, answer.margin, answer.guesses)
+      and answer.guesses <= declared.check_size
   }
 
-  if unguessed.margin >= 0 { return unguessed }
+  proof if with_lost.received.blank_count() > declared.check_size { lost.too_many_blanks(hinted) }
+  proof if with_lost.is_won_by(block) { outcomes.outcomes_differ(with_lost, block) }
 
-  proof if hinted.with_lost().received.blank_count() > declared.check_size {
-    lost.too_many_blanks(hinted)
-  }
+  damage = try declared.with_lost(trust.confidence)
+  if not is_candidate(repair, damage, trust) { return none }
+  if damage.solve(0) is not none { return none }
 
-  proof if hinted.with_lost().is_won_by(block) {
-    outcomes.outcomes_differ(hinted.with_lost(), block)
-  }
-
-  prove every other: Repair {
-    if other.fits(declared.block_size) and other.applied_to(declared.received.bytes) == block {
-      other == repair
-    }
-  } by {
-    same_block_is_same_repair(other, repair, declared.received.bytes)
-  }
-
-  if declared.with_lost(trust.confidence) is some(damage)
-      and is_candidate(repair, damage, trust)
-      and damage.solve(0) is none
-      and search(damage, none, trust) is :repaired(answer)
-      and answer.repair == repair {
-    return answer
-  }
-
-  // The lost bytes leave too few check bytes to support the repair, and its margin says so.
-  unguessed
+  :repaired(winner) = search(damage, none, trust) else return none
+  proof same_block_is_same_repair(winner.repair, repair, declared.received.bytes)
+  if winner.repair == repair { winner } else { none }
 }
 
 // Whether guessing would find this repair. Asking is much quicker than a search that doesn't.

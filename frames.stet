@@ -80,24 +80,10 @@ pub fn DecodedFrame.message(self) -> [u8] { @frame_slots[..@message_size] }
 // The positions in the frame whose bytes were changed, in rising order. Check bytes count too.
 pub fn DecodedFrame.changed(self) -> [u16] { @changed_room.slots()[..@changed_count] }
 
-// The changed positions are just those before `end` where the two frames differ, each listed once.
-spec fn DecodedFrame.lists_changes(self, received: [u8], repaired: [u8], end: Int) -> Bool {
-  changed = @changed()
-  0 <= end <= received.size
-    and repaired.size == received.size
-    and (every position in changed { position < end and repaired[position] != received[position] })
-    and (every at in 0..end {
-      repaired[at] == received[at] or any position in changed { position == at }
-    })
-    and every i in 0..changed.size {
-      every j in 0..i { changed[j] < changed[i] }
-    }
-}
-
 // Each block of `repaired` is the answer that it would get alone, and this is the report of them.
 internal spec fn DecodedFrame.describes(self, framed: Framed, repaired: [u8]) -> Bool {
   framed.is_well_formed()
-    and @lists_changes(framed.bytes, repaired, repaired.size)
+    and are_changes(@changed(), framed.bytes, repaired, repaired.size)
     and @message() == repaired[..repaired.size - framed.depth * framed.check_size]
     and @margins.size == framed.depth
     and framed.has_repairs(repaired, @margins, @guess_counts)
@@ -341,7 +327,8 @@ fn Codec.read_block(
 // The only place where decoding writes to the frame. Nothing can fail after it.
 fn DecodedFrame.write_back(edit self, edit frame: [u8]) {
   require frame.size <= max_frame_size, @changed_count == 0
-  claim frame == @frame_slots[..frame.size] and @lists_changes(old frame, frame, frame.size)
+  claim frame == @frame_slots[..frame.size]
+    and are_changes(@changed(), old frame, frame, frame.size)
   claim identical(self, DecodedFrame {
     ..old self,
     changed_room: @changed_room,
@@ -353,7 +340,7 @@ fn DecodedFrame.write_back(edit self, edit frame: [u8]) {
     decreases frame.size - at
 
     // Each change is listed as it's made, so the list is in order and can't outgrow the frame.
-    invariant @changed_count <= at and @lists_changes(old frame, frame, at)
+    invariant @changed_count <= at and are_changes(@changed(), old frame, frame, at)
     invariant every i in 0..frame.size {
       frame[i] == if i < at { @frame_slots[i] } else { (old frame)[i] }
     }

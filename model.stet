@@ -108,6 +108,19 @@ pub spec fn is_well_formed(bytes: [u8], blanks: [u8], check_size: Int) -> Bool {
   0 <= check_size <= bytes.size <= 255 and every blank in blanks { blank < bytes.size }
 }
 
+// The list has just the positions before `end` where the two differ, once each and in rising order.
+pub spec fn are_changes(changed: [Int], received: [u8], repaired: [u8], end: Int) -> Bool {
+  0 <= end <= received.size
+    and repaired.size == received.size
+    and (every position in changed {
+      0 <= position < end and repaired[position] != received[position]
+    })
+    and (every at in 0..end { repaired[at] == received[at] or changed.has(at) })
+    and every i in 0..changed.size {
+      every j in 0..i { changed[j] < changed[i] }
+    }
+}
+
 // A received block, how far each of its bytes is trusted, and the margin that a guess has to leave.
 pub spec data Hinted { received: Received, confidence: [u8], min_margin: Int }
   where confidence.size == received.bytes.size, min_margin >= 0

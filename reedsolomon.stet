@@ -14,7 +14,8 @@ import ./damage { Damage }
 import ./hints
 import ./interleaving { Blanks }
 import ./model {
-  Framed, Hinted, Hints, as_received, block_of, is_valid, is_well_formed, times, two_to,
+  Framed, Hinted, Hints, are_changes, as_received, block_of, is_valid, is_well_formed, times,
+  two_to,
 }
 import ./proofs/blanks as declaring
 import ./proofs/columns
@@ -92,22 +93,11 @@ pub fn Decoded.message(self) -> [u8] { @message_slots[..@message_size] }
 // The positions in the block whose bytes were changed, in rising order. Check bytes count too.
 pub fn Decoded.changed(self) -> [u8] { @repair.positions() }
 
-// The message is the front of the repaired block, and the changed positions are just those where it
-// differs from the received one, each listed once.
+// The message is the front of the repaired block, and the changed positions are the right ones.
 pub spec fn Decoded.describes(self, received: [u8], repaired: [u8], check_size: Size) -> Bool {
-  changed = @changed()
-  repaired.size == received.size
-    and check_size <= repaired.size
+  check_size <= repaired.size
     and @message() == repaired[..repaired.size - check_size]
-    and (every position in changed {
-      position < repaired.size and repaired[position] != received[position]
-    })
-    and (every at in 0..repaired.size {
-      repaired[at] == received[at] or any position in changed { position == at }
-    })
-    and every i in 0..changed.size {
-      every j in 0..i { changed[j] < changed[i] }
-    }
+    and are_changes(@changed(), received, repaired, repaired.size)
 }
 
 // Check bytes are linear in the message, so `unit_checks` has those of a message that's a single 1,

@@ -36,6 +36,15 @@ fn margin_of(codec: Codec, edit block: [u8], confidence: [u8]) -> Int {
   codec.decode_with_hints(edit block, confidence, 2).margin
 }
 
+// The claims have to show that each changed position is a safe index.
+fn clear_changes(codec: Codec, depth: Depth, edit bytes: [u8]) {
+  in_block = codec.decode(edit bytes)
+  for position in in_block.changed() { bytes[position] = 0 }
+
+  in_frame = codec.decode_frame(edit bytes, depth)
+  for position in in_frame.changed() { bytes[position] = 0 }
+}
+
 fn relay_frame(
   codec: Codec,
   depth: Depth,
@@ -80,6 +89,7 @@ fn main() {
   Console.print(codec.decode(edit block).message().utf8_lossy())
   Console.print("up to {codec.max_message_size()} bytes")
   send_frame(codec)
+  clear_changes(codec, 1, edit block)
 }
 PROGRAM
 

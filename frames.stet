@@ -147,15 +147,20 @@ pub fn Codec.decode_frame(self, edit frame: [u8], depth: Depth, blanks: [u16] = 
     fails BadFrameInput | UnreadableFrame {
   spec framed = @framed(old frame, depth, blanks, none)
 
-  // Whichever frame was sent, it comes back if each block's damage is within the limit.
+  // Bad input is refused as such, whatever the damage.
+  claim (fails BadFrameInput) == not framed.is_well_formed()
+  claim if fails BadFrameInput(problem) { problem.is_true_of(framed) }
+
+  // Rule 1: whichever frame was sent, it comes back if each block's damage is within the limit.
   claim every sent: List<u8> {
     if framed.reaches(sent) { succeeds and frame == sent }
   }
 
-  claim (fails BadFrameInput) == not framed.is_well_formed()
-  claim if fails BadFrameInput(problem) { problem.is_true_of(framed) }
-  claim if fails UnreadableFrame(failure) { failure.is_true_of(framed) }
+  // Rules 2, 3 and 8: each block gets the answer that it would get alone, or nothing is changed.
   claim if succeeds { result.describes(framed, frame) } else { frame == old frame }
+  claim if fails UnreadableFrame(failure) { failure.is_true_of(framed) }
+
+  // Rules 9 and 10, with `must not panic`.
   claim never allocates
   claim terminates
 
@@ -172,16 +177,26 @@ pub fn Codec.decode_frame_with_hints(
   min_margin: Size,
   blanks: [u16] = [],
 ) -> DecodedFrame fails BadFrameInput | UnreadableFrame {
-  spec framed = @framed(old frame, depth, blanks, Trust(confidence, min_margin))
+  spec given = Hints { confidence, min_margin }
+  spec framed = Framed { bytes: old frame, blanks, depth, check_size: @check_size, hints: given }
+
+  // Bad input is refused as such, whatever the damage.
+  claim (fails BadFrameInput) == not framed.is_well_formed()
+  claim if fails BadFrameInput(problem) { problem.is_true_of(framed) }
+
+  // Rule 1: whichever frame was sent, it comes back if each block's damage is within the limit.
   claim every sent: List<u8> {
     if framed.reaches(sent) { succeeds and frame == sent }
   }
 
-  claim (fails BadFrameInput) == not framed.is_well_formed()
-  claim if fails BadFrameInput(problem) { problem.is_true_of(framed) }
-  claim if fails UnreadableFrame(failure) { failure.is_true_of(framed) }
+  // Rules 2, 3 and 8: each block gets the answer that it would get alone, or nothing is changed.
   claim if succeeds { result.describes(framed, frame) } else { frame == old frame }
+  claim if fails UnreadableFrame(failure) { failure.is_true_of(framed) }
+
+  // Rule 5: only a lost byte can take the margin below 0.
   claim if succeeds and result.margin < 0 { confidence.has(0) }
+
+  // Rules 9 and 10, with `must not panic`.
   claim never allocates
   claim terminates
 

@@ -1,6 +1,7 @@
 // Laws about several calls, in a sender's words. They count the damage for themselves, so they'd
 // fail if model.stet had the wrong idea of a valid block, a margin, a lost byte or the order of
-// guesses. Nothing imports this file, which is only here for its proofs.
+// guesses. Nothing imports this file, which is only here for its proofs. The numbered rules are
+// those in NOTES.md.
 import ./model { Framed, Hinted, Hints, as_received }
 import ./proofs/blanks as declaring
 import ./proofs/distance
@@ -19,8 +20,8 @@ spec fn wrong_count(sent: [u8], arrived: [u8], blanks: [u8]) -> Int {
   range_list(0, sent.size).count(at => is_wrong(sent, arrived, blanks, at))
 }
 
-// Whatever arrives in place of an encoded message, both decoders give the message back if twice the
-// errors plus the blanks don't exceed the check bytes.
+// Rule 1. Whatever arrives in place of an encoded message, both decoders give the message back if
+// twice the errors plus the blanks don't exceed the check bytes.
 pub fn message_comes_back(
   codec: Codec,
   message: [u8],
@@ -48,9 +49,9 @@ pub fn message_comes_back(
   proof_only(not is_within_limit or (is_plain_right and is_hinted_right))
 }
 
-// If the wrong bytes have a confidence of 1 and the others 255, each wrong byte takes one check
-// byte and not two. A blank's confidence doesn't matter. Only a block that plain decoding took for
-// another message can go wrong then.
+// Rule 7. If the wrong bytes have a confidence of 1 and the others 255, each wrong byte takes one
+// check byte and not two. A blank's confidence doesn't matter. Only a block that plain decoding
+// took for another message can go wrong then.
 pub fn right_hints_double_the_limit(
   codec: Codec,
   message: [u8],
@@ -140,8 +141,9 @@ pub fn lost_bytes_are_blanks(
   proof_only(is_right or not (is_certain or (hinted == sent and margin >= 0)))
 }
 
-// If all the damage is in missing bytes, and there are no more of those than check bytes, a wrong
-// message has a margin below 0. That holds even where plain decoding takes the block for another.
+// Rule 6. If all the damage is in missing bytes, and there are no more of those than check bytes, a
+// wrong message has a margin below 0. That holds even where plain decoding takes the block for
+// another.
 pub fn dropout_is_repaired_or_flagged(
   codec: Codec,
   message: [u8],
@@ -174,9 +176,9 @@ pub fn dropout_is_repaired_or_flagged(
   proof_only(not is_dropout or decoded.message() == message or decoded.margin < 0)
 }
 
-// Whatever arrives in one run of an encoded frame, both decoders give the message back if the run
-// has up to depth * (check_size / 2) bytes with no blanks, or depth * check_size as just the
-// blanks.
+// Rule 1 for a frame. Whatever arrives in one run of an encoded frame, both decoders give the
+// message back if the run has up to depth * (check_size / 2) bytes with no blanks, or up to
+// depth * check_size as just the blanks.
 pub fn message_survives_a_fade(
   codec: Codec,
   depth: Depth,
@@ -226,8 +228,8 @@ spec fn is_missing_from_frame(blanks: [u16], confidence: [u8], at: Int) -> Bool 
   confidence.get(at) == some(0) or any blank in blanks { blank == at }
 }
 
-// If all of a frame's damage is in missing bytes, and no block has more of those than check bytes,
-// a wrong message has a margin below 0.
+// Rule 6 for a frame. If all of a frame's damage is in missing bytes, and no block has more of
+// those than check bytes, a wrong message has a margin below 0.
 pub fn frame_dropout_is_repaired_or_flagged(
   codec: Codec,
   depth: Depth,

@@ -3,6 +3,8 @@
 // A block is a message followed by its check bytes, and has at most 255 bytes. The code is the one
 // in QR codes: read as a polynomial over GF(256) with its highest term first, a valid block is zero
 // at 2^0, 2^1 and so on, with one such root for each check byte.
+//
+// The rules that the claims cite by number are those in NOTES.md.
 
 pub module
 
@@ -222,13 +224,22 @@ pub fn Codec.decode(self, edit block: [u8], blanks: [u8] = []) -> Decoded
   spec is_good_input = is_well_formed(old block, blanks, @check_size)
   spec received = as_received(old block, blanks, @check_size)
 
-  // The main promise: whichever block was sent, it comes back if the damage is within the limit.
+  // Bad input is refused as such, whatever the damage.
+  claim if fails {
+    if is_good_input { fails Unreadable.too_damaged } else { fails BadInput }
+  }
+
+  claim if fails BadInput(problem) { problem.is_true_of(block.size, blanks, @check_size) }
+
+  // Rule 1: whichever block was sent, it comes back if the damage is within the limit.
   claim if is_good_input {
     every sent: List<u8> {
       if received.reaches(sent, 0) { succeeds and block == sent }
     }
   }
 
+  // Rules 2 and 3: a failure changes nothing, and a success leaves a valid block and describes it.
+  claim if succeeds { result.describes(old block, block, @check_size) } else { block == old block }
   claim if succeeds {
     is_good_input
       and received.could_be(block)
@@ -237,12 +248,7 @@ pub fn Codec.decode(self, edit block: [u8], blanks: [u8] = []) -> Decoded
       and result.guesses == 0
   }
 
-  claim if fails {
-    if is_good_input { fails Unreadable.too_damaged } else { fails BadInput }
-  }
-
-  claim if fails BadInput(problem) { problem.is_true_of(block.size, blanks, @check_size) }
-  claim if succeeds { result.describes(old block, block, @check_size) } else { block == old block }
+  // Rules 9 and 10, with `must not panic`.
   claim never allocates
   claim terminates
 
@@ -273,15 +279,28 @@ pub fn Codec.decode_with_hints(
     is_well_formed(old block, blanks, @check_size) and confidence.size == (old block).size
   spec received = as_received(old block, blanks, @check_size)
   spec hinted = Hinted { received, confidence, min_margin }
+  spec with_lost = hinted.with_lost()
 
-  // The main promise holds whatever the hints say.
+  // Bad input is refused as such, whatever the damage.
+  claim (fails BadInput) == not is_good_input
+  claim if fails BadInput(problem) {
+    problem.is_true_of(block.size, blanks, @check_size)
+      or (problem == :wrong_confidence_size and confidence.size != block.size)
+  }
+
+  // Rule 1: a block that's within the limit comes back, whatever the hints say.
   claim if is_good_input {
     every sent: List<u8> {
       if received.reaches(sent, 0) { succeeds and block == sent }
     }
   }
 
-  // The whole answer, in which a byte whose confidence is 0 is a blank.
+  // Rules 2 and 3: a failure changes nothing, and a success leaves a valid block and describes it.
+  claim if succeeds { result.describes(old block, block, @check_size) } else { block == old block }
+  claim if succeeds { is_valid(block, @check_size) }
+
+  // Rules 3 and 4, and the other rules for lost bytes and guesses: this is the whole answer. The
+  // claims for rules 4 to 6 below spell out what follows from it.
   claim if is_good_input {
     if succeeds {
       hinted.ends_in_repair(block, result.margin, result.guesses)
@@ -292,8 +311,7 @@ pub fn Codec.decode_with_hints(
     }
   }
 
-  // Past the limit, a repair with too little margin to confirm it has beaten every guessed one.
-  spec with_lost = hinted.with_lost()
+  // Rule 4: past the limit, a repair with too little margin has beaten every guessed one.
   claim if is_good_input
       and received.is_out_of_reach()
       and succeeds
@@ -305,12 +323,7 @@ pub fn Codec.decode_with_hints(
     }
   }
 
-  // A lost byte never counts as confirming a repair.
-  claim if is_good_input and succeeds {
-    result.margin <= @check_size - with_lost.received.blank_count()
-  }
-
-  // Hints with no 0 add no blanks. Within the limit they change nothing, and past it they decide.
+  // Rule 5: hints with no 0 change nothing within the limit, and past it the guesses decide.
   claim if is_good_input and not confidence.has(0) and not received.is_out_of_reach() {
     succeeds and result.margin == received.margin(block) and result.guesses == 0
   }
@@ -328,16 +341,15 @@ pub fn Codec.decode_with_hints(
     }
   }
 
-  claim (fails BadInput) == not is_good_input
-  claim if fails BadInput(problem) {
-    problem.is_true_of(block.size, blanks, @check_size)
-      or (problem == :wrong_confidence_size and confidence.size != block.size)
+  // The margin's bounds, for rules 5 and 6. It's only below 0 for plain decoding's repair, with a
+  // byte lost, and a lost byte never counts as confirming a repair. Rules 6 and 7 themselves are
+  // about what was sent, so they're laws in proved.stet.
+  claim if succeeds and result.margin < 0 { confidence.has(0) and received.reaches(block, 0) }
+  claim if is_good_input and succeeds {
+    result.margin <= @check_size - with_lost.received.blank_count()
   }
 
-  // Only plain decoding's repair can have a margin below 0, and only if a byte was lost.
-  claim if succeeds and result.margin < 0 { confidence.has(0) and received.reaches(block, 0) }
-  claim if succeeds { is_valid(block, @check_size) }
-  claim if succeeds { result.describes(old block, block, @check_size) } else { block == old block }
+  // Rules 9 and 10, with `must not panic`.
   claim never allocates
   claim terminates
 

@@ -1,4 +1,5 @@
 import random
+import ./helpers { answer_to, doubting, flipped, span }
 import ./slow
 
 fn framed(codec: Codec, message: [u8], depth: Depth) -> List<u8> {
@@ -10,6 +11,37 @@ fn framed(codec: Codec, message: [u8], depth: Depth) -> List<u8> {
 fn hello_frame() -> List<u8> { framed(Codec(4), "hello, world!", 3) }
 
 fn counting(size: Size) -> List<u8> { List.filled_by(size, at => u8(at % 251)) }
+
+fn long_frame() -> List<u8> { framed(Codec(16), counting(1024), 5) }
+
+type Decoder = plain | hinted
+
+// Checks what's always true of a decode, and gives the rest in the slow version's terms.
+fn frame_answer_to(case: slow.FrameCase, decoder: Decoder = :hinted) -> slow.FrameAnswer {
+  var frame = copy case.received
+  codec = Codec(case.check_size)
+  decoded = (if decoder == :hinted {
+    codec.decode_frame_with_hints(
+      edit frame,
+      case.depth,
+      case.confidence,
+      case.min_margin,
+      case.blanks,
+    )
+  } else {
+    codec.decode_frame(edit frame, case.depth, case.blanks)
+  }) catch UnreadableFrame(failure) {
+    expect frame == case.received
+    return match failure.reason {
+      :tie => :tie_in(failure.block)
+      :too_damaged => :too_damaged_in(failure.block)
+    }
+  }
+
+  expect decoded.message() == frame[..frame.size - case.depth * case.check_size]
+  changed = copy decoded.changed()
+  :repaired(slow.RepairedFrame { frame, changed, margin: decoded.margin, guesses: decoded.guesses })
+}
 
 test "a frame is its message and then its blocks' check bytes, interleaved" {
   frame = hello_frame()
@@ -25,7 +57,7 @@ test "a message may be shorter than the depth" {
 
 test "the check bytes of a frame of 1,024 bytes" {
   expect Codec(16).least_depth(1024) == 5
-  frame = framed(Codec(16), counting(1024), 5)
+  frame = long_frame()
   expect frame.size == 1104 and frame[1024..1029] == [0xf0, 0xb9, 0x0b, 0x02, 0x55]
   expect frame.last_items(5) == [0x41, 0xf1, 0xb1, 0x88, 0xa9]
 }
@@ -64,29 +96,19 @@ test "encode_frame refuses sizes that don't fit" {
   expect frame == [7; 8161]
 }
 
-fn run(first: Int, last: Int) -> List<u16> {
-  List.filled_by(last + 1 - first, at => u16(first + at))
-}
-
-fn flipped(frame: [u8], positions: [u16]) -> List<u8> {
-  var received = copy frame
-  for position in positions { received[position] ^= 0xff }
-  received
-}
-
 test "a run of errors is shared among the blocks" {
-  var frame = flipped(hello_frame(), run(10, 15))
+  var frame = flipped(hello_frame(), span(10, 15))
   decoded = Codec(4).decode_frame(edit frame, 3)
   expect frame == hello_frame()
 
   // The buffer can be used again.
   frame.fill(0)
-  expect decoded.message() == "hello, world!" and decoded.changed() == run(10, 15)
+  expect decoded.message() == "hello, world!" and decoded.changed() == span(10, 15)
   expect decoded.margin == 0 and decoded.guesses == 0
 }
 
 test "a frame that fails names its first bad block, and keeps even its repairable errors" {
-  received = flipped(hello_frame(), run(10, 17))
+  received = flipped(hello_frame(), span(10, 17))
   var frame = copy received
   expect Codec(4).decode_frame(edit frame, 3) fails UnreadableFrame {
     block: 1,
@@ -97,8 +119,8 @@ test "a frame that fails names its first bad block, and keeps even its repairabl
 }
 
 test "a frame's blanks take one check byte each, even if they're named twice" {
-  received = flipped(hello_frame(), run(7, 18))
-  blanks = run(7, 18) + [7]
+  received = flipped(hello_frame(), span(7, 18))
+  blanks = span(7, 18) + [7]
   var frame = copy received
   expect Codec(4).decode_frame(edit frame, 3, blanks + [19]) fails UnreadableFrame {
     block: 1,
@@ -110,14 +132,14 @@ test "a frame's blanks take one check byte each, even if they're named twice" {
   expect frame == received
 
   decoded = Codec(4).decode_frame(edit frame, 3, blanks)
-  expect decoded.message() == "hello, world!" and decoded.changed() == run(7, 18)
+  expect decoded.message() == "hello, world!" and decoded.changed() == span(7, 18)
   expect decoded.margin == 0
 }
 
 test "the longest frame survives the loss of all its check bytes" {
-  var frame = flipped(framed(Codec(32), counting(7136), 32), run(7136, 8159))
-  decoded = Codec(32).decode_frame(edit frame, 32, run(7136, 8159))
-  expect decoded.message() == counting(7136) and decoded.changed() == run(7136, 8159)
+  var frame = flipped(framed(Codec(32), counting(7136), 32), span(7136, 8159))
+  decoded = Codec(32).decode_frame(edit frame, 32, span(7136, 8159))
+  expect decoded.message() == counting(7136) and decoded.changed() == span(7136, 8159)
   expect decoded.margin == 0
 }
 
@@ -131,15 +153,11 @@ test "decode_frame refuses an impossible size, and reads the shortest and the lo
   expect decoded.message() == [] and decoded.changed() == [] and decoded.margin == 4
 }
 
-fn confidence_with(size: Size, positions: [u16], there: u8, elsewhere: u8) -> List<u8> {
-  List.filled_by(size, at => if positions.has(u16(at)) { there } else { elsewhere })
-}
-
 test "the worst hints can't spoil a frame that plain decoding repairs" {
-  var frame = flipped(framed(Codec(16), counting(1024), 5), run(1000, 1039))
-  confidence = confidence_with(1104, run(1000, 1039), 255, 0)
+  var frame = flipped(long_frame(), span(1000, 1039))
+  confidence = doubting(1104, span(1000, 1039), there: 255, elsewhere: 0)
   decoded = Codec(16).decode_frame_with_hints(edit frame, 5, confidence, 2)
-  expect decoded.message() == counting(1024) and decoded.changed() == run(1000, 1039)
+  expect decoded.message() == counting(1024) and decoded.changed() == span(1000, 1039)
 
   // The longest blocks have 8 errors, and all 213 of their other bytes are said to be lost.
   expect decoded.margin == 16 - 2 * 8 - 213 and decoded.guesses == 0
@@ -147,8 +165,8 @@ test "the worst hints can't spoil a frame that plain decoding repairs" {
 
 test "hints repair a longer fade, if every block can leave the margin" {
   codec = Codec(16)
-  received = flipped(framed(codec, counting(1024), 5), run(300, 361))
-  confidence = confidence_with(1104, run(300, 361), 10, 200)
+  received = flipped(long_frame(), span(300, 361))
+  confidence = doubting(1104, span(300, 361))
   var frame = copy received
   expect codec.decode_frame(edit frame, 5) fails UnreadableFrame { block: 0, reason: :too_damaged }
   expect codec.decode_frame_with_hints(edit frame, 5, confidence, 4) fails UnreadableFrame {
@@ -159,35 +177,33 @@ test "hints repair a longer fade, if every block can leave the margin" {
   expect frame == received
 
   decoded = codec.decode_frame_with_hints(edit frame, 5, confidence, each(2, 3))
-  expect decoded.message() == counting(1024) and decoded.changed() == run(300, 361)
+  expect decoded.message() == counting(1024) and decoded.changed() == span(300, 361)
   expect decoded.margin == 3 and decoded.guesses == 62
 }
 
 test "a dropout at confidence 0 takes one check byte for each of its bytes" {
   codec = Codec(16)
-  sent = framed(codec, counting(1024), 5)
-  var frame = flipped(sent, run(300, 379))
-  var confidence = confidence_with(1104, run(300, 379), 0, 200)
+  sent = long_frame()
+  var frame = flipped(sent, span(300, 379))
+  var confidence = doubting(1104, span(300, 379), there: 0)
   decoded = codec.decode_frame_with_hints(edit frame, 5, confidence, 2)
-  expect decoded.message() == counting(1024) and decoded.changed() == run(300, 379)
+  expect decoded.message() == counting(1024) and decoded.changed() == span(300, 379)
   expect decoded.margin == 0 and decoded.guesses == 0
 
-  frame = flipped(sent, run(302, 382))
-  confidence = confidence_with(1104, run(302, 382), 0, 200)
+  frame = flipped(sent, span(302, 382))
+  confidence = doubting(1104, span(302, 382), there: 0)
   expect codec.decode_frame_with_hints(edit frame, 5, confidence, 2) fails UnreadableFrame {
     block: 2,
     reason: :too_damaged,
   }
 
-  expect frame == flipped(sent, run(302, 382))
+  expect frame == flipped(sent, span(302, 382))
 }
 
-fn long_frame() -> List<u8> { framed(Codec(16), counting(1024), 5) }
-
-// That frame, with some bytes flipped, and with the others at a confidence of 200.
+// The long frame, with some bytes flipped, and with the others at a confidence of 200.
 fn long_case(wrong: [u16], lost: [u16], doubted: [u16] = []) -> slow.FrameCase {
   received = flipped(long_frame(), wrong)
-  var confidence = confidence_with(received.size, doubted, 10, 200)
+  var confidence = doubting(received.size, doubted)
   for position in lost { confidence[position] = 0 }
   slow.FrameCase { check_size: 16, depth: 5, received, blanks: [], confidence, min_margin: 2 }
 }
@@ -196,65 +212,65 @@ fn long_answer(changed: [u16], margin: Int, guesses: Int) -> slow.FrameAnswer {
   :repaired(slow.RepairedFrame { frame: long_frame(), changed, margin, guesses })
 }
 
-// The positions from `first` to `last` that are in the same block of that frame.
+// The positions from `first` to `last` that are in the same block of the long frame.
 fn in_one_block(first: Int, last: Int) -> List<u16> {
-  run(first, last).filter(position => position % 5 == first % 5)
+  span(first, last).filter(position => position % 5 == first % 5)
 }
 
 test "a lost byte only takes margin from its own block" {
-  expect frame_answer_to(long_case([1, 6], lost: [0]), true)
+  expect frame_answer_to(long_case([1, 6], lost: [0]))
     == long_answer([1, 6], margin: 12, guesses: 0)
-  expect frame_answer_to(long_case([1, 6], lost: in_one_block(0, 20)), true)
+  expect frame_answer_to(long_case([1, 6], lost: in_one_block(0, 20)))
     == long_answer([1, 6], margin: 11, guesses: 0)
 }
 
 test "one block's margin below 0 doesn't stop another from guessing, or a third from failing" {
   (lost, doubted) = (in_one_block(0, 80), in_one_block(1, 56))
-  expect frame_answer_to(long_case(doubted, lost, doubted), true)
+  expect frame_answer_to(long_case(doubted, lost, doubted))
     == long_answer(doubted, margin: -1, guesses: 12)
-  expect frame_answer_to(long_case(doubted + in_one_block(503, 543), lost, doubted), true)
+  expect frame_answer_to(long_case(doubted + in_one_block(503, 543), lost, doubted))
     == :too_damaged_in(3)
 }
 
 // A fade from 300 to 369, whose middle is lost. Each block has ten lost bytes and four other
 // errors.
 fn edged_fade(edge_confidence: u8) -> slow.FrameCase {
-  var received = framed(Codec(16), counting(1024), 5)
+  var received = long_frame()
   received[300..370].fill(0xff)
-  var confidence = confidence_with(1104, run(300, 369), edge_confidence, 200)
+  var confidence = doubting(1104, span(300, 369), there: edge_confidence)
   confidence[310..360].fill(0)
   slow.FrameCase { check_size: 16, depth: 5, received, blanks: [], confidence, min_margin: 2 }
 }
 
 // With just its lost bytes as blanks, block 2 is three errors from a wrong block.
 fn expect_three_good_bytes_changed(case: slow.FrameCase) {
-  :repaired(repaired) = frame_answer_to(case, true) else panic("the frame was refused")
+  :repaired(repaired) = frame_answer_to(case) else panic("the frame was refused")
   expect repaired.changed.filter(position => not (300 <= position <= 369)) == [32, 477, 727]
   expect repaired.margin == 0 and repaired.guesses == 16
 }
 
 test "a dropout with doubtful edges gives the repair that overrules the least" {
-  frame = framed(Codec(16), counting(1024), 5)
-  expect frame_answer_to(edged_fade(each(10, 149)), true)
-    == :repaired(slow.RepairedFrame { frame, changed: run(300, 369), margin: 2, guesses: 20 })
+  frame = long_frame()
+  expect frame_answer_to(edged_fade(each(10, 149)))
+    == :repaired(slow.RepairedFrame { frame, changed: span(300, 369), margin: 2, guesses: 20 })
 }
 
 test "a repair of lost bytes can tie with a guessed one, and wins if it overrules less" {
-  expect frame_answer_to(edged_fade(150), true) == :tie_in(2)
+  expect frame_answer_to(edged_fade(150)) == :tie_in(2)
   expect_three_good_bytes_changed(edged_fade(151))
 }
 
 test "a repair has no contest if plain decoding finds it, or it leaves the minimum margin" {
-  expect_three_good_bytes_changed(slow.FrameCase { ..edged_fade(10), blanks: run(310, 359) })
+  expect_three_good_bytes_changed(slow.FrameCase { ..edged_fade(10), blanks: span(310, 359) })
   expect_three_good_bytes_changed(slow.FrameCase { ..edged_fade(10), min_margin: 0 })
 }
 
 test "a padded message whose check bytes drop out as zeros gives zeros, with a margin below 0" {
   var frame = framed(Codec(16), concat(["valve 7: open to 40%", [0; 1004]]), 5)
   frame[1024..].fill(0)
-  confidence = confidence_with(1104, run(1024, 1103), 0, 200)
+  confidence = doubting(1104, span(1024, 1103), there: 0)
   decoded = Codec(16).decode_frame_with_hints(edit frame, 5, confidence, 2)
-  expect decoded.message() == [0; 1024] and decoded.changed() == run(0, 19)
+  expect decoded.message() == [0; 1024] and decoded.changed() == span(0, 19)
   expect decoded.margin == -8 and decoded.guesses == 0
 }
 
@@ -276,7 +292,7 @@ test "a tie in one block fails the frame, and one point of confidence settles it
 
 test "bad input is refused as such, whatever damage the frame has" {
   codec = Codec(4)
-  received = flipped(hello_frame(), each(List<u16>(), run(0, 24)))
+  received = flipped(hello_frame(), each(List<u16>(), span(0, 24)))
   var frame = copy received
   expect codec.decode_frame_with_hints(
     edit frame,
@@ -301,7 +317,7 @@ test "bad input is refused as such, whatever damage the frame has" {
     3,
     [9; 25],
     2,
-    run(0, 24) + [65535],
+    span(0, 24) + [65535],
   ) fails BadFrameInput.blank_outside_frame(65535)
   expect frame == received
 }
@@ -331,33 +347,6 @@ test "each of a frame's failures has its own words" {
     == "the blank at 300 is past the end of the frame"
   expect "{UnreadableFrame { block: 12, reason: :too_damaged }}"
     == "block 12 of the frame can't be read: {Unreadable.too_damaged}"
-}
-
-// Checks what's always true of a decode, and gives the rest in the slow version's terms.
-fn frame_answer_to(case: slow.FrameCase, has_hints: Bool) -> slow.FrameAnswer {
-  var frame = copy case.received
-  codec = Codec(case.check_size)
-  decoded = (if has_hints {
-    codec.decode_frame_with_hints(
-      edit frame,
-      case.depth,
-      case.confidence,
-      case.min_margin,
-      case.blanks,
-    )
-  } else {
-    codec.decode_frame(edit frame, case.depth, case.blanks)
-  }) catch UnreadableFrame(failure) {
-    expect frame == case.received
-    return match failure.reason {
-      :tie => :tie_in(failure.block)
-      :too_damaged => :too_damaged_in(failure.block)
-    }
-  }
-
-  expect decoded.message() == frame[..frame.size - case.depth * case.check_size]
-  changed = copy decoded.changed()
-  :repaired(slow.RepairedFrame { frame, changed, margin: decoded.margin, guesses: decoded.guesses })
 }
 
 // A fade that may be well past the limit. The hints are mostly right, and have so few levels that
@@ -396,9 +385,9 @@ fn expect_answers_of_blocks(case: slow.FrameCase) -> slow.FrameAnswer {
     min_margin: case.check_size,
   }
 
-  expect frame_answer_to(case, false) == unhinted.answer(answer_to)
+  expect frame_answer_to(case, :plain) == unhinted.answer(answer_to)
 
-  answer = frame_answer_to(case, true)
+  answer = frame_answer_to(case)
   expect answer == case.answer(answer_to)
   answer
 }
@@ -436,7 +425,7 @@ test "a fade at the limit is repaired, wherever it falls and whatever the hints 
   sent = framed(codec, message, depth)
   for (length, is_declared) in [(depth * (check_size / 2), false), (depth * check_size, true)] {
     start = [0, rng.below(sent.size - length + 1), sent.size - length][rng.below(3)]
-    fade = run(start, start + length - 1)
+    fade = span(start, start + length - 1)
     var frame = copy sent
     for position in fade { frame[position] ^= u8(1 + rng.below(255)) }
     blanks = if is_declared { fade[..] } else { fade[..0] }
@@ -461,7 +450,7 @@ test "a dropout that fits the check bytes gives the message, or a margin below 0
 
     length = depth * codec.check_size - rng.below(depth * codec.check_size / 2 + 1)
     start = [rng.below(frame.size - length + 1), frame.size - length][rng.below(2)]
-    dropout = run(start, start + length - 1)
+    dropout = span(start, start + length - 1)
     is_stale = rng.below(2) == 0
     for position in dropout {
       frame[position] = if is_stale { last[position] } else { 0 }
@@ -487,14 +476,14 @@ test "a dropout that fits the check bytes gives the message, or a margin below 0
 test "a block with every byte a blank is too damaged" {
   var frame = [u8(0); 8160]
   expect Codec(254)
-    .decode_frame(edit frame, 32, run(0, 8159) + run(0, 8159)) fails UnreadableFrame {
+    .decode_frame(edit frame, 32, span(0, 8159) + span(0, 8159)) fails UnreadableFrame {
       block: 0,
       reason: :too_damaged,
     }
 }
 
 test "every changed position is listed, however many there are" {
-  fade = run(1, each(room.few_size, room.few_size + 1, 8128))
+  fade = span(1, each(room.few_size, room.few_size + 1, 8128))
   var frame = flipped([0; 8160], fade)
   expect Codec(254).decode_frame(edit frame, 32, fade).changed() == fade
 }

@@ -1,11 +1,9 @@
 import random
-import ./slow
-
-fn encoded(codec: Codec, message: [u8]) -> List<u8> {
-  var block = List.filled(message.size + codec.check_size, u8(0xee))
-  codec.encode(message, edit block)
-  block
+import ./helpers {
+  answer_to, as_bytes, case_of, damaged, doubting, encoded, flipped, hello_answer, hello_block,
+  hello_case, positions_in, reachable_blocks, span,
 }
+import ./slow
 
 test "the check bytes of three well-known QR codes" {
   // "HELLO WORLD" and the standard's own "01234567", both as version 1-M.
@@ -40,17 +38,6 @@ test "encode refuses sizes that don't fit" {
   expect block == [7; 256]
 }
 
-fn positions_in(edit rng: random.Rng, block_size: Size, count: Size) -> List<u8> {
-  rng.sample(List.filled_by(block_size, at => u8(at)), count)
-}
-
-// Returns the block with a wrong byte at each of the positions.
-fn damaged(edit rng: random.Rng, block: [u8], positions: [u8]) -> List<u8> {
-  var received = copy block
-  for position in positions { received[position] ^= u8(1 + rng.below(255)) }
-  received
-}
-
 test "a clean block has its whole margin" {
   var block = encoded(Codec(6), "hello")
   decoded = Codec(6).decode(edit block)
@@ -76,7 +63,8 @@ test "errors up to the limit are repaired" (check_size: CheckSize, seed: u64) {
       positions = positions_in(edit rng, sent.size, errors)
       var block = damaged(edit rng, sent, positions)
       decoded = codec.decode(edit block)
-      expect decoded.changed() == positions.sorted() and decoded.margin == check_size - 2 * errors
+      expect decoded.changed() == as_bytes(positions.sorted())
+        and decoded.margin == check_size - 2 * errors
       expect block == sent
     }
   }
@@ -124,9 +112,9 @@ fn expect_repair(edit rng: random.Rng, codec: Codec, size: Size, errors: Size, b
   positions = positions_in(edit rng, sent.size, blank_count + errors)
   wrong = positions[rng.below(blank_count + 1)..]
   var block = damaged(edit rng, sent, wrong)
-  decoded = codec.decode(edit block, positions[..blank_count])
+  decoded = codec.decode(edit block, as_bytes(positions[..blank_count]))
   expect block == sent and decoded.message() == sent[..size]
-  expect decoded.changed() == wrong.sorted()
+  expect decoded.changed() == as_bytes(wrong.sorted())
   expect decoded.margin == codec.check_size - 2 * errors - blank_count
 }
 
@@ -159,20 +147,15 @@ test "noise is refused, or becomes a valid block within the limit" (seed: u64) {
     received = rng.bytes(check_size + rng.below(256 - check_size))
     blanks = positions_in(edit rng, received.size, rng.below(check_size + 1))
     var block = copy received
-    decoded = Codec(check_size).decode(edit block, blanks) catch Unreadable.too_damaged {
+    decoded = Codec(check_size).decode(edit block, as_bytes(blanks)) catch Unreadable.too_damaged {
       expect block == received
       continue
     }
 
     changed = slow.differences(received, block)
-    expect slow.is_valid(block, check_size) and decoded.changed() == changed
+    expect slow.is_valid(block, check_size) and decoded.changed() == as_bytes(changed)
     expect decoded.margin == slow.margin(check_size, changed, blanks)
   }
-}
-
-// Trusts every byte but the ones that are named.
-fn doubting(block: [u8], positions: [u8]) -> List<u8> {
-  List.filled_by(block.size, at => if positions.has(u8(at)) { u8(10) } else { 200 })
 }
 
 test "hints repair what plain decoding can't" {
@@ -183,7 +166,7 @@ test "hints repair what plain decoding can't" {
   expect codec.decode(edit block) fails Unreadable.too_damaged
 
   // One error isn't doubted at all.
-  confidence = doubting(block, [0, 1, 2, 3])
+  confidence = doubting(block.size, [0, 1, 2, 3])
   expect codec.decode_with_hints(edit block, confidence, 3) fails Unreadable.too_damaged
   decoded = codec.decode_with_hints(edit block, confidence, 2)
   expect decoded.message() == "hello, world" and decoded.changed() == [0, 1, 2, 3, 9]
@@ -240,7 +223,12 @@ test "hints work beside any number of declared blanks" {
     var rng = random.new(u64(blank_count))
     wrong = positions_in(edit rng, sent.size, 14)
     var block = damaged(edit rng, sent, wrong)
-    decoded = codec.decode_with_hints(edit block, doubting(sent, wrong), 2, wrong[..blank_count])
+    decoded = codec.decode_with_hints(
+      edit block,
+      doubting(sent.size, wrong),
+      2,
+      as_bytes(wrong[..blank_count]),
+    )
     expect block == sent and decoded.margin == 2 and decoded.guesses == 14 - blank_count
   }
 }
@@ -257,12 +245,12 @@ test "hints can't spoil a block that plain decoding repairs" (
   positions = positions_in(edit rng, sent.size, blank_count + (check_size - blank_count) / 2)
   var block = damaged(edit rng, sent, positions)
   confidence = rng.bytes(sent.size)
-  decoded = codec.decode_with_hints(edit block, confidence, min_margin, positions[..blank_count])
+  decoded =
+    codec.decode_with_hints(edit block, confidence, min_margin, as_bytes(positions[..blank_count]))
   expect block == sent
 
   // Only a 0 on a good byte can make a guess necessary.
-  has_wasted_blank =
-    span(0, u8(sent.size - 1)).any(at => confidence[at] == 0 and not positions.has(at))
+  has_wasted_blank = span(0, sent.size - 1).any(at => confidence[at] == 0 and not positions.has(at))
   expect decoded.guesses == 0 or has_wasted_blank
 }
 
@@ -274,27 +262,10 @@ test "good hints repair a full block of any code, with all but four check bytes"
     sent = encoded(codec, rng.bytes(codec.max_message_size()))
     wrong = positions_in(edit rng, sent.size, check_size - 4)
     var block = damaged(edit rng, sent, wrong)
-    decoded = codec.decode_with_hints(edit block, doubting(sent, wrong), 4, wrong[..2])
+    decoded =
+      codec.decode_with_hints(edit block, doubting(sent.size, wrong), 4, as_bytes(wrong[..2]))
     expect block == sent and decoded.margin == 4 and decoded.guesses == check_size - 6
   }
-}
-
-fn span(first: u8, last: u8) -> List<u8> { List.filled_by(last + 1 - first, at => first + u8(at)) }
-
-fn hello_block() -> List<u8> {
-  concat(["hello, world", [0x79, 0x6a, 0x00, 0x6d, 0x3e, 0xeb, 0xfa, 0x5d]])
-}
-
-// That block, with some bytes flipped, and with the others at a confidence of 200.
-fn hello_case(wrong: [u8], lost: [u8], doubted: [u8] = []) -> slow.Case {
-  var received = hello_block(), confidence = doubting(hello_block(), doubted)
-  for position in wrong { received[position] ^= 0xff }
-  for position in lost { confidence[position] = 0 }
-  slow.Case { check_size: 8, received, blanks: [], confidence, min_margin: 2 }
-}
-
-fn hello_answer(changed: [u8], margin: Int, guesses: Int) -> slow.Answer {
-  :repaired(slow.Repaired { block: hello_block(), changed, margin, guesses })
 }
 
 test "a byte at confidence 0 is a blank, and one at confidence 1 is only guessed at" {
@@ -379,7 +350,7 @@ test "the empty message comes back by guessing, or with every byte lost" {
   expect block == [0; 8]
 
   received = concat([[0xff; 6], [0; 2]])
-  confidence = doubting(block, span(0, 5))
+  confidence = doubting(block.size, span(0, 5))
   case = slow.Case { check_size: 8, received, blanks: [], confidence, min_margin: 2 }
   expect answer_to(case)
     == :repaired(slow.Repaired { block, changed: span(0, 5), margin: 2, guesses: 6 })
@@ -388,7 +359,7 @@ test "the empty message comes back by guessing, or with every byte lost" {
 }
 
 test "a 0 on a good byte leaves a guessed margin if guessing still finds that block" {
-  expect answer_to(hello_case(span(0, 3), lost: [10], doubted: each(span(0, 3), List<u8>())))
+  expect answer_to(hello_case(span(0, 3), lost: [10], doubted: each(span(0, 3), List<u16>())))
     == hello_answer(span(0, 3), margin: 3, guesses: 4)
 }
 
@@ -454,42 +425,6 @@ test "each failure has its own words" {
   expect "{Unreadable.tie}".starts_with("two different repairs")
 }
 
-// Names each blank twice, which has to make no difference.
-fn answer_to(case: slow.Case) -> slow.Answer {
-  var block = copy case.received
-  codec = Codec(case.check_size)
-  decoded = codec.decode_with_hints(
-    edit block,
-    case.confidence,
-    case.min_margin,
-    case.blanks + case.blanks,
-  ) catch Unreadable(reason) {
-    expect block == case.received
-    return match reason {
-      :tie => :tie
-      :too_damaged => :too_damaged
-    }
-  }
-
-  expect decoded.message() == block[..block.size - case.check_size]
-  changed = copy decoded.changed()
-  :repaired(slow.Repaired { block, changed, margin: decoded.margin, guesses: decoded.guesses })
-}
-
-// Has few levels of confidence at times, at either end of the scale, so that ties are common.
-fn case_of(edit rng: random.Rng, check_size: Int, received: [u8]) -> slow.Case {
-  levels = [2, 4, 256][rng.below(3)]
-  lowest = [0, min(1, 256 - levels), 256 - levels][rng.below(3)]
-  max_blanks = [min(check_size - 1, 2), check_size][rng.below(2)]
-  slow.Case {
-    check_size,
-    received,
-    blanks: positions_in(edit rng, received.size, rng.below(max_blanks + 1)),
-    confidence: List.filled_by(received.size, _ => u8(lowest + rng.below(levels))),
-    min_margin: [0, 0, 1, 2, 3][rng.below(5)],
-  }
-}
-
 // A block that's partway between two valid ones is where candidates compete.
 fn case_between(edit rng: random.Rng, check_size: Int, valid_blocks: [List<u8>]) -> slow.Case {
   sources = [valid_blocks[rng.below(256)], valid_blocks[rng.below(256)], rng.bytes(check_size + 1)]
@@ -507,20 +442,6 @@ test "short blocks get the answer that trying every valid block gives" (seed: u6
   }
 }
 
-// There are too many long blocks to try, so plain decoding lists the ones that guesses can reach.
-fn reachable_blocks(case: slow.Case) -> List<List<u8>> {
-  codec = Codec(case.check_size)
-  order = case.blanking_order()
-  var found = List<List<u8>>()
-  for count in case.blanks.size..=case.check_size {
-    var block = copy case.received
-    _ = codec.decode(edit block, order[..count]) catch Unreadable.too_damaged { continue }
-    found.push_unique(block)
-  }
-
-  found
-}
-
 test "long blocks get the answer that guessing one blank at a time gives" (seed: u64) {
   var rng = random.new(seed)
   codec = Codec(1 + rng.below(40))
@@ -531,7 +452,7 @@ test "long blocks get the answer that guessing one blank at a time gives" (seed:
   // The hints are mostly right.
   for position, edit level in case.confidence {
     level /= 2
-    if not wrong.has(u8(position)) or rng.below(8) == 0 { level += 100 }
+    if not wrong.has(u16(position)) or rng.below(8) == 0 { level += 100 }
   }
 
   expect answer_to(case) == case.answer(reachable_blocks(case))
@@ -547,7 +468,7 @@ test "blocks with lost bytes agree with the slow version, whether or not the 0s 
     wrong = positions_in(edit rng, sent.size, codec.check_size / 2 + rng.below(3) - 1)
     var case = case_of(edit rng, codec.check_size, damaged(edit rng, sent, wrong))
     case.blanks.truncate(rng.below(2))
-    case.confidence = doubting(sent, wrong[rng.below(wrong.size + 1)..])
+    case.confidence = doubting(sent.size, wrong[rng.below(wrong.size + 1)..])
     lost = wrong[..rng.below(wrong.size + 1)] + positions_in(edit rng, sent.size, rng.below(4))
     for position in lost { case.confidence[position] = 0 }
 
@@ -563,9 +484,9 @@ test "blocks with lost bytes agree with the slow version, whether or not the 0s 
   expect blanked > 0 and guessed > 0 and overruled > 0
 }
 
-fn margin_with_blanks(codec: Codec, received: [u8], blanks: [u8]) -> Int? {
+fn margin_with_blanks(codec: Codec, received: [u8], blanks: [u16]) -> Int? {
   var block = copy received
-  decoded = codec.decode(edit block, blanks) catch Unreadable.too_damaged { return none }
+  decoded = codec.decode(edit block, as_bytes(blanks)) catch Unreadable.too_damaged { return none }
   decoded.margin
 }
 
@@ -577,11 +498,11 @@ test "a fade with doubtful edges never loses to a repair that leaves too little 
     codec = Codec(6 + rng.below(15))
     sent = encoded(codec, rng.bytes(codec.max_message_size() - rng.below(100)))
     min_margin = 1 + rng.below(3)
-    start = u8(rng.below(sent.size - codec.check_size))
-    fade = span(start, start + u8(codec.check_size - min_margin - 1))
+    start = rng.below(sent.size - codec.check_size)
+    fade = span(start, start + codec.check_size - min_margin - 1)
     lost = fade[rng.below(fade.size / 2)..fade.size - rng.below(fade.size / 2)]
     received = damaged(edit rng, sent, fade)
-    var confidence = doubting(sent, fade)
+    var confidence = doubting(sent.size, fade)
     for position in lost { confidence[position] = 0 }
 
     // Plain decoding's repair stands, and so does one of the lost bytes that leaves the margin.

@@ -28,17 +28,17 @@ pub fn is_valid(block: [u8], check_size: Int) -> Bool {
   true
 }
 
-pub fn differences(a: [u8], b: [u8]) -> List<u8> {
-  var positions = List<u8>()
+pub fn differences(a: [u8], b: [u8]) -> List<u16> {
+  var positions = List<u16>()
   for at, byte in a {
-    if byte != b[at] { positions.push(u8(at)) }
+    if byte != b[at] { positions.push(u16(at)) }
   }
 
   positions
 }
 
 // The check bytes, less twice the errors and the blanks.
-pub fn margin(check_size: Int, changed: [u8], blanks: [u8]) -> Int {
+pub fn margin(check_size: Int, changed: [u16], blanks: [u16]) -> Int {
   check_size - 2 * changed.count(position => not blanks.has(position)) - blanks.size
 }
 
@@ -59,17 +59,17 @@ pub fn shortest_blocks(check_size: Int) -> List<List<u8>> {
 pub data Case {
   check_size: Int,
   received: List<u8>,
-  blanks: List<u8>,
+  blanks: List<u16>,
   confidence: List<u8>,
   min_margin: Size,
 }
 
-pub data Repaired { block: List<u8>, changed: List<u8>, margin: Int, guesses: Int }
+pub data Repaired { block: List<u8>, changed: List<u16>, margin: Int, guesses: Int }
 pub type Answer = repaired(Repaired) | tie | too_damaged
 
 // The declared blanks, and then the other positions from the least trusted up.
-pub fn Case.blanking_order(self) -> List<u8> {
-  others = List.filled_by(@received.size, at => u8(at)).filter(at => not @blanks.has(at))
+pub fn Case.blanking_order(self) -> List<u16> {
+  others = List.filled_by(@received.size, at => u16(at)).filter(at => not @blanks.has(at))
   @blanks + others.sorted_by(at => @confidence[at])
 }
 
@@ -77,7 +77,7 @@ pub fn Case.blanking_order(self) -> List<u8> {
 // with whatever margin they leave it, unless they reach no block and guessing then finds that one.
 pub fn Case.answer(self, valid_blocks: [List<u8>]) -> Answer {
   lost = List
-    .filled_by(@received.size, at => u8(at))
+    .filled_by(@received.size, at => u16(at))
     .filter(at => @confidence[at] == 0 and not @blanks.has(at))
   with_lost = Case { ..self, blanks: @blanks + lost }
   answer = with_lost.answer_by_guessing(valid_blocks)
@@ -165,7 +165,7 @@ pub fn FrameCase.answer<E>(self, answer_alone: fn(Case) -> Answer fails E) -> Fr
       check_size: @check_size,
       received: block_of(@received, @depth, index),
       blanks: List
-        .filled_by(positions.size, at => u8(at))
+        .filled_by(positions.size, at => u16(at))
         .filter(at => is_blank.has(u16(positions[at]))),
       confidence: block_of(@confidence, @depth, index),
       min_margin: @min_margin,

@@ -82,9 +82,9 @@ test "a 0 on a good byte leaves a guessed margin if guessing still finds that bl
 }
 
 // The damage is near the limit, on either side, and the 0s are on good bytes as well as bad ones.
-test "blocks with lost bytes agree with the slow version, whether or not the 0s count" {
+test "blocks with lost bytes agree with the slow version, even where declaring them would differ" {
   set_time_limit(120s)
-  var rng = random.new(9), blanked = 0, guessed = 0, overruled = 0
+  var rng = random.new(9), blanked = 0, guessed = 0, unlike_declared = 0
   for _ in 0..600 {
     codec = Codec(2 + rng.below(11))
     sent = encoded(codec, rng.bytes(rng.below(40)))
@@ -98,13 +98,13 @@ test "blocks with lost bytes agree with the slow version, whether or not the 0s 
     answer = answer_to(case)
     expect answer == case.answer(reachable_blocks(case))
     if answer != answer_to(slow.Case { ..case, blanks: case.blanks + lost }) {
-      overruled += 1
+      unlike_declared += 1
     } else if answer is :repaired(repaired) {
       if repaired.guesses > 0 { guessed += 1 } else { blanked += 1 }
     }
   }
 
-  expect blanked > 0 and guessed > 0 and overruled > 0
+  expect blanked > 0 and guessed > 0 and unlike_declared > 0
 }
 
 fn margin_with_blanks(codec: Codec, received: [u8], blanks: [u16]) -> Int? {

@@ -28,7 +28,8 @@ test "a margin keeps noise from being taken for a message" {
   expect accepted[0] >= 490 and accepted[1] <= 12 and accepted[2] == 0
 }
 
-// The errors are the least trusted bytes, but they aren't at 0, so a wrong repair may cost less.
+// The errors have the lowest confidences, from 0 to 127. Few of them are at 0, so the right repair
+// still overrules a lot, and a wrong one may cost less.
 test "hints that rank every error lowest still need a margin" {
   set_time_limit(120s)
   var rng = random.new(5), wrong_counts = [0; 3]

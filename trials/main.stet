@@ -1,7 +1,7 @@
 // Sends full blocks and frames through every size of code, damaged right up to each limit.
 // test/full_blocks.sh builds and runs it.
 import random
-import reedsolomon { Codec, Decoded, Depth, max_block_size }
+import reedsolomon { Codec, Decoded, DecodedFrame, Depth, max_block_size }
 
 data Trial { sent: List<u8>, received: List<u8>, wrong: List<u8> }
 
@@ -43,6 +43,24 @@ fn repairs_lost_bytes(edit rng: random.Rng, codec: Codec) -> Bool {
   trial.is_repaired(decoded, 0)
 }
 
+// A full frame, in which one run of bytes has gone wrong.
+data FrameTrial { message: List<u8>, sent: List<u8>, received: List<u8>, fade: List<u16> }
+
+fn FrameTrial.new(edit rng: random.Rng, codec: Codec, depth: Depth, fade_size: Size) -> FrameTrial {
+  message = rng.bytes(codec.max_frame_message_size(depth))
+  var sent = List.filled(depth * max_block_size, u8(0))
+  codec.encode_frame(message, edit sent, depth)
+  start = rng.below(sent.size - fade_size + 1)
+  fade = List.filled_by(fade_size, at => u16(start + at))
+  var received = copy sent
+  for position in fade { received[position] ^= u8(1 + rng.below(255)) }
+  FrameTrial { message, sent, received, fade }
+}
+
+fn FrameTrial.is_repaired(self, decoded: DecodedFrame) -> Bool {
+  @received == @sent and decoded.message() == @message and decoded.changed() == @fade
+}
+
 // What the receiver knows of a fade. With `false_alarm`, it takes every byte of the frame for lost.
 type Warning = nothing | blanks | doubts | lost | false_alarm
 
@@ -52,52 +70,41 @@ fn survives_longest_fade(
   depth: Depth,
   warning: Warning,
 ) -> Bool {
-  message = rng.bytes(codec.max_frame_message_size(depth))
-  var sent = List.filled(depth * max_block_size, u8(0))
-  codec.encode_frame(message, edit sent, depth)
-
-  length = depth * match warning {
+  fade_size = depth * match warning {
     :nothing | :false_alarm => codec.check_size / 2
     :blanks | :lost => codec.check_size
     :doubts => codec.check_size - 2
   }
 
-  start = rng.below(sent.size - length + 1)
-  fade = List.filled_by(length, at => u16(start + at))
-  var frame = copy sent, confidence = List.filled_by(sent.size, _ => u8(2 + rng.below(254)))
-  for position in fade {
-    frame[position] ^= u8(1 + rng.below(255))
+  var trial = FrameTrial(edit rng, codec, depth, fade_size)
+  var confidence = List.filled_by(trial.sent.size, _ => u8(2 + rng.below(254)))
+  for position in trial.fade {
     confidence[position] = if warning == :lost { 0 } else { 1 }
   }
 
   if warning == :false_alarm { confidence.fill(0) }
 
   decoded = match warning {
-    :nothing => codec.decode_frame(edit frame, depth)
-    :blanks => codec.decode_frame(edit frame, depth, fade)
+    :nothing => codec.decode_frame(edit trial.received, depth)
+    :blanks => codec.decode_frame(edit trial.received, depth, trial.fade)
     :doubts | :lost | :false_alarm =>
-      codec.decode_frame_with_hints(edit frame, depth, confidence, 2)
+      codec.decode_frame_with_hints(edit trial.received, depth, confidence, 2)
   }
 
-  frame == sent and decoded.message() == message and decoded.changed() == fade
+  trial.is_repaired(decoded)
 }
 
 // A dropout with a doubtful edge, which takes every check byte, so that each block has a contest.
 fn wins_every_contest(edit rng: random.Rng, codec: Codec, depth: Depth) -> Bool {
-  var sent = List.filled(depth * max_block_size, u8(0))
-  codec.encode_frame(rng.bytes(codec.max_frame_message_size(depth)), edit sent, depth)
-
   edge = depth * (1 + rng.below(codec.check_size / 2 - 1))
-  length = depth * codec.check_size - edge
-  start = rng.below(sent.size - length + 1)
-  var frame = copy sent, confidence = List.filled(sent.size, u8(255))
-  for position in start..start + length {
-    frame[position] ^= u8(1 + rng.below(255))
-    confidence[position] = if position < start + edge { 1 } else { 0 }
+  var trial = FrameTrial(edit rng, codec, depth, depth * codec.check_size - edge)
+  var confidence = List.filled(trial.sent.size, u8(255))
+  for at, position in trial.fade {
+    confidence[position] = if at < edge { 1 } else { 0 }
   }
 
-  decoded = codec.decode_frame_with_hints(edit frame, depth, confidence, 2)
-  frame == sent and decoded.margin == 0 and decoded.guesses == 0
+  decoded = codec.decode_frame_with_hints(edit trial.received, depth, confidence, 2)
+  trial.is_repaired(decoded) and decoded.margin == 0 and decoded.guesses == 0
 }
 
 // With fewer, plain decoding takes some of the hinted trials for another block.

@@ -335,7 +335,6 @@ fn Codec.read_block(
   proof if received.blank_count() > @check_size { framing.too_many_blanks(framed, index) }
   damage = @assess(block[..size], own_blanks[..blank_count]) catch BadInput(_) { never }
   given = trust else return plain_answer(damage)
-  proof layout.block_is_strided(given.confidence, depth, index)
   with_hinted_answer(damage, given, depth, index, answer => answer)
 }
 

@@ -229,7 +229,6 @@ inline fn enter_guesses(
   proved require standings.is_fair(contest, hinted, -(doubtful.size % 2))
   claim standings.is_fair(contest, hinted, doubtful.size)
 
-  proof order.starts_with_none(hinted)
   var guessing = copy damage
   for at, position in doubtful {
     invariant guessing.received == guessed(hinted, at)
@@ -379,7 +378,6 @@ fn raise_margin(edit answer: Answer, doubtful: [u8], hinted: ProofOnly<Hinted>) 
     is_right = answer.repair.positions().has(position)
     proof margins.one_guess(hinted, block, at, position)
     prove is_right == (answer.repair.flips_at(position) != 0)
-    prove block[position] == hinted.received.bytes[position] ^ answer.repair.flips_at(position)
     prove is_right == (hinted.received.bytes[position] != model.term(block, position))
     margin += if is_right { 1 } else { -1 }
     if margin > answer.margin { (answer.margin, answer.guesses) = (margin, at + 1) }

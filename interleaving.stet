@@ -94,12 +94,15 @@ pub fn Blanks.new(positions: [u16], depth: Depth) -> Blanks {
   require every position in positions { position < depth * field.period }
   claim result.positions == positions, result.depth == depth
 
+  // No blank is marked to start with.
   proof bits.zero_has_none()
   var words: Words = [[0; 4]; max_depth]
   for done, position in positions {
     invariant marks_just(words, positions[..done], depth)
 
     at = position / depth
+
+    // This marks one more blank, and leaves the others as they were.
     proof bits.sets_bit(words[position % depth][at / 64], at % 64)
     words[position % depth][at / 64] |= u64(1) << (at % 64)
   }
@@ -135,6 +138,7 @@ pub fn Blanks.list(self, edit slots: [u8; 256], index: Size) -> Size {
             and (at / 64 < number or (at / 64 == number and not has_bit(rest, at % 64))))
       }
 
+      // Each pass lists the lowest bit that's left, and clears just that one.
       proof bits.clears_lowest(rest)
       slots[count] = u8(number * 64 + rest.trailing_zeros())
       count += 1

@@ -88,8 +88,4 @@ pub proof fn same_blocks_are_same_frame(a: [u8], b: [u8], depth: Int) {
   }
 }
 
-pub proof fn only_block_is_frame(frame: [u8]) {
-  claim block_of(frame, 1, 0) == frame
-
-  block_is_strided(frame, 1, 0)
-}
+pub proof fn only_block_is_frame(frame: [u8]) { claim block_of(frame, 1, 0) == frame }

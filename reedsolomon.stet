@@ -90,6 +90,12 @@ pub type Decoded {
   repair: Repair,
 } where message_size <= max_block_size
 
+// It has no message until `finish` gives it one.
+inline fn Decoded.new(answer: Answer) -> Decoded {
+  Answer { repair, margin, guesses } = answer
+  Decoded { message_slots: [0; max_block_size], message_size: 0, margin, guesses, repair }
+}
+
 pub fn Decoded.message(self) -> [u8] { @message_slots[..@message_size] }
 
 // The positions in the block whose bytes were changed, in rising order. Check bytes count too.
@@ -254,7 +260,9 @@ pub fn Codec.decode(self, edit block: [u8], blanks: [u8] = []) -> Decoded
 
   answer = plain_answer(@assess(block, blanks))
   proof distance.is_the_only_one(received, answer.repair.applied_to(block))
-  @finish(edit block, answer)
+  var decoded = Decoded(answer)
+  @finish(edit block, edit decoded)
+  decoded
 }
 
 // Does what `decode` does, and if that fails, treats more and more of the least trusted bytes as
@@ -361,15 +369,11 @@ pub fn Codec.decode_with_hints(
 
   // A block alone is the only block of a frame of depth 1.
   proof layout.only_block_is_frame(confidence)
-  with_hinted_answer(@assess(block, blanks), Trust(confidence, min_margin), 1, 0, answer => {
-    proof lost.repair_is_final(
-      hinted,
-      answer.repair.applied_to(block),
-      answer.margin,
-      answer.guesses,
-    )
-    @finish(edit block, answer)
-  })
+  damage = @assess(block, blanks)
+  var decoded = with_hinted_answer(damage, Trust(confidence, min_margin), 1, 0, Decoded.new)
+  @finish(edit block, edit decoded)
+  proof lost.repair_is_final(hinted, block, decoded.margin, decoded.guesses)
+  decoded
 }
 
 // One block's answer without hints, whether it's alone or in a frame.
@@ -391,6 +395,7 @@ inline fn plain_answer(damage: Damage) -> Answer fails Unreadable {
 
 // Works out one block's answer with hints, and gives it to `use`. It's block `index` of the frame
 // that `trust` is about. Returning the answer would copy it, which slows a short block by a tenth.
+// A `use` that has a `require` about the answer makes this much slower to prove, for importers too.
 inline fn with_hinted_answer<R: Owned>(
   damage: Damage,
   trust: Trust,
@@ -459,17 +464,16 @@ fn Codec.assess(self, block: [u8], blanks: [u8]) -> Damage {
   damage
 }
 
-// The only place where decoding writes to the block. Nothing can fail after it.
-fn Codec.finish(self, edit block: [u8], answer: Answer) -> Decoded {
-  require @check_size <= block.size <= max_block_size, answer.repair.fits(block.size)
-  claim result.describes(old block, block, @check_size)
-  claim block == answer.repair.applied_to(old block)
-  claim result.margin == answer.margin, result.guesses == answer.guesses
+// Makes the repair, and copies out the message. It's the only place where decoding writes to the
+// block, and nothing can fail after it.
+fn Codec.finish(self, edit block: [u8], edit decoded: Decoded) {
+  require @check_size <= block.size <= max_block_size, decoded.repair.fits(block.size)
+  claim decoded.describes(old block, block, @check_size)
+  claim block == (old decoded).repair.applied_to(old block)
+  claim decoded.margin == (old decoded).margin, decoded.guesses == (old decoded).guesses
 
-  Answer { repair, margin, guesses } = answer
-  repair.apply(edit block)
-  message_size = block.size - @check_size
-  var message_slots = [u8(0); max_block_size]
-  message_slots[..message_size].copy_from(block[..message_size])
-  Decoded { message_slots, message_size, margin, guesses, repair }
+  decoded.repair.apply(edit block)
+  size = block.size - @check_size
+  decoded.message_size = size
+  decoded.message_slots[..size].copy_from(block[..size])
 }

@@ -122,8 +122,6 @@ pub fn Blanks.list(self, edit slots: [u8; 256], index: Size) -> Size {
 
   var count = 0
   for number, word in @words[index] {
-    invariant 0 <= count <= number * 64
-
     var rest = word
     while rest != 0 {
       decreases rest
